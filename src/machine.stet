@@ -1,0 +1,136 @@
+// The model: a state machine that predicts each bit from its current state's counts of zeros and
+// ones, and grows by cloning. See Cormack and Horspool, "Data Compression Using Dynamic Markov
+// Modelling" (1987).
+//
+// Every number here is part of the file format, since the decoder has to grow the same machine.
+
+// The starting machine has a tree of 255 states for the bits of a byte, for each previous byte.
+const tree_size = 255
+pub const starting_states = 256 * tree_size
+pub const max_states = 1 << 28  // This takes 3 GiB.
+
+// Counts are in fixed point, so that a clone can take a fraction of a visit.
+const visit = 256
+const starting_count = 100
+const max_count = 64 * visit  // A state's counts are halved when one would pass this.
+const smoothing = 3           // This keeps a bit that's never been seen from being impossible.
+
+pub const chance_bits = 16
+
+// A probability in 65,536ths. No bit is ever certain, or the other one couldn't be coded.
+pub type Chance = u32 where 0 < it < 1 << chance_bits
+pub type Bit = u8 where it <= 1
+pub type Capacity = Int where starting_states <= it <= max_states
+
+// A number of visits. A busy route's count falls to 32 when it's halved, so that's the limit.
+pub type Threshold = Int where 1 <= it <= 32
+
+pub data Thresholds {
+  route: Threshold,   // uses of the route that's being followed
+  others: Threshold,  // visits to its target by other routes
+}
+
+type Count = u16 where it <= max_count
+
+// Both arrays are indexed by a bit. A state takes 12 bytes, as padding it to 16 was slower.
+type State { next: [u32; 2], counts: [Count; 2] }
+
+fn State.total(self) -> u32 { u32(@counts[0]) + u32(@counts[1]) }
+
+fn State.chance_of_zero(self) -> Chance {
+  ((u32(@counts[0]) + smoothing) << chance_bits) / (@total() + 2 * smoothing)
+}
+
+// Returns the counts after one more sighting of `bit`. Halving lets old evidence fade.
+fn counted(counts: [Count; 2], bit: Bit) -> [Count; 2] {
+  var raised: [u16; 2] = [counts[0], counts[1]]
+  raised[bit] += visit
+  if raised[bit] > max_count { [raised[0] / 2, raised[1] / 2] } else { [raised[0], raised[1]] }
+}
+
+// Moves the share `route_count / total` of the original's counts to a new state with the same
+// exits.
+fn split(edit original: State, route_count: Count) -> State {
+  require 0 < u32(route_count) <= original.total()
+
+  total = original.total()
+  zeros = u16(u32(original.counts[0]) * u32(route_count) / total)
+  ones = u16(u32(original.counts[1]) * u32(route_count) / total)
+  original.counts = [original.counts[0] - zeros, original.counts[1] - ones]
+  State { next: original.next, counts: [zeros, ones] }
+}
+
+// In each tree, the state for the bits seen so far is at the number "1, then those bits", less one.
+fn starting_state(index: Int) -> State {
+  require 0 <= index < starting_states
+
+  root = index - index % tree_size
+  path = 2 * (index % tree_size + 1)
+  next = if path < 256 {
+    [u32(root + path - 1), u32(root + path)]
+  } else {
+    [u32((path - 256) * tree_size), u32((path - 255) * tree_size)]
+  }
+
+  State { next, counts: [starting_count, starting_count] }
+}
+
+pub type Machine {
+  states: List<State>,  // This is allocated once, and only the first `size` are in use.
+  pub readonly size: Capacity,
+  current: u32,
+  thresholds: Thresholds,
+}
+
+pub fn Machine.new(capacity: Capacity, thresholds: Thresholds) -> Machine {
+  var states = List.filled(capacity, State { next: [0, 0], counts: [0, 0] })
+  for index in 0..starting_states { states[index] = starting_state(index) }
+  Machine { states, size: starting_states, current: 0, thresholds }
+}
+
+pub fn Machine.is_full(self) -> Bool { @size == @states.size }
+
+// Forgets all that was learned.
+pub fn Machine.reset(edit self) {
+  for index in 0..starting_states { @states[index] = starting_state(index) }
+  @size = starting_states
+  @current = 0
+}
+
+// Returns the chance that the next bit is 0.
+pub inline fn Machine.predict(self) -> Chance {
+  state = @states[@current]
+
+  // Most of the time goes in waiting for the next state to come from memory.
+  @states.prefetch(state.next[0])
+  @states.prefetch(state.next[1])
+  state.chance_of_zero()
+}
+
+// Counts a bit and follows its route, which first gets a clone of its target if one is due.
+pub inline fn Machine.step(edit self, bit: Bit) {
+  if @is_clone_due(bit) { @clone_target(bit) }
+  edit state = @states[@current]
+  state.counts = counted(state.counts, bit)
+  @current = state.next[bit]
+}
+
+inline fn Machine.is_clone_due(self, bit: Bit) -> Bool {
+  state = @states[@current]
+  by_route = Int(state.counts[bit])
+  by_others = Int(@states[state.next[bit]].total()) - by_route
+
+  // With `&` there's one branch to mispredict, and not three.
+  (by_route >= @thresholds.route * visit)
+    & (by_others >= @thresholds.others * visit)
+    & (not @is_full())
+}
+
+inline fn Machine.clone_target(edit self, bit: Bit) {
+  target = @states[@current].next[bit]
+  route_count = @states[@current].counts[bit]
+  clone = split(edit @states[target], route_count)
+  @states[@size] = clone
+  @states[@current].next[bit] = u32(@size)
+  @size += 1
+}
