@@ -4,6 +4,8 @@
 //
 // Every number here is part of the file format, since the decoder has to grow the same machine.
 
+must not panic
+
 // The starting machine has a tree of 255 states for the bits of a byte, for each previous byte.
 const tree_size = 255
 pub const starting_states = 256 * tree_size
@@ -37,12 +39,20 @@ type State { next: [u32; 2], counts: [Count; 2] }
 
 fn State.total(self) -> u32 { u32(@counts[0]) + u32(@counts[1]) }
 
+spec fn State.leads_below(self, size: Int) -> Bool { @next[0] < size and @next[1] < size }
+
 fn State.chance_of_zero(self) -> Chance {
   ((u32(@counts[0]) + smoothing) << chance_bits) / (@total() + 2 * smoothing)
 }
 
 // Returns the counts after one more sighting of `bit`. Halving lets old evidence fade.
 fn counted(counts: [Count; 2], bit: Bit) -> [Count; 2] {
+  claim if counts[bit] + visit <= max_count {
+    result[bit] == counts[bit] + visit and result[1 - bit] == counts[1 - bit]
+  } else {
+    result[bit] == (counts[bit] + visit) / 2 and result[1 - bit] == counts[1 - bit] / 2
+  }
+
   var raised: [u16; 2] = [counts[0], counts[1]]
   raised[bit] += visit
   if raised[bit] > max_count { [raised[0] / 2, raised[1] / 2] } else { [raised[0], raised[1]] }
@@ -52,6 +62,12 @@ fn counted(counts: [Count; 2], bit: Bit) -> [Count; 2] {
 // exits.
 fn split(edit original: State, route_count: Count) -> State {
   require 0 < u32(route_count) <= original.total()
+
+  claim every bit in 0..2 {
+    original.counts[bit] + result.counts[bit] == old original.counts[bit]
+  }
+
+  claim result.next == old original.next and original.next == old original.next
 
   total = original.total()
   zeros = u16(u32(original.counts[0]) * u32(route_count) / total)
@@ -63,6 +79,8 @@ fn split(edit original: State, route_count: Count) -> State {
 // In each tree, the state for the bits seen so far is at the number "1, then those bits", less one.
 fn starting_state(index: Int) -> State {
   require 0 <= index < starting_states
+
+  claim result.leads_below(starting_states)
 
   root = index - index % tree_size
   path = 2 * (index % tree_size + 1)
@@ -81,8 +99,13 @@ pub type Machine {
   current: u32,
   thresholds: Thresholds,
 }
+  // The machine fits its array, and no route leads out of it.
+  claim @current < @size <= @states.size <= max_states
+  claim every index in 0..@size { @states[index].leads_below(@size) }
 
 pub fn Machine.new(capacity: Capacity, thresholds: Thresholds) -> Machine {
+  claim result.states.size == capacity and result.thresholds == thresholds
+
   var states = List.filled(capacity, State { next: [0, 0], counts: [0, 0] })
   for index in 0..starting_states { states[index] = starting_state(index) }
   Machine { states, size: starting_states, current: 0, thresholds }
@@ -92,6 +115,9 @@ pub fn Machine.is_full(self) -> Bool { @size == @states.size }
 
 // Forgets all that was learned.
 pub fn Machine.reset(edit self) {
+  claim @size == starting_states and @current == 0 and @states.size == old @states.size
+  claim every index in 0..starting_states { @states[index] == starting_state(index) }
+
   for index in 0..starting_states { @states[index] = starting_state(index) }
   @size = starting_states
   @current = 0
@@ -109,10 +135,30 @@ pub inline fn Machine.predict(self) -> Chance {
 
 // Counts a bit and follows its route, which first gets a clone of its target if one is due.
 pub inline fn Machine.step(edit self, bit: Bit) {
+  claim never allocates
+  claim @states.size == old @states.size
+
+  // A state is cloned exactly when there's room, and both thresholds are met.
+  claim @size == old @size + Int(old @size < @states.size and (old self).meets_thresholds(bit))
+
+  // Full or not, the bit is counted, unless its state is also the one that was split.
+  claim if old @target(bit) != old @current {
+    @states[old @current].counts == counted(old @states[@current].counts, bit)
+  }
+
   if @is_clone_due(bit) { @clone_target(bit) }
   edit state = @states[@current]
   state.counts = counted(state.counts, bit)
   @current = state.next[bit]
+}
+
+spec fn Machine.target(self, bit: Bit) -> Int { @states[@current].next[bit] }
+
+spec fn Machine.meets_thresholds(self, bit: Bit) -> Bool {
+  uses = Int(@states[@current].counts[bit])
+  target = @states[@target(bit)]
+  uses / visit >= @thresholds.route
+    and (Int(target.counts[0]) + target.counts[1] - uses) / visit >= @thresholds.others
 }
 
 inline fn Machine.is_clone_due(self, bit: Bit) -> Bool {
@@ -127,6 +173,22 @@ inline fn Machine.is_clone_due(self, bit: Bit) -> Bool {
 }
 
 inline fn Machine.clone_target(edit self, bit: Bit) {
+  proved require @size < @states.size and @meets_thresholds(bit)
+
+  // The target and its clone add up to what the target had, and no other count changes.
+  claim every b in 0..2 {
+    @states[old @target(bit)].counts[b] + @states[old @size].counts[b]
+      == old @states[@target(bit)].counts[b]
+  }
+
+  claim every index in 0..old @size {
+    index == old @target(bit) or @states[index].counts == (old @states)[index].counts
+  }
+
+  // The route now leads to the clone, which has the target's exits.
+  claim @size == old @size + 1 and @target(bit) == old @size
+  claim @states[old @size].next == old @states[@target(bit)].next
+
   target = @states[@current].next[bit]
   route_count = @states[@current].counts[bit]
   clone = split(edit @states[target], route_count)
