@@ -1,0 +1,100 @@
+// The layout of a compressed file. Numbers are little-endian. It begins with a header:
+//
+//   4 bytes   "DMC", and the format's version, 1
+//   4 bytes   how many states the machine has room for
+//   2 bytes   the route threshold, and then the threshold for other routes
+//   2 bytes   the size of a window
+//   4 bytes   the CRC-32 of those 12 bytes
+//
+// Each window of the original then has a block. One that's short, or empty, is the last.
+//
+//   1 byte    1 if the machine is reset before this block, or else 0
+//   2 bytes   the size of the original bytes
+//   2 bytes   the size of the payload, which is no greater
+//   4 bytes   the CRC-32 of the reset byte and the original bytes of each block so far
+//   the rest  the payload: the original bytes if the sizes are equal, or else their coded form
+import crc
+import ./machine { Capacity, Threshold, Thresholds }
+
+const magic = "DMC"
+const version = 1
+pub const header_size = 16
+pub const block_header_size = 9
+
+pub type Window = Int where 1 <= it <= 65_535
+
+pub data Settings { capacity: Capacity, thresholds: Thresholds, window: Window }
+
+pub data Block { is_reset: Bool, size: u16, checksum: u32, payload: List<u8> }
+  where payload.size <= size
+
+pub table Damaged | message: LogLine {
+  wrong_format    | "not a dmc file"
+  unknown_version | "made by an unknown version of dmc"
+  bad_header      | "the header is damaged"
+  bad_block       | "a block is damaged"
+  truncated       | "the file is cut short"
+  trailing_bytes  | "there's more data after the last block"
+}
+
+pub fn Settings.header(self) -> List<u8> {
+  var header = concat([magic, [version]])
+  header.put_le32(u32(@capacity))
+  header.extend([u8(@thresholds.route), u8(@thresholds.others)])
+  header.put_le16(u16(@window))
+  header.put_le32(crc.crc32(0, header))
+  header
+}
+
+// Here and below, `read(n)` returns the next n bytes, or fewer if the input ends first.
+pub fn read_header<E>(read: fn(Size) -> List<u8> fails E) -> Settings fails E | Damaged {
+  header = read(header_size)
+  if not header.starts_with(magic) { fail Damaged.wrong_format }
+  if header.size < header_size { fail Damaged.truncated }
+  if header[3] != version { fail Damaged.unknown_version }
+  if header.load_le32(12) != crc.crc32(0, header[..12]) { fail Damaged.bad_header }
+  parse_settings(header) else fail Damaged.bad_header
+}
+
+fn parse_settings(header: [u8]) -> Settings? {
+  require header.size >= header_size
+
+  Settings {
+    capacity: try Capacity.of(header.load_le32(4)),
+    thresholds: Thresholds {
+      route: try Threshold.of(header[8]),
+      others: try Threshold.of(header[9]),
+    },
+    window: try Window.of(header.load_le16(10)),
+  }
+}
+
+pub fn Block.bytes(self) -> List<u8> {
+  claim result.size == block_header_size + @payload.size
+
+  var bytes: List<u8> = [u8(@is_reset)]
+  bytes.put_le16(@size)
+  bytes.put_le16(u16(@payload.size))
+  bytes.put_le32(@checksum)
+  bytes.extend(@payload)
+  bytes
+}
+
+pub fn read_block<E>(window: Window, read: fn(Size) -> List<u8> fails E) -> Block
+    fails E | Damaged {
+  header = read(block_header_size)
+  if header.size < block_header_size { fail Damaged.truncated }
+  size = header.load_le16(1)
+  payload_size = header.load_le16(3)
+  if header[0] > 1 or size > window or payload_size > size { fail Damaged.bad_block }
+  payload = read(payload_size)
+  if payload.size != payload_size { fail Damaged.truncated }
+  Block { is_reset: header[0] == 1, size, checksum: header.load_le32(5), payload }
+}
+
+pub fn Block.is_stored(self) -> Bool { @payload.size == @size }
+
+// Each checksum runs on from the one before, so a block that's lost or out of place is noticed.
+pub fn next_checksum(previous: u32, is_reset: Bool, original: [u8]) -> u32 {
+  crc.crc32(crc.crc32(previous, [u8(is_reset)]), original)
+}

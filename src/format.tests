@@ -1,0 +1,53 @@
+import ./helpers { Source }
+
+const sample = Settings {
+  capacity: 0x12345,
+  thresholds: Thresholds { route: 2, others: 4 },
+  window: 300,
+}
+
+fn header_of(bytes: [u8]) -> Settings {
+  var source = Source { bytes }
+  read_header(size => source.read(size))
+}
+
+fn block_of(window: Window, bytes: [u8]) -> Block {
+  var source = Source { bytes }
+  read_block(window, size => source.read(size))
+}
+
+test "the layout, worked by hand" {
+  expect sample.header()[..12] == ['D', 'M', 'C', 1, 0x45, 0x23, 1, 0, 2, 4, 44, 1]
+  expect Block { is_reset: true, size: 258, checksum: 0x0a0b0c0d, payload: [7] }.bytes()
+    == [1, 2, 1, 1, 0, 0x0d, 0x0c, 0x0b, 0x0a, 7]
+}
+
+test "a header reads back" (settings: Settings) { expect header_of(settings.header()) == settings }
+
+test "a block reads back" (block: Block) { expect block_of(65_535, block.bytes()) == block }
+
+test "a header that's foreign, newer, short or changed is refused" {
+  header = sample.header()
+  expect header_of("") fails :wrong_format
+  expect header_of("some other kind of file") fails :wrong_format
+  expect header_of(header[..15]) fails :truncated
+  expect header_of(concat(["DMC", [2], header[4..]])) fails :unknown_version
+  expect header_of(concat([header[..8], [3], header[9..]])) fails :bad_header
+}
+
+test "settings out of range are refused, even with a good checksum" {
+  (position, byte) = each((6, 0), (7, 16), (8, 0), (8, 33), (9, 0), (9, 33), (10, 0))
+  var header = Settings { ..sample, window: 1 }.header()
+  header[position] = u8(byte)
+  header.store_le32(12, crc.crc32(0, header[..12]))
+  expect header_of(header) fails :bad_header
+}
+
+test "a block with impossible sizes, or too few bytes, is refused" {
+  expect block_of(2, [0, 2, 0, 1, 0, 0, 0, 0, 0, 7]).payload == [7]
+  expect block_of(2, [2, 2, 0, 1, 0, 0, 0, 0, 0, 7]) fails :bad_block
+  expect block_of(1, [0, 2, 0, 1, 0, 0, 0, 0, 0, 7]) fails :bad_block
+  expect block_of(2, [0, 0, 0, 1, 0, 0, 0, 0, 0, 7]) fails :bad_block
+  expect block_of(2, [0, 2, 0, 1, 0, 0, 0, 0, 0]) fails :truncated
+  expect block_of(2, [0, 0, 0, 0, 0, 0, 0, 0]) fails :truncated
+}
