@@ -1,0 +1,123 @@
+// Compresses and decompresses a stream, one window at a time. The machine carries over from each
+// window to the next, and the arithmetic coder starts afresh.
+//
+// `read(n)` returns the next n bytes, or fewer if the input ends first.
+import ./coder { Decoder, Encoder }
+import ./format { Block, Damaged, Settings }
+import ./machine { Machine }
+import ./watch { Watch }
+
+pub fn compress<E>(
+  settings: Settings,
+  read: fn(Size) -> List<u8> fails E,
+  write: fn([u8]) fails E,
+) {
+  write(settings.header())
+  each_block(settings, read, (block, _) => write(block.bytes()))
+}
+
+// Compresses the input, and calls `visit` with each block and the machine as that block left it.
+pub fn each_block<E>(
+  settings: Settings,
+  read: fn(Size) -> List<u8> fails E,
+  visit: fn(Block, Machine) fails E,
+) {
+  claim before Machine.reset(_) { last Watch.calls_for_reset returned true }
+
+  var machine = Machine.new(settings.capacity, settings.thresholds)
+  var watch = Watch.new(settings.window), is_reset_due = false, checksum = u32(0)
+  loop {
+    original = read(settings.window)
+    is_reset = is_reset_due and not original.is_empty()
+    if is_reset { machine.reset() }
+    checksum = format.next_checksum(checksum, is_reset, original)
+
+    // A window that coding doesn't shrink is stored, but the machine has still learned from it.
+    coded = encode(edit machine, original)
+    size = u16(original.size)
+    payload = if coded.size < size { coded } else { original }
+    block = Block { is_reset, size, checksum, payload }
+    visit(block, machine)
+    if size < settings.window { return }
+    is_reset_due = watch.calls_for_reset(block.payload.size, machine.is_full())
+  }
+}
+
+// No window is written until its checksum has passed.
+pub fn decompress<E>(read: fn(Size) -> List<u8> fails E, write: fn([u8]) fails E)
+    fails E | Damaged {
+  settings = format.read_header(read)
+  var machine = Machine.new(settings.capacity, settings.thresholds), checksum = u32(0)
+  loop {
+    block = format.read_block(settings.window, read)
+    original = restore(edit machine, block)
+    checksum = format.next_checksum(checksum, block.is_reset, original)
+    if checksum != block.checksum { fail Damaged.bad_block }
+    write(original)
+    if block.size < settings.window { break }
+  }
+
+  if not read(1).is_empty() { fail Damaged.trailing_bytes }
+}
+
+fn restore(edit machine: Machine, block: Block) -> List<u8> fails Damaged {
+  claim never panics
+  claim if succeeds { result.size == block.size }
+
+  if block.is_reset {
+    if not machine.is_full() { fail Damaged.bad_block }
+    machine.reset()
+  }
+
+  if block.is_stored() {
+    learn(edit machine, block.payload)
+    return block.payload
+  }
+
+  var original = List.filled(block.size, u8(0))
+  is_exact = decode(edit machine, block.payload, edit original) catch _ { false }
+  if not is_exact { fail Damaged.bad_block }
+  original
+}
+
+// The three loops below have to take the same steps. Each byte goes highest bit first.
+
+fn encode(edit machine: Machine, original: [u8]) -> List<u8> {
+  var encoder = Encoder.new()
+  for byte in original {
+    for shift in reverse 0..8 {
+      bit = (byte >> shift) & 1
+      encoder.encode(bit, machine.predict())
+      machine.step(bit)
+    }
+  }
+
+  encoder.finish()
+}
+
+// Returns whether the bytes took up exactly the coded input.
+fn decode(edit machine: Machine, coded: [u8], edit original: [u8]) -> Bool fails coder.Exhausted {
+  var decoder = Decoder.new(coded)
+  for edit byte in original {
+    var bits = u8(0)
+    for _ in 0..8 {
+      decoder.decode(machine.predict(), bit => {
+        machine.step(bit)
+        bits = (bits <<% 1) | bit
+      })
+    }
+
+    byte = bits
+  }
+
+  decoder.is_at_end()
+}
+
+fn learn(edit machine: Machine, original: [u8]) {
+  for byte in original {
+    for shift in reverse 0..8 {
+      _ = machine.predict()  // This is for its prefetching.
+      machine.step((byte >> shift) & 1)
+    }
+  }
+}

@@ -1,0 +1,108 @@
+import ./helpers { Source, noise, shifting, tiny }
+
+fn compressed(settings: Settings, original: [u8]) -> List<u8> {
+  var source = Source { bytes: original }, output = List<u8>()
+  compress(settings, size => source.read(size), bytes => output.extend(bytes))
+  output
+}
+
+fn decompressed(file: [u8]) -> List<u8> {
+  var source = Source { bytes: file }, output = List<u8>()
+  decompress(size => source.read(size), bytes => output.extend(bytes))
+  output
+}
+
+fn blocks(settings: Settings, original: [u8]) -> List<Block> {
+  var source = Source { bytes: original }, all = List<Block>()
+  each_block(settings, size => source.read(size), (block, _) => all.push(block))
+  all
+}
+
+fn file_of(settings: Settings, all: [Block]) -> List<u8> {
+  settings.header() + all.flat_map(block => block.bytes())
+}
+
+test "any bytes come back" (original: List<u8>, spare_states: u8, window: format.Window) {
+  expect decompressed(compressed(tiny(spare_states, window), original)) == original
+}
+
+test "sizes at a window's edge come back" {
+  original = shifting(1)[..each(0, 1, 63, 64, 65, 128)]
+  expect decompressed(compressed(tiny(100, 64), original)) == original
+}
+
+test "the largest window comes back, coded or stored" {
+  original = if each(false, true) { noise(65_536) } else { List.filled(65_536, u8(255)) }
+  expect decompressed(compressed(tiny(1000, 65_535), original)) == original
+}
+
+test "a file comes back through many resets" {
+  settings = tiny(each(0, 1, 20), 64)
+  original = shifting(40)
+  all = blocks(settings, original)
+  expect all.count(block => block.is_reset) >= 20
+  expect decompressed(file_of(settings, all)) == original
+}
+
+test "a machine with room is never reset, however the data shifts" {
+  expect not blocks(tiny(50_000, 64), shifting(40)).any(block => block.is_reset)
+}
+
+test "a full machine keeps compressing steady data, with no reset" {
+  all = blocks(tiny(3, 256), "xa0ya1".repeat(2000))
+  expect not all.any(block => block.is_reset)
+  expect all.all(block => block.payload.size < 32)
+}
+
+test "noise is stored, and both sides still learn from it" {
+  settings = tiny(20_000, 500)
+  original = noise(500) + noise(500)
+  all = blocks(settings, original)
+  expect all[0].is_stored() and all[1].payload.size < 250
+  expect decompressed(file_of(settings, all)) == original
+}
+
+// This has coded and stored blocks, and a reset.
+fn sample() -> List<u8> { concat(["ab".repeat(32), noise(16), "ab".repeat(10)]) }
+
+test "a change to any byte is refused, and nothing wrong is written first" {
+  all = blocks(tiny(1, 16), sample())
+  expect all.any(block => block.is_reset) and all.any(block => block.is_stored())
+  expect not all.all(block => block.is_stored())
+
+  file = file_of(tiny(1, 16), all)
+  flipped_bit: u8 = each(0x01, 0x80)
+  for position in 0..file.size {
+    var damaged = copy file
+    damaged[position] ^= flipped_bit
+    var source = Source { bytes: damaged }, output = List<u8>()
+    expect decompress(size => source.read(size), bytes => output.extend(bytes)) fails _
+    expect sample().starts_with(output)
+  }
+}
+
+test "a file that's cut short anywhere, or runs on, is refused" {
+  file = compressed(tiny(1, 16), sample())
+  for size in 3..file.size { expect decompressed(file[..size]) fails :truncated }
+  expect decompressed(concat([file, [0]])) fails :trailing_bytes
+}
+
+test "a block that's lost, repeated or out of order is refused" {
+  settings = tiny(0, 4)
+  [a, b, end] = blocks(settings, noise(8)) else panic("there are two windows")
+  expect decompressed(file_of(settings, [a, end])) fails :bad_block
+  expect decompressed(file_of(settings, [a, a, b, end])) fails :bad_block
+  expect decompressed(file_of(settings, [b, a, end])) fails :bad_block
+}
+
+test "a reset of a machine that isn't full is refused" {
+  block = Block {
+    is_reset: true,
+    size: 1,
+    checksum: format.next_checksum(0, true, "a"),
+    payload: ['a'],
+  }
+
+  expect decompressed(file_of(tiny(0, 4), [block])) == "a".bytes
+  expect decompressed(file_of(tiny(1, 4), [block])) fails :bad_block
+}
