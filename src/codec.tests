@@ -1,4 +1,5 @@
 import ./helpers { Source, noise, shifting, tiny }
+import ./plain
 
 fn compressed(settings: Settings, original: [u8]) -> List<u8> {
   var source = Source { bytes: original }, output = List<u8>()
@@ -24,6 +25,40 @@ fn file_of(settings: Settings, all: [Block]) -> List<u8> {
 
 test "any bytes come back" (original: List<u8>, spare_states: u8, window: format.Window) {
   expect decompressed(compressed(tiny(spare_states, window), original)) == original
+}
+
+fn expect_plain_result(options: plain.Options, original: [u8]) {
+  thresholds = machine.Thresholds { route: options.route, others: options.others }
+  settings = Settings { capacity: options.states, thresholds, window: options.window }
+  file = compressed(settings, original)
+  expect file == plain.compress(options, original)
+  expect decompressed(file) == original
+}
+
+type Small = Int where 1 <= it <= 4
+
+// Repeats are what make a machine clone, fill and then be surprised.
+data Run { phrase: [u8; 3], repeats: u8 }
+
+test "the file is the plain version's" (
+  runs: [Run; 4],
+  spare_states: u8,
+  route: Small,
+  others: Small,
+  sixteens: Small,
+) {
+  original = runs.flat_map(run => List.filled_by(run.repeats, index => run.phrase[index % 3]))
+  expect_plain_result(
+    plain.Options { states: 65_280 + Int(spare_states), route, others, window: 16 * sixteens },
+    original,
+  )
+}
+
+test "the file is the plain version's, on a longer input" {
+  (states, route, others, window) =
+    each((65_300, 1, 1, 64), (66_000, 2, 4, 1500), (99_000, 32, 32, 5000))
+  original = concat([shifting(12), noise(3000), noise(3000).map(byte => byte % 3), shifting(4)])
+  expect_plain_result(plain.Options { states, route, others, window }, original)
 }
 
 test "sizes at a window's edge come back" {
