@@ -4,7 +4,7 @@
 // `read(n)` returns the next n bytes, or fewer if the input ends first.
 import ./coder { Decoder, Encoder }
 import ./format { Block, Damaged, Settings }
-import ./machine { Machine }
+import ./machine { Bit, Chance, Machine, scouted_size }
 import ./watch { Watch }
 
 pub fn compress<E>(
@@ -70,7 +70,7 @@ fn restore(edit machine: Machine, block: Block) -> List<u8> fails Damaged {
   }
 
   if block.is_stored() {
-    learn(edit machine, block.payload)
+    learn(edit machine, block.payload, (_, _) => {})
     return block.payload
   }
 
@@ -80,18 +80,24 @@ fn restore(edit machine: Machine, block: Block) -> List<u8> fails Damaged {
   original
 }
 
-// The three loops below have to take the same steps. Each byte goes highest bit first.
+// Steps through known bytes, highest bit first, and passes on each bit with the chance of a 0
+// there.
+inline fn learn(edit machine: Machine, original: [u8], visit: fn(Bit, Chance)) {
+  for piece in original.chunks(scouted_size) {
+    if piece.size == scouted_size { machine.prefetch_path(piece) }
+    for byte in piece {
+      for shift in reverse 0..8 {
+        bit = (byte >> shift) & 1
+        visit(bit, machine.predict())
+        machine.step(bit)
+      }
+    }
+  }
+}
 
 fn encode(edit machine: Machine, original: [u8]) -> List<u8> {
   var encoder = Encoder.new()
-  for byte in original {
-    for shift in reverse 0..8 {
-      bit = (byte >> shift) & 1
-      encoder.encode(bit, machine.predict())
-      machine.step(bit)
-    }
-  }
-
+  learn(edit machine, original, (bit, chance) => encoder.encode(bit, chance))
   encoder.finish()
 }
 
@@ -101,6 +107,7 @@ fn decode(edit machine: Machine, coded: [u8], edit original: [u8]) -> Bool fails
   for edit byte in original {
     var bits = u8(0)
     for _ in 0..8 {
+      machine.prefetch_exits()
       decoder.decode(machine.predict(), bit => {
         machine.step(bit)
         bits = (bits <<% 1) | bit
@@ -111,13 +118,4 @@ fn decode(edit machine: Machine, coded: [u8], edit original: [u8]) -> Bool fails
   }
 
   decoder.is_at_end()
-}
-
-fn learn(edit machine: Machine, original: [u8]) {
-  for byte in original {
-    for shift in reverse 0..8 {
-      _ = machine.predict()  // This is for its prefetching.
-      machine.step((byte >> shift) & 1)
-    }
-  }
 }

@@ -124,14 +124,7 @@ pub fn Machine.reset(edit self) {
 }
 
 // Returns the chance that the next bit is 0.
-pub inline fn Machine.predict(self) -> Chance {
-  state = @states[@current]
-
-  // Most of the time goes in waiting for the next state to come from memory.
-  @states.prefetch(state.next[0])
-  @states.prefetch(state.next[1])
-  state.chance_of_zero()
-}
+pub inline fn Machine.predict(self) -> Chance { @states[@current].chance_of_zero() }
 
 // Counts a bit and follows its route, which first gets a clone of its target if one is due.
 pub inline fn Machine.step(edit self, bit: Bit) {
@@ -195,4 +188,42 @@ inline fn Machine.clone_target(edit self, bit: Bit) {
   @states[@size] = clone
   @states[@current].next[bit] = u32(@size)
   @size += 1
+}
+
+// Most of the time goes in waiting for states to come from memory, since each one holds the address
+// of the next. The rest of this file loads them early, and changes no result.
+
+// This is for when the next bit isn't known yet.
+pub inline fn Machine.prefetch_exits(self) {
+  state = @states[@current]
+  @states.prefetch(state.next[0])
+  @states.prefetch(state.next[1])
+}
+
+const scout_count = 16
+const scout_bytes = 64
+pub const scouted_size = scout_count * scout_bytes
+
+// This is for bytes that are about to be stepped through. Scouts walk separate stretches of them
+// side by side, so that their waits overlap. Each starts in the wrong state, but a state depends
+// mostly on the last few bytes, so it soon joins the path that the machine will take.
+pub fn Machine.prefetch_path(self, ahead: [u8]) {
+  require ahead.size == scouted_size
+
+  var scouts = [u32(0); scout_count]
+  for offset in 0..scout_bytes {
+    invariant every state in scouts { state < @size }
+
+    for shift in reverse 0..8 {
+      invariant every state in scouts { state < @size }
+
+      for scout in 0..scout_count {
+        invariant every state in scouts { state < @size }
+
+        bit = (ahead[scout * scout_bytes + offset] >> shift) & 1
+        scouts[scout] = @states[scouts[scout]].next[bit]
+        @states.prefetch(scouts[scout])
+      }
+    }
+  }
 }
