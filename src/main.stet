@@ -5,12 +5,15 @@ import system
 import ./codec
 import ./format { Damaged, Settings, Window }
 import ./machine { Capacity, Threshold, Thresholds }
+import ./report
 
 // Compresses any kind of file with a state machine that grows by cloning its busy states.
 // An INPUT or OUTPUT of - is standard input or output.
 type Command =
   | compress(input: cli.FileOrDash, output: cli.FileOrDash, Tuning)  // compress a file
   | decompress(input: cli.FileOrDash, output: cli.FileOrDash)        // restore the original
+  // show how compressing a file goes, and save nothing
+  | report(input: cli.FileOrDash, Tuning, Rows)
 
 Command is cli.Cli
 
@@ -22,6 +25,14 @@ data Tuning {
 }
 
 Tuning is cli.Cli
+
+data Rows {
+  every: RowSize?,  // print a row for every N bytes, rounded up to whole windows
+}
+
+type RowSize = Int where it >= 1
+
+Rows is cli.Cli
 
 fn Tuning.settings(self) -> Settings {
   thresholds = Thresholds { route: @route, others: @others }
@@ -62,6 +73,19 @@ fn run(command: Command) {
       io.save_or_print(output.path(), write => {
         codec.decompress(size => read_up_to(edit reader, size), write)
       })
+    }
+    :report(input, tuning, rows) => {
+      var reader = io.reader_or_stdin(input.path())
+
+      // A pipe's size isn't known, so it gets a row for each window.
+      row_size =
+        rows.every else reader.size().map(size => report.usual_row_size(size)) else tuning.window
+      report.trace(
+        tuning.settings(),
+        row_size,
+        size => read_up_to(edit reader, size),
+        line => io.write_stdout("{line}\n"),
+      )
     }
   }
 }

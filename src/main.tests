@@ -80,3 +80,15 @@ test "two runs with one output act as if one ran after the other" with scenarios
     check_concurrent("compress in kept --states 65280", "compress in kept --states 65281")
   })
 }
+
+test "a report has rows by the file's size, by --every, or for each window of a pipe"
+    with scenarios {
+  with_tool(() => {
+    options = "--states 70000 --window 2"
+    expect run_command("report in {options}").stdout.lines().size == 2 + 26
+    expect run_command("report in {options} --every 102").stdout.lines().size == 2 + 2
+    expect run_command("report - {options}", input: verse).stdout.lines().size == 2 + 102
+    expect run_command("report in --every 0").exit_code == 2
+    expect run_command("report x") == refusal(2, "\"x\": no such file or folder")
+  })
+}

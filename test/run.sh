@@ -34,6 +34,10 @@ seq 1000000 > numbers
 cat noise numbers binary zeros noise binary > mixed
 round_trip mixed
 round_trip mixed --states 70000 --window 1000
+"$PROGRAM" report mixed --states 70000 --window 1000 | tail -n 1 | tr -d , > summary
+grep -q "in $(size mixed.dmc) bytes out .* [0-9]\{2,\} resets" summary ||
+  fail "expected the file's size and ten resets or more: $(cat summary)"
+
 round_trip binary --states 268435456 --window 65535 --route 1 --others 1
 round_trip binary --states 65280 --window 1 --route 32 --others 32
 
