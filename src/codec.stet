@@ -23,6 +23,7 @@ pub fn each_block<E>(
   visit: fn(Block, Machine) fails E,
 ) {
   claim before Machine.reset(_) { last Watch.calls_for_reset returned true }
+  claim before Machine.reset(target) { target.is_full() }
 
   var machine = Machine.new(settings.capacity, settings.thresholds)
   var watch = Watch.new(settings.window), is_reset_due = false, checksum = u32(0)
