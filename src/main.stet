@@ -1,7 +1,8 @@
 // The command line, and all the program's input and output.
 import cli
 import io
-import system
+import sockets
+import tasks
 import ./codec
 import ./format { Damaged, Settings, Window }
 import ./machine { Capacity, Threshold, Thresholds }
@@ -43,6 +44,7 @@ type OutputIsInput {}
 
 // Returns the next bytes, and fewer than `size` only if the input ends first.
 fn read_up_to(edit reader: io.Reader, size: Size) -> List<u8> {
+  _ = tasks.yield_now()  // This lets a signal cancel the work, which makes the next read fail.
   _ = reader.fill(size)
   bytes = copy reader.buffered().first_items(size)
   reader.skip(bytes.size)
@@ -84,21 +86,31 @@ fn run(command: Command) {
         tuning.settings(),
         row_size,
         size => read_up_to(edit reader, size),
-        line => io.write_stdout("{line}\n"),
+        line => Console.print(line),
       )
     }
   }
 }
 
-fn main() -> u8 {
-  command = cli.read<Command>("dmc") catch e { return cli.report(e) }
+fn run_and_explain(command: Command) -> u8 {
   run(command) catch e {
     return match e {
       Damaged(damage) => io.report(1, "dmc: {damage.message}")
       OutputIsInput(_) => io.report(2, "dmc: the output is the same file as the input")
+      io.Error(error) if tasks.is_canceled() or error.reason is :closed => 2  // A signal follows.
       io.Error(error) => io.report(2, "dmc: {error}")
     }
   }
 
   0
+}
+
+fn main() -> u8 {
+  command = cli.read<Command>("dmc") catch e { return cli.report(e) }
+
+  // Signals are caught so that an unfinished output's temporary file is removed.
+  (exit_code, received) =
+    sockets.until_signal([:int, :term, :hup], 5s, () => run_and_explain(command))
+  if received is some(signal) { Signals.exit_with_signal(signal) }
+  exit_code
 }

@@ -46,3 +46,12 @@ cat numbers | "$PROGRAM" compress - - | "$PROGRAM" decompress - - | cmp - number
 code=0
 head -c 5000 binary.dmc | "$PROGRAM" decompress - lost 2> err || code=$?
 [ "$code" -eq 1 ] && [ ! -e lost ] || fail "a short file wasn't refused cleanly: $(cat err)"
+
+mkdir stopped
+code=0
+timeout --preserve-status 1 "$PROGRAM" compress /dev/zero stopped/endless || code=$?
+[ "$code" -eq 143 ] && [ -z "$(ls -A stopped)" ] || fail "a signal left $(ls -A stopped), with code $code"
+
+"$PROGRAM" report numbers --every 1 2> err | head -n 1 > /dev/null
+"$PROGRAM" compress noise - 2>> err | head -c 1 > /dev/null
+[ ! -s err ] || fail "a closed pipe wasn't quiet: $(cat err)"
