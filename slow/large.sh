@@ -1,0 +1,36 @@
+#!/bin/sh
+# Tries the largest sizes, which takes some minutes and about 7 GB of memory. PROGRAM is the path
+# of the built program.
+set -eu
+
+work=$(mktemp -d)
+trap 'rm -r "$work"' EXIT
+
+# Sends what the function `input` prints through both commands, and compares the result.
+round_trip() {
+  restored=$(input | "$PROGRAM" compress - - "$@" | "$PROGRAM" decompress - - | cksum)
+  [ "$restored" = "$(input | cksum)" ] || { echo "the input didn't come back"; exit 1; }
+}
+
+expect_in_report() {
+  word=$1
+  shift
+  input | "$PROGRAM" report - "$@" > "$work/report"
+  grep -q "$word" "$work/report" || { echo "expected '$word' in the report"; exit 1; }
+}
+
+head -c 160000000 /dev/urandom > "$work/noise"
+
+echo "resets of the default machine"
+input() { for _ in 1 2 3 4 5; do head -c 4000000 "$work/noise"; seq 3000000; done; }
+expect_in_report "reset after"
+round_trip
+
+echo "the largest machine, filled"
+input() { cat "$work/noise"; seq 1000000; }
+expect_in_report filled --states 268435456 --route 1 --others 1
+round_trip --states 268435456 --route 1 --others 1
+
+echo "more than 4 GiB"
+input() { head -c 4300000000 /dev/zero; }
+round_trip
