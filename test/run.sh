@@ -21,9 +21,9 @@ cp "$PROGRAM" binary
 round_trip binary
 [ "$(size binary.dmc)" -lt $(($(size binary) * 2 / 3)) ] || fail "machine code hardly shrank"
 
-head -c 20000000 /dev/zero > zeros
+head -c 4000000 /dev/zero > zeros
 round_trip zeros
-[ "$(size zeros.dmc)" -lt 20000 ] || fail "zeros should shrink a thousandfold"
+[ "$(size zeros.dmc)" -lt 4000 ] || fail "zeros should shrink a thousandfold"
 
 # Noise grows by just the header, and nine bytes for each of its 65 blocks.
 head -c 2097152 /dev/urandom > noise
