@@ -215,11 +215,7 @@ pub fn Machine.prefetch_path(self, ahead: [u8]) {
     invariant every state in scouts { state < @size }
 
     for shift in reverse 0..8 {
-      invariant every state in scouts { state < @size }
-
       for scout in 0..scout_count {
-        invariant every state in scouts { state < @size }
-
         bit = (ahead[scout * scout_bytes + offset] >> shift) & 1
         scouts[scout] = @states[scouts[scout]].next[bit]
         @states.prefetch(scouts[scout])
