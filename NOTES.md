@@ -17,3 +17,18 @@
 5. The machine is reset only when it's full and recent compression has worsened.
 6. A damaged file is refused, and a failed run never spoils a file that I already had.
 7. The report tells me what compressing really does, down to the byte.
+
+## Other rules that a user would notice
+- The starting machine knows only that bytes have eight bits, and remembers the previous byte.
+- A state's counts are halved when one passes 64 visits, so old evidence fades. That's separate from
+  cloning, and is why a threshold can't be over 32.
+- A window that coding wouldn't shrink is stored, and counts as 8 bits per byte. So a file grows by
+  at most 25 bytes, plus 9 for each whole window.
+- An existing OUTPUT is replaced without asking, unless it's the INPUT, which is refused. The INPUT
+  is never removed, and its permissions and times aren't copied.
+- When damage is found while writing to a pipe, some of the good windows before it may have been
+  written already.
+- Two compressed files that are joined together are refused.
+- A report's rows leave out the headers, and its last line includes them. Without `--every`, a file
+  gets about 32 rows, and a pipe gets one for each window. A row is never finer than a window, and
+  ends early where the machine fills or is reset.
