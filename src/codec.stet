@@ -2,6 +2,7 @@
 // window to the next, and the arithmetic coder starts afresh.
 //
 // `read(n)` returns the next n bytes, or fewer if the input ends first.
+import hint
 import ./coder { Decoder, Encoder }
 import ./format { Block, Damaged, Settings }
 import ./machine { Bit, Chance, Machine, scouted_size }
@@ -104,12 +105,13 @@ fn encode(edit machine: Machine, original: [u8]) -> List<u8> {
 
 // Returns whether the bytes took up exactly the coded input.
 fn decode(edit machine: Machine, coded: [u8], edit original: [u8]) -> Bool fails coder.Exhausted {
+  hint.no_inline()
   var decoder = Decoder.new(coded)
   for edit byte in original {
     var bits = u8(0)
     for _ in 0..8 {
-      machine.prefetch_exits()
       decoder.decode(machine.predict(), bit => {
+        machine.prefetch_beyond(bit)
         machine.step(bit)
         bits = (bits <<% 1) | bit
       })

@@ -4,6 +4,7 @@
 // lies: a 0 keeps the lower part, in proportion to its chance, and a 1 keeps the rest. Only 56 bits
 // of the interval are held. Once it's narrower than 24 bits, 32 are shifted out at a time, so that
 // the branch is seldom taken. The number that's written is the last interval's lower end.
+import hint
 import ./machine { Bit, Chance, chance_bits }
 
 const held_bytes = 7
@@ -31,6 +32,7 @@ pub inline fn Encoder.encode(edit self, bit: Bit, chance_of_zero: Chance) {
   if range >= min_range {
     @range = range
   } else {
+    hint.cold_path()
     @shift_out()
     @range = range << 32
   }
@@ -91,6 +93,7 @@ inline fn Decoder.narrow(edit self, offset: Int, range: Int) fails Exhausted {
   if range >= min_range {
     (@offset, @range) = (offset, range)
   } else {
+    hint.cold_path()
     word = @input.be32(@position) else fail Exhausted {}
     @position += 4
     (@offset, @range) = ((offset << 32) + Int(word), range << 32)

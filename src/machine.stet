@@ -6,6 +6,8 @@
 
 must not panic
 
+import hint
+
 // The starting machine has a tree of 255 states for the bits of a byte, for each previous byte.
 const tree_size = 255
 pub const starting_states = 256 * tree_size
@@ -32,48 +34,59 @@ pub data Thresholds {
   others: Threshold,  // visits to its target by other routes
 }
 
-type Count = u16 where it <= max_count
+// A state's count of zeros, plus its count of ones times `ones_place`. As one word, they're loaded,
+// split and stored together.
+type Counts = u32 where it % ones_place <= max_count and it / ones_place <= max_count
 
-// Both arrays are indexed by a bit. A state takes 12 bytes, as padding it to 16 was slower.
-type State { next: [u32; 2], counts: [Count; 2] }
+const ones_place = 1 << 16
 
-fn State.total(self) -> u32 { u32(@counts[0]) + u32(@counts[1]) }
+// `next` is indexed by a bit. A state takes 12 bytes, as padding it to 16 was slower.
+type State { next: [u32; 2], counts: Counts }
+
+inline fn State.count(self, bit: Bit) -> u32 { (@counts >> (16 * bit)) % ones_place }
+
+inline fn State.total(self) -> u32 { @count(0) + @count(1) }
 
 spec fn State.leads_below(self, size: Int) -> Bool { @next[0] < size and @next[1] < size }
 
-fn State.chance_of_zero(self) -> Chance {
-  ((u32(@counts[0]) + smoothing) << chance_bits) / (@total() + 2 * smoothing)
+inline fn State.chance_of_zero(self) -> Chance {
+  ((@count(0) + smoothing) << chance_bits) / (@total() + 2 * smoothing)
 }
 
-// Returns the counts after one more sighting of `bit`. Halving lets old evidence fade.
-fn counted(counts: [Count; 2], bit: Bit) -> [Count; 2] {
-  claim if counts[bit] + visit <= max_count {
-    result[bit] == counts[bit] + visit and result[1 - bit] == counts[1 - bit]
+spec fn State.is_one_visit_after(self, before: State, bit: Bit) -> Bool {
+  if before.count(bit) + visit <= max_count {
+    @count(bit) == before.count(bit) + visit and @count(1 - bit) == before.count(1 - bit)
   } else {
-    result[bit] == (counts[bit] + visit) / 2 and result[1 - bit] == counts[1 - bit] / 2
+    @count(bit) == (before.count(bit) + visit) / 2 and @count(1 - bit) == before.count(1 - bit) / 2
   }
+}
 
-  var raised: [u16; 2] = [counts[0], counts[1]]
-  raised[bit] += visit
-  if raised[bit] > max_count { [raised[0] / 2, raised[1] / 2] } else { [raised[0], raised[1]] }
+// Halving lets old evidence fade.
+inline fn State.count_visit(edit self, bit: Bit) {
+  raised = @counts + (u32(visit) << (16 * bit))
+  if @count(bit) <= max_count - visit {
+    @counts = raised
+  } else {
+    hint.cold_path()
+    @counts = raised % ones_place / 2 + raised / ones_place / 2 * ones_place
+  }
 }
 
 // Moves the share `route_count / total` of the original's counts to a new state with the same
 // exits.
-fn split(edit original: State, route_count: Count) -> State {
-  require 0 < u32(route_count) <= original.total()
+inline fn split(edit original: State, route_count: u32) -> State {
+  require 0 < route_count <= original.total()
 
-  claim every bit in 0..2 {
-    original.counts[bit] + result.counts[bit] == old original.counts[bit]
-  }
-
-  claim result.next == old original.next and original.next == old original.next
+  tested claim original.count(0) + result.count(0) == old original.count(0)
+  tested claim original.count(1) + result.count(1) == old original.count(1)
+  tested claim result.next == old original.next and original.next == old original.next
 
   total = original.total()
-  zeros = u16(u32(original.counts[0]) * u32(route_count) / total)
-  ones = u16(u32(original.counts[1]) * u32(route_count) / total)
-  original.counts = [original.counts[0] - zeros, original.counts[1] - ones]
-  State { next: original.next, counts: [zeros, ones] }
+  zeros = original.count(0) * route_count / total
+  ones = original.count(1) * route_count / total
+  share = zeros + ones * ones_place
+  original.counts -= share
+  State { next: original.next, counts: share }
 }
 
 // In each tree, the state for the bits seen so far is at the number "1, then those bits", less one.
@@ -90,7 +103,7 @@ fn starting_state(index: Int) -> State {
     [u32((path - 256) * tree_size), u32((path - 255) * tree_size)]
   }
 
-  State { next, counts: [starting_count, starting_count] }
+  State { next, counts: starting_count * (1 + ones_place) }
 }
 
 pub type Machine {
@@ -106,7 +119,7 @@ pub type Machine {
 pub fn Machine.new(capacity: Capacity, thresholds: Thresholds) -> Machine {
   claim result.states.size == capacity and result.thresholds == thresholds
 
-  var states = List.filled(capacity, State { next: [0, 0], counts: [0, 0] })
+  var states = List.filled(capacity, State { next: [0, 0], counts: 0 })
   for index in 0..starting_states { states[index] = starting_state(index) }
   Machine { states, size: starting_states, current: 0, thresholds }
 }
@@ -132,46 +145,48 @@ pub inline fn Machine.step(edit self, bit: Bit) {
   claim @states.size == old @states.size
 
   // A state is cloned exactly when there's room, and both thresholds are met.
-  claim @size == old @size + Int(old @size < @states.size and (old self).meets_thresholds(bit))
+  tested claim @size == old @size + Int(old @size < @states.size and old @meets_thresholds(bit))
 
   // Full or not, the bit is counted, unless its state is also the one that was split.
-  claim if old @target(bit) != old @current {
-    @states[old @current].counts == counted(old @states[@current].counts, bit)
+  tested claim if old @target(bit) != old @current {
+    @states[old @current].is_one_visit_after(old @states[@current], bit)
   }
 
-  if @is_clone_due(bit) { @clone_target(bit) }
-  edit state = @states[@current]
-  state.counts = counted(state.counts, bit)
-  @current = state.next[bit]
+  var target = @states[@current].next[bit]
+  if not @is_full() and @is_busy_route(bit) {
+    hint.cold_path()
+    target = u32(@size)
+    @clone_target(bit)
+  }
+
+  @states[@current].count_visit(bit)
+  @current = target
 }
 
 spec fn Machine.target(self, bit: Bit) -> Int { @states[@current].next[bit] }
 
 spec fn Machine.meets_thresholds(self, bit: Bit) -> Bool {
-  uses = Int(@states[@current].counts[bit])
+  uses = Int(@states[@current].count(bit))
   target = @states[@target(bit)]
   uses / visit >= @thresholds.route
-    and (Int(target.counts[0]) + target.counts[1] - uses) / visit >= @thresholds.others
+    and (Int(target.count(0)) + target.count(1) - uses) / visit >= @thresholds.others
 }
 
-inline fn Machine.is_clone_due(self, bit: Bit) -> Bool {
-  state = @states[@current]
-  by_route = Int(state.counts[bit])
-  by_others = Int(@states[state.next[bit]].total()) - by_route
+inline fn Machine.is_busy_route(self, bit: Bit) -> Bool {
+  by_route = Int(@states[@current].count(bit))
+  by_others = Int(@states[@states[@current].next[bit]].total()) - by_route
 
-  // With `&` there's one branch to mispredict, and not three.
-  (by_route >= @thresholds.route * visit)
-    & (by_others >= @thresholds.others * visit)
-    & (not @is_full())
+  // One test of both signs leaves one branch to mispredict.
+  ((by_route - @thresholds.route * visit) | (by_others - @thresholds.others * visit)) >= 0
 }
 
 inline fn Machine.clone_target(edit self, bit: Bit) {
   proved require @size < @states.size and @meets_thresholds(bit)
 
   // The target and its clone add up to what the target had, and no other count changes.
-  claim every b in 0..2 {
-    @states[old @target(bit)].counts[b] + @states[old @size].counts[b]
-      == old @states[@target(bit)].counts[b]
+  claim every b: Bit {
+    @states[old @target(bit)].count(b) + @states[old @size].count(b)
+      == old @states[@target(bit)].count(b)
   }
 
   claim every index in 0..old @size {
@@ -183,7 +198,7 @@ inline fn Machine.clone_target(edit self, bit: Bit) {
   claim @states[old @size].next == old @states[@target(bit)].next
 
   target = @states[@current].next[bit]
-  route_count = @states[@current].counts[bit]
+  route_count = @states[@current].count(bit)
   clone = split(edit @states[target], route_count)
   @states[@size] = clone
   @states[@current].next[bit] = u32(@size)
@@ -193,11 +208,15 @@ inline fn Machine.clone_target(edit self, bit: Bit) {
 // Most of the time goes in waiting for states to come from memory, since each one holds the address
 // of the next. The rest of this file loads them early, and changes no result.
 
-// This is for when the next bit isn't known yet.
-pub inline fn Machine.prefetch_exits(self) {
-  state = @states[@current]
-  @states.prefetch(state.next[0])
-  @states.prefetch(state.next[1])
+const states_per_cache_line = 5
+
+// This is for when `bit` is known, and what follows it isn't. It loads both of the target's exits,
+// and the states that were cloned just after the target, since that's where it led then.
+pub inline fn Machine.prefetch_beyond(self, bit: Bit) {
+  target = Int(@states[@current].next[bit])
+  for line in 1..=4 { @states.prefetch(target + 1 + line * states_per_cache_line) }
+  @states.prefetch(@states[target].next[0])
+  @states.prefetch(@states[target].next[1])
 }
 
 const scout_count = 16

@@ -1,5 +1,13 @@
 const eager = Thresholds { route: 1, others: 1 }
 
+fn counts(zeros: Int, ones: Int) -> Counts { u32(zeros + 65_536 * ones) }
+
+fn counted(before: Counts, bit: Bit) -> Counts {
+  var state = State { next: [0, 0], counts: before }
+  state.count_visit(bit)
+  state.counts
+}
+
 fn Machine.feed(edit self, bytes: [u8]) {
   for byte in bytes {
     for shift in reverse 0..8 { @step((byte >> shift) & 1) }
@@ -14,17 +22,17 @@ test "a new machine has no opinion, and remembers just the previous byte" (first
 }
 
 test "a clone takes its route's share, worked by hand" {
-  var original = State { next: [7, 9], counts: [1000, 501] }
-  expect split(edit original, 500) == State { next: [7, 9], counts: [333, 166] }
-  expect original == State { next: [7, 9], counts: [667, 335] }
+  var original = State { next: [7, 9], counts: counts(1000, 501) }
+  expect split(edit original, 500) == State { next: [7, 9], counts: counts(333, 166) }
+  expect original == State { next: [7, 9], counts: counts(667, 335) }
 }
 
 test "a state is cloned at both thresholds, and not just below either" {
   route_shortfall = each(0, 1)
   others_shortfall = each(0, 1)
   var machine = Machine.new(starting_states + 1, Thresholds { route: 2, others: 4 })
-  machine.states[0].counts[1] = u16(512 - route_shortfall)
-  machine.states[2].counts = [u16(512 - route_shortfall), u16(1024 - others_shortfall)]
+  machine.states[0].counts = counts(100, 512 - route_shortfall)
+  machine.states[2].counts = counts(512 - route_shortfall, 1024 - others_shortfall)
   machine.step(1)
   is_due = route_shortfall == 0 and others_shortfall == 0
   expect machine.size == starting_states + Int(is_due)
@@ -32,10 +40,10 @@ test "a state is cloned at both thresholds, and not just below either" {
 }
 
 test "counts are halved only past the limit, and no bit becomes impossible" {
-  expect counted([max_count - 256, 9], 0) == [max_count, 9]
-  expect counted([9, max_count - 254], 1) == [4, 8193]
-  expect State { next: [0, 0], counts: [0, max_count] }.chance_of_zero() == 11
-  expect State { next: [0, 0], counts: [max_count, 0] }.chance_of_zero() == 65524
+  expect counted(counts(max_count - 256, 9), 0) == counts(max_count, 9)
+  expect counted(counts(9, max_count - 254), 1) == counts(4, 8193)
+  expect State { next: [0, 0], counts: counts(0, max_count) }.chance_of_zero() == 11
+  expect State { next: [0, 0], counts: counts(max_count, 0) }.chance_of_zero() == 65524
 }
 
 // In "xa0" and "ya1", the last byte can only be told from the byte before the previous one.
