@@ -5,7 +5,8 @@
 import hint
 import ./coder { Decoder, Encoder }
 import ./format { Block, Damaged, Settings }
-import ./machine { Bit, Chance, Machine, scouted_size }
+import ./machine { Machine }
+import ./scouts { Scouts }
 import ./watch { Watch }
 
 pub fn compress<E>(
@@ -26,7 +27,7 @@ pub fn each_block<E>(
   claim before Machine.reset(_) { last Watch.calls_for_reset returned true }
   claim before Machine.reset(target) { target.is_full() }
 
-  var machine = Machine.new(settings.capacity, settings.thresholds)
+  var machine = Machine.new(settings.capacity, settings.thresholds), scouts = Scouts.new()
   var watch = Watch.new(settings.window), is_reset_due = false, checksum = u32(0)
   loop {
     original = read(settings.window)
@@ -35,7 +36,7 @@ pub fn each_block<E>(
     checksum = format.next_checksum(checksum, is_reset, original)
 
     // A window that coding doesn't shrink is stored, but the machine has still learned from it.
-    coded = encode(edit machine, original)
+    coded = encode(edit machine, edit scouts, original)
     size = u16(original.size)
     payload = if coded.size < size { coded } else { original }
     block = Block { is_reset, size, checksum, payload }
@@ -49,10 +50,11 @@ pub fn each_block<E>(
 pub fn decompress<E>(read: fn(Size) -> List<u8> fails E, write: fn([u8]) fails E)
     fails E | Damaged {
   settings = format.read_header(read)
-  var machine = Machine.new(settings.capacity, settings.thresholds), checksum = u32(0)
+  var machine = Machine.new(settings.capacity, settings.thresholds), scouts = Scouts.new()
+  var checksum = u32(0)
   loop {
     block = format.read_block(settings.window, read)
-    original = restore(edit machine, block)
+    original = restore(edit machine, edit scouts, block)
     checksum = format.next_checksum(checksum, block.is_reset, original)
     if checksum != block.checksum { fail Damaged.bad_block }
     write(original)
@@ -62,7 +64,7 @@ pub fn decompress<E>(read: fn(Size) -> List<u8> fails E, write: fn([u8]) fails E
   if not read(1).is_empty() { fail Damaged.trailing_bytes }
 }
 
-fn restore(edit machine: Machine, block: Block) -> List<u8> fails Damaged {
+fn restore(edit machine: Machine, edit scouts: Scouts, block: Block) -> List<u8> fails Damaged {
   claim never panics
   claim if succeeds { result.size == block.size }
 
@@ -72,7 +74,7 @@ fn restore(edit machine: Machine, block: Block) -> List<u8> fails Damaged {
   }
 
   if block.is_stored() {
-    learn(edit machine, block.payload, (_, _) => {})
+    learn(edit machine, edit scouts, block.payload)
     return block.payload
   }
 
@@ -82,24 +84,13 @@ fn restore(edit machine: Machine, block: Block) -> List<u8> fails Damaged {
   original
 }
 
-// Steps through known bytes, highest bit first, and passes on each bit with the chance of a 0
-// there.
-inline fn learn(edit machine: Machine, original: [u8], visit: fn(Bit, Chance)) {
-  for piece in original.chunks(scouted_size) {
-    if piece.size == scouted_size { machine.prefetch_path(piece) }
-    for byte in piece {
-      for shift in reverse 0..8 {
-        bit = (byte >> shift) & 1
-        visit(bit, machine.predict())
-        machine.step(bit)
-      }
-    }
-  }
+simd fn learn(edit machine: Machine, edit scouts: Scouts, original: [u8]) {
+  scouts.guide(edit machine, original, (_, _) => {})
 }
 
-fn encode(edit machine: Machine, original: [u8]) -> List<u8> {
+simd fn encode(edit machine: Machine, edit scouts: Scouts, original: [u8]) -> List<u8> {
   var encoder = Encoder.new()
-  learn(edit machine, original, (bit, chance) => encoder.encode(bit, chance))
+  scouts.guide(edit machine, original, (bit, chance) => encoder.encode(bit, chance))
   encoder.finish()
 }
 

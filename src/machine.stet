@@ -45,7 +45,12 @@ type State { next: [u32; 2], counts: Counts }
 
 inline fn State.count(self, bit: Bit) -> u32 { (@counts >> (16 * bit)) % ones_place }
 
-inline fn State.total(self) -> u32 { @count(0) + @count(1) }
+// The product's upper half is the sum of the two counts.
+inline fn State.total(self) -> u32 {
+  claim result == @count(0) + @count(1)
+
+  (@counts *% (1 + ones_place)) / ones_place
+}
 
 spec fn State.leads_below(self, size: Int) -> Bool { @next[0] < size and @next[1] < size }
 
@@ -68,7 +73,7 @@ inline fn State.count_visit(edit self, bit: Bit) {
     @counts = raised
   } else {
     hint.cold_path()
-    @counts = raised % ones_place / 2 + raised / ones_place / 2 * ones_place
+    @counts = (raised >> 1) & 0x7fff_7fff  // The mask keeps the two counts apart.
   }
 }
 
@@ -219,26 +224,13 @@ pub inline fn Machine.prefetch_beyond(self, bit: Bit) {
   @states.prefetch(@states[target].next[1])
 }
 
-const scout_count = 16
-const scout_bytes = 64
-pub const scouted_size = scout_count * scout_bytes
+pub inline fn Machine.prefetch(self, state: Int) { @states.prefetch(state) }
 
-// This is for bytes that are about to be stepped through. Scouts walk separate stretches of them
-// side by side, so that their waits overlap. Each starts in the wrong state, but a state depends
-// mostly on the last few bytes, so it soon joins the path that the machine will take.
-pub fn Machine.prefetch_path(self, ahead: [u8]) {
-  require ahead.size == scouted_size
-
-  var scouts = [u32(0); scout_count]
-  for offset in 0..scout_bytes {
-    invariant every state in scouts { state < @size }
-
-    for shift in reverse 0..8 {
-      for scout in 0..scout_count {
-        bit = (ahead[scout * scout_bytes + offset] >> shift) & 1
-        scouts[scout] = @states[scouts[scout]].next[bit]
-        @states.prefetch(scouts[scout])
-      }
-    }
-  }
+// Returns where a bit leads from a state, and counts nothing. The state is only a guess, so it may
+// be any number.
+pub inline fn Machine.exit(self, state: u32, bit: Bit) -> u32 {
+  if state < @states.size { @states[state].next[bit] } else { 0 }
 }
+
+// Returns the state that a new machine is in after a byte.
+pub fn first_state_after(byte: u8) -> u32 { u32(byte) * tree_size }
