@@ -3,7 +3,7 @@
 //
 // `read(n)` returns the next n bytes, or fewer if the input ends first.
 import hint
-import ./coder { Decoder, Encoder }
+import ./coder { Decoder, Encoder, ZerosEncoder }
 import ./format { Block, Damaged, Settings }
 import ./machine { Machine }
 import ./scouts { Scouts }
@@ -79,7 +79,14 @@ fn restore(edit machine: Machine, edit scouts: Scouts, block: Block) -> List<u8>
   }
 
   var original = List.filled(block.size, u8(0))
-  is_exact = decode(edit machine, block.payload, edit original) catch _ { false }
+
+  // The number 0 is in the lower part of every interval, so it can only stand for zeros.
+  is_exact = if is_zeros(block.payload) {
+    encode_zeros(edit machine, block.size) == block.payload
+  } else {
+    decode(edit machine, block.payload, edit original) catch _ { false }
+  }
+
   if not is_exact { fail Damaged.bad_block }
   original
 }
@@ -89,8 +96,19 @@ simd fn learn(edit machine: Machine, edit scouts: Scouts, original: [u8]) {
 }
 
 simd fn encode(edit machine: Machine, edit scouts: Scouts, original: [u8]) -> List<u8> {
+  if is_zeros(original) { return encode_zeros(edit machine, original.size) }
   var encoder = Encoder.new()
   scouts.guide(edit machine, original, (bit, chance) => encoder.encode(bit, chance))
+  encoder.finish()
+}
+
+fn is_zeros(bytes: [u8]) -> Bool { bytes.all(byte => byte == 0) }
+
+// Zeros go round a few states that stay in the cache, so they need no scouts.
+fn encode_zeros(edit machine: Machine, size: Size) -> List<u8> {
+  hint.no_inline()
+  var encoder = ZerosEncoder.new()
+  machine.step_zeros(8 * Int(size), chance => encoder.encode(chance))
   encoder.finish()
 }
 

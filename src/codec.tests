@@ -61,6 +61,21 @@ test "the file is the plain version's, on a longer input" {
   expect_plain_result(plain.Options { states, route, others, window }, original)
 }
 
+test "the file is the plain version's, with windows of zeros among others" {
+  zeros = List.filled(700, u8(0))
+  original = concat([zeros, noise(900).map(byte => byte % 2), zeros, [1], zeros])
+  (states, window) = each((65_290, 100), (70_000, 100), (70_000, 7), (70_000, 8))
+  expect_plain_result(plain.Options { states, route: 1, others: 1, window }, original)
+}
+
+test "coded zeros that are too few or too many are refused" {
+  settings = tiny(9, 200)
+  [block] = blocks(settings, List.filled(100, u8(0))) else panic("there's one window")
+  size = block.payload.size
+  payload = List.filled(each(0, size - 4, size - 1, size + 1, size + 4), u8(0))
+  expect decompressed(file_of(settings, [Block { ..block, payload }])) fails :bad_block
+}
+
 test "sizes at a window's edge come back" {
   original = shifting(1)[..each(0, 1, 63, 64, 65, 128)]
   expect decompressed(compressed(tiny(100, 64), original)) == original

@@ -60,6 +60,25 @@ fn add_carry(edit number: [u8]) {
   panic("the interval never leaves the one that it started as")
 }
 
+// An encoder for bits that are all 0. The interval's lower end stays at 0, so all that there is to
+// find out is how many words are shifted out.
+pub type ZerosEncoder { words: Int, range: Range }
+
+pub fn ZerosEncoder.new() -> ZerosEncoder { ZerosEncoder { words: 0, range: full_range } }
+
+pub inline fn ZerosEncoder.encode(edit self, chance_of_zero: Chance) {
+  range = zero_part(@range, chance_of_zero)
+  if range >= min_range {
+    @range = range
+  } else {
+    hint.cold_path()
+    @words += 1
+    @range = range << 32
+  }
+}
+
+pub fn ZerosEncoder.finish(self) -> List<u8> { List.filled(held_bytes + 4 * @words, u8(0)) }
+
 // `offset` is how far the number is above the interval's lower end.
 pub type Decoder { input: [u8], position: Size, offset: Int, range: Range }
   claim 0 <= @offset < @range

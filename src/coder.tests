@@ -26,6 +26,12 @@ test "the coded number, worked by hand" {
 
 test "decoding undoes encoding" (events: List<Event>) { expect_round_trip(events) }
 
+test "the encoder for zeros writes what the general one does" (chances: List<Chance>) {
+  var encoder = ZerosEncoder.new()
+  for chance in chances { encoder.encode(chance) }
+  expect encoder.finish() == encode_all(chances.map(chance => Event { bit: 0, chance }))
+}
+
 test "long runs of the likeliest and the least likely bits" {
   event = Event { bit: each(0, 1), chance: each(1, 65535) }
   expect_round_trip(List.filled(3000, event))

@@ -210,6 +210,62 @@ inline fn Machine.clone_target(edit self, bit: Bit) {
   @size += 1
 }
 
+// Does what `count` calls of `step(0)` would, and passes on the prediction before each.
+pub inline fn Machine.step_zeros(edit self, count: Int, on_chance: fn(Chance)) {
+  var left = count
+  while left > 0 {
+    left -= @go_round(left, on_chance)
+    plain_steps = min(left, 64)
+    for _ in 0..plain_steps {
+      on_chance(@predict())
+      @step(0)
+    }
+
+    left -= plain_steps
+  }
+}
+
+// This is indexed by the count of zeros.
+const chances_with_no_ones: List<Chance> = List.filled_by(
+  max_count + 1,
+  zeros => State { next: [0, 0], counts: u32(zeros) }.chance_of_zero(),
+)
+
+// A long run of zeros settles into a ring of eight states, whose counts of ones fade to nothing. If
+// the machine is in such a ring, this takes up to `limit` zeros with the counts in registers, and
+// returns how many it took. It stops wherever a clone could be due.
+inline fn Machine.go_round(edit self, limit: Int, on_chance: fn(Chance)) -> Int {
+  var ring = [u32(0); 8], zeros: [Count; 8] = [0; 8], state = @current
+  for place in 0..8 {
+    ring[place] = state
+    zeros[place] = Count.of(@states[state].counts) else return 0
+    state = @states[state].next[0]
+  }
+
+  if state != @current { return 0 }
+  others = if @is_full() { max_count + 1 } else { @thresholds.others * visit }
+  taken = count_laps(edit zeros, limit / 8, others, on_chance)
+  for place in 0..8 { @states[ring[place]].counts = zeros[place] }
+  @current = ring[taken % 8]
+  taken
+}
+
+type Count = u32 where it <= max_count
+
+// Returns how many zeros it counted before a target had `others` more than the route to it.
+inline fn count_laps(edit zeros: [Count; 8], laps: Int, others: Int, on_chance: fn(Chance)) -> Int {
+  for lap in 0..laps {
+    for place in 0..8 {
+      if Int(zeros[(place + 1) % 8]) - Int(zeros[place]) >= others { return 8 * lap + place }
+      on_chance(chances_with_no_ones[zeros[place]])
+      raised = zeros[place] + visit
+      zeros[place] = if raised <= max_count { raised } else { raised / 2 }
+    }
+  }
+
+  8 * laps
+}
+
 // Most of the time goes in waiting for states to come from memory, since each one holds the address
 // of the next. The rest of this file loads them early, and changes no result.
 

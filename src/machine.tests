@@ -68,3 +68,35 @@ test "a full machine goes on learning, and a reset forgets it all" {
   expect machine.size == new.size and machine.current == new.current
   expect machine.states[..machine.size] == new.states[..new.size]
 }
+
+test "a run of zeros does what single steps do" {
+  (spare_states, others) = each((0, 1), (40, 1), (5000, 1), (5000, 4), (5000, 20), (5000, 32))
+  var stepped = Machine.new(starting_states + spare_states, Thresholds { route: 2, others })
+
+  // With these, the ring's states are halved at different times, and so clones fall due.
+  match each(0..3) {
+    0 => {}
+    1 => stepped.feed(List.filled_by(300, index => if index % 3 == 0 {
+      u8(index % 256)
+    } else {
+      0
+    }))
+    else => for depth in 0..8 {
+      stepped.states[2.pow(depth) - 1].counts = counts(9000 - 300 * depth, 0)
+    }
+  }
+
+  var fast = copy stepped
+  for count in [0, 5, 6000, 3003] {
+    var chances = List<Chance>(), expected = List<Chance>()
+    fast.step_zeros(count, chance => chances.push(chance))
+    for _ in 0..count {
+      expected.push(stepped.predict())
+      stepped.step(0)
+    }
+
+    expect chances == expected and fast == stepped
+  }
+
+  expect fast.go_round(80, _ => {}) == 80
+}
