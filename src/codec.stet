@@ -50,28 +50,54 @@ pub fn each_block<E>(
 pub fn decompress<E>(read: fn(Size) -> List<u8> fails E, write: fn([u8]) fails E)
     fails E | Damaged {
   settings = format.read_header(read)
-  var machine = Machine.new(settings.capacity, settings.thresholds), scouts = Scouts.new()
-  var checksum = u32(0)
+  var decompressor = Decompressor.new(settings, none)
   loop {
     block = format.read_block(settings.window, read)
-    original = restore(edit machine, edit scouts, block)
-    checksum = format.next_checksum(checksum, block.is_reset, original)
-    if checksum != block.checksum { fail Damaged.bad_block }
-    write(original)
+    write(decompressor.restore(block))
     if block.size < settings.window { break }
   }
 
   if not read(1).is_empty() { fail Damaged.trailing_bytes }
 }
 
-fn restore(edit machine: Machine, edit scouts: Scouts, block: Block) -> List<u8> fails Damaged {
+pub type Decompressor {
+  pub readonly machine: Machine,
+  pub readonly checksum: u32,
+  scouts: Scouts,
+  is_joining: Bool,
+}
+
+// A decompressor can join a file at a block that has a reset, given the checksum before that block.
+// It's then for the caller to check that the machine which was reset was full.
+pub fn Decompressor.new(settings: Settings, joins_after: u32?) -> Decompressor {
+  Decompressor {
+    machine: Machine.new(settings.capacity, settings.thresholds),
+    checksum: joins_after else 0,
+    scouts: Scouts.new(),
+    is_joining: joins_after is not none,
+  }
+}
+
+// Returns the next block's original bytes, if they pass its checksum.
+pub fn Decompressor.restore(edit self, block: Block) -> List<u8> fails Damaged {
   claim never panics
   claim if succeeds { result.size == block.size }
 
-  if block.is_reset {
-    if not machine.is_full() { fail Damaged.bad_block }
-    machine.reset()
+  if block.is_reset and not @is_joining {
+    if not @machine.is_full() { fail Damaged.bad_block }
+    @machine.reset()
   }
+
+  @is_joining = false
+  original = original_of(edit @machine, edit @scouts, block)
+  @checksum = format.next_checksum(@checksum, block.is_reset, original)
+  if @checksum != block.checksum { fail Damaged.bad_block }
+  original
+}
+
+fn original_of(edit machine: Machine, edit scouts: Scouts, block: Block) -> List<u8> fails Damaged {
+  claim never panics
+  claim if succeeds { result.size == block.size }
 
   if block.is_stored() {
     learn(edit machine, edit scouts, block.payload)

@@ -1,27 +1,5 @@
-import ./helpers { Source, noise, shifting, tiny }
+import ./helpers { Source, blocks, compressed, decompressed, file_of, noise, shifting, tiny }
 import ./plain
-
-fn compressed(settings: Settings, original: [u8]) -> List<u8> {
-  var source = Source { bytes: original }, output = List<u8>()
-  compress(settings, size => source.read(size), bytes => output.extend(bytes))
-  output
-}
-
-fn decompressed(file: [u8]) -> List<u8> {
-  var source = Source { bytes: file }, output = List<u8>()
-  decompress(size => source.read(size), bytes => output.extend(bytes))
-  output
-}
-
-fn blocks(settings: Settings, original: [u8]) -> List<Block> {
-  var source = Source { bytes: original }, all = List<Block>()
-  each_block(settings, size => source.read(size), (block, _) => all.push(block))
-  all
-}
-
-fn file_of(settings: Settings, all: [Block]) -> List<u8> {
-  settings.header() + all.flat_map(block => block.bytes())
-}
 
 test "any bytes come back" (original: List<u8>, spare_states: u8, window: format.Window) {
   expect decompressed(compressed(tiny(spare_states, window), original)) == original

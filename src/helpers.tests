@@ -1,5 +1,6 @@
 import random
-import ./format { Settings, Window }
+import ./codec
+import ./format { Block, Settings, Window }
 import ./machine { Thresholds, starting_states }
 
 // Stands in for a file that's being read.
@@ -9,6 +10,10 @@ pub fn Source.read(edit self, size: Size) -> List<u8> {
   piece = copy @bytes.first_items(size)
   @bytes = @bytes[piece.size..]
   piece
+}
+
+pub fn read_at(bytes: [u8], at: Size, size: Size) -> List<u8> {
+  copy bytes[min(at, bytes.size)..].first_items(size)
 }
 
 // Returns settings under which a few hundred bytes can fill the machine.
@@ -29,4 +34,26 @@ pub fn noise(size: Size) -> List<u8> {
 pub fn shifting(stretches: Size) -> List<u8> {
   phrases = noise(8 * stretches)
   List.filled_by(256 * stretches, index => phrases[index / 256 * 8 + index % 8])
+}
+
+pub fn compressed(settings: Settings, original: [u8]) -> List<u8> {
+  var source = Source { bytes: original }, output = List<u8>()
+  codec.compress(settings, size => source.read(size), bytes => output.extend(bytes))
+  output
+}
+
+pub fn decompressed(file: [u8]) -> List<u8> {
+  var source = Source { bytes: file }, output = List<u8>()
+  codec.decompress(size => source.read(size), bytes => output.extend(bytes))
+  output
+}
+
+pub fn blocks(settings: Settings, original: [u8]) -> List<Block> {
+  var source = Source { bytes: original }, all = List<Block>()
+  codec.each_block(settings, size => source.read(size), (block, _) => all.push(block))
+  all
+}
+
+pub fn file_of(settings: Settings, all: [Block]) -> List<u8> {
+  settings.header() + all.flat_map(block => block.bytes())
 }

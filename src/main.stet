@@ -1,11 +1,13 @@
 // The command line, and all the program's input and output.
 import cli
+import file_changes { Writer }
 import io
 import sockets
 import tasks
 import ./codec
 import ./format { Damaged, Settings, Window }
 import ./machine { Capacity, Threshold, Thresholds }
+import ./parts
 import ./report
 
 // Compresses any kind of file with a state machine that grows by cloning its busy states.
@@ -59,9 +61,57 @@ fn open_input(input: Path?, output: Path?) -> io.Reader {
   io.reader_or_stdin(input)
 }
 
+// A file that several cores can read, at any position. Like a Reader, it ignores later growth.
+type RandomInput { file: io.File, size: Size }
+
+// Returns none if the input can only be read in order.
+fn open_at_random(path: Path?, reader: io.Reader) -> RandomInput? {
+  size = try reader.size()
+  file = io.open(try path) catch _ { return none }  // The reader still works.
+  if size > 0 and file.size() == size { RandomInput { file, size } } else { none }
+}
+
+fn RandomInput.read(self, at: Size, size: Size) -> List<u8> {
+  _ = tasks.yield_now()  // This lets a signal cancel the work.
+  if tasks.is_canceled() { fail @file.error(:canceled) }
+  if at >= @size { return [] }
+  @file.read_exact(at, min(size, @size - at)) else fail @file.error(:busy)
+}
+
+type RandomOutput { writer: Writer }
+
+locked port Output = RandomOutput { write_at, finish }
+
+const filler = [u8(0); 4096]
+
+fn RandomOutput.write_at(edit self, at: Size, bytes: [u8]) fails io.Error {
+  while @writer.position() < at { @writer.add(filler.first_items(at - @writer.position())) }
+  overlap = bytes.first_items(@writer.position() - at)
+  if not overlap.is_empty() { @writer.rewrite(at, overlap) }
+  @writer.add(bytes[overlap.size..])
+}
+
+fn RandomOutput.finish(edit self) -> Writer { @writer.take() }
+
+// Returns false, with nothing done, if the output can't be saved out of order, as a pipe can't.
+fn decompress_in_parts(input: RandomInput, output: Path) -> Bool {
+  var has_begun = false
+  file_changes.save_by_writer(output, (edit writer) => {
+    has_begun = true
+    with Output = RandomOutput { writer: writer.take() } {
+      parts.decompress(parts.Sizes {}, (at, size) => input.read(at, size), Output.write_at)
+      writer = Output.finish()
+    }
+  }) catch io.Error(error) {
+    if has_begun { fail error }
+  }
+
+  has_begun
+}
+
 fn run(command: Command) {
   // An output file only ever changes by a save that's all or nothing.
-  claim never uses files except [files.read, io.save_or_print]
+  claim never uses files except [files.read, io.save_or_print, decompress_in_parts]
 
   match command {
     :compress(input, output, tuning) => {
@@ -72,6 +122,10 @@ fn run(command: Command) {
     }
     :decompress(input, output) => {
       var reader = open_input(input.path(), output.path())
+      if open_at_random(input.path(), reader) is some(file) and output.path() is some(path) {
+        if decompress_in_parts(file, path) { return }
+      }
+
       io.save_or_print(output.path(), write => {
         codec.decompress(size => read_up_to(edit reader, size), write)
       })

@@ -3,6 +3,7 @@ import server/scenarios {
   CommandResult, check_all_or_nothing, check_concurrent, read_file, read_file_bytes, run_command,
   write_file,
 }
+import system { FakeDisk }
 
 const verse = "the cat sat on the mat, and the rat sat on the cat\n".repeat(4)
 
@@ -91,4 +92,18 @@ test "a report has rows by the file's size, by --every, or for each window of a 
     expect run_command("report in --every 0").exit_code == 2
     expect run_command("report x") == refusal(2, "\"x\": no such file or folder")
   })
+}
+
+test "pieces of an output may come in any order"
+    with Fs, Disk, FileInfo, FileControl = FakeDisk.new() {
+  file_changes.save_by_writer("out", (edit writer) => {
+    var output = RandomOutput { writer: writer.take() }
+    for (at, text) in [(9000, "yz"), (1, "b"), (9002, "!"), (0, "a"), (9003, "")] {
+      output.write_at(at, text)
+    }
+
+    writer = output.finish()
+  })
+
+  expect io.read("out") == concat(["ab", List.filled(8998, u8(0)), "yz!"])
 }

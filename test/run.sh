@@ -43,6 +43,23 @@ round_trip binary --states 65280 --window 1 --route 32 --others 32
 
 cat numbers | "$PROGRAM" compress - - | "$PROGRAM" decompress - - | cmp - numbers
 
+# A file is restored in parts, on several cores, unless its output has to be written in order.
+seq 20000 > few
+round_trip few
+"$PROGRAM" decompress few.dmc /dev/stdout | cmp - few
+"$PROGRAM" decompress few.dmc /dev/null
+"$PROGRAM" decompress few.dmc /dev/stdout > redirected
+cmp redirected few
+"$PROGRAM" decompress few.dmc /dev/fd/3 3> third
+cmp third few
+ln -s target link
+"$PROGRAM" decompress few.dmc link
+[ -L link ] && cmp target few || fail "a link wasn't followed"
+mkfifo pipe
+cmp pipe few &
+"$PROGRAM" decompress few.dmc pipe
+wait $!
+
 code=0
 head -c 5000 binary.dmc | "$PROGRAM" decompress - lost 2> err || code=$?
 [ "$code" -eq 1 ] && [ ! -e lost ] || fail "a short file wasn't refused cleanly: $(cat err)"

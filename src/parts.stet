@@ -1,0 +1,118 @@
+// Decompresses a file on all the cores. A reset makes the machine forget everything, so the file
+// can be cut at its resets, into parts that are restored separately.
+//
+// `read_at(position, n)` returns n bytes, or fewer if the file ends first.
+import cores
+import ./bookmark { Bookmark }
+import ./codec { Decompressor }
+import ./format { Block, Damaged, Settings }
+import ./machine
+
+// These count original bytes.
+pub data Sizes {
+  // A part goes on past resets until it has this many, so that it's worth a machine of its own.
+  part: Size = 1 << 20,
+
+  // Parts are restored in batches of about this many, so that nothing is written much further than
+  // this beyond what has been checked.
+  batch: Size = 1 << 28,
+}
+
+type Part {
+  position: Size,  // in the compressed file
+  original_position: Size,
+  joins_after: u32?,  // the checksum before it, if it isn't the first
+  block_count: Size = 0,
+  size: Size = 0,
+  last_checksum: u32 = 0,
+  effort: Int = 0,
+  ends_in_reset: Bool = false,
+}
+
+// Refuses the same files as `codec.decompress`, for the same reasons. No window is written until
+// its checksum has passed, but windows after a damaged one may have been.
+pub fn decompress<E: Copy>(
+  sizes: Sizes,
+  read_at: concurrent fn(Size, Size) -> List<u8> fails E,
+  write_at: concurrent fn(Size, [u8]) fails E,
+) fails E | Damaged {
+  var bookmark = Bookmark.new(0)
+  settings = format.read_header(size => bookmark.read(size, read_at))
+  cores.at_most(machine.most_at_once(settings.capacity))
+  var next: Part? = Part { position: bookmark.position, original_position: 0, joins_after: none }
+  while next.take() is some(first) {
+    var batch: List<Part> = [first], damage: Damaged? = none
+    next = find_batch(sizes, settings, edit bookmark, edit batch, read_at) catch Damaged(found) {
+      damage = found  // There may be earlier damage, inside a block.
+      none
+    }
+
+    // With the longest first, the cores finish at about the same time.
+    batch.sort_by(part => -part.effort)
+    _ = cores.map(batch, part => restore(settings, part, read_at, write_at))
+    if damage is some(found) { fail found }
+  }
+}
+
+// Adds blocks to the batch, and returns the part that begins the next one, if there is one.
+fn find_batch<E>(
+  sizes: Sizes,
+  settings: Settings,
+  edit bookmark: Bookmark,
+  edit batch: List<Part>,
+  read_at: fn(Size, Size) -> List<u8> fails E,
+) -> Part? fails E | Damaged {
+  loop {
+    position = bookmark.position
+    block = format.read_block(settings.window, size => bookmark.read(size, read_at))
+    edit last = batch[batch.size - 1]
+    if block.is_reset and last.size > sizes.part {
+      next = last.end_at(position)
+      if next.original_position - batch[0].original_position > sizes.batch {
+        bookmark = Bookmark.new(position)
+        return next
+      }
+
+      batch.push(next)
+    }
+
+    batch[batch.size - 1].add(block)
+    if block.size < settings.window { break }
+  }
+
+  if not bookmark.read(1, read_at).is_empty() { fail Damaged.trailing_bytes }
+  none
+}
+
+// The weights are rough times for a byte. They only decide the order of the work.
+fn Part.add(edit self, block: Block) {
+  @block_count += 1
+  @size += block.size
+  @last_checksum = block.checksum
+  @effort += Int(block.size) + block.payload.size * if block.is_stored() { 8 } else { 45 }
+}
+
+// Returns the part that follows, whose first block is at `position`.
+fn Part.end_at(edit self, position: Size) -> Part {
+  @ends_in_reset = true
+  Part { position, original_position: @original_position + @size, joins_after: @last_checksum }
+}
+
+fn restore<E>(
+  settings: Settings,
+  part: Part,
+  read_at: fn(Size, Size) -> List<u8> fails E,
+  write_at: fn(Size, [u8]) fails E,
+) fails E | Damaged {
+  var decompressor = Decompressor.new(settings, part.joins_after)
+  var bookmark = Bookmark.new(part.position), size: Size = 0
+  for _ in 0..part.block_count {
+    block = format.read_block(settings.window, count => bookmark.read(count, read_at))
+    write_at(part.original_position + size, decompressor.restore(block))
+    size += block.size
+  }
+
+  // The next part took these on trust.
+  if size != part.size or decompressor.checksum != part.last_checksum { fail Damaged.bad_block }
+  if part.ends_in_reset and not decompressor.machine.is_full() { fail Damaged.bad_block }
+}

@@ -1,0 +1,78 @@
+import ./helpers { blocks, compressed, decompressed, file_of, noise, read_at, shifting, tiny }
+
+type Pieces { all: List<(Size, List<u8>)> = [] }
+
+locked port Written = Pieces { add, joined }
+
+fn Pieces.add(edit self, at: Size, bytes: [u8]) { @all.push((at, copy bytes)) }
+
+fn Pieces.joined(self) -> List<u8> {
+  var whole = List<u8>()
+  for (at, bytes) in @all.sorted() {
+    if at != whole.size { panic("the pieces overlap, or leave a gap") }
+    whole.extend(bytes)
+  }
+
+  whole
+}
+
+fn restored(sizes: Sizes, file: [u8]) -> List<u8> {
+  with Written = Pieces {} {
+    decompress(sizes, (at, size) => read_at(file, at, size), Written.add)
+    Written.joined()
+  }
+}
+
+const smallest = Sizes { part: 0, batch: 1000 }
+
+test "any bytes come back" (original: List<u8>, window: u8) {
+  expect restored(smallest, compressed(tiny(0, Int(window) + 1), original)) == original
+}
+
+test "a file with many resets comes back, however it's cut into parts and batches" {
+  (part, batch) = each((0, 0), (0, 1000), (600, 9000), (9000, 0))
+  original = shifting(10)
+  all = blocks(tiny(5, 64), original)
+  expect all.count(block => block.is_reset) >= 6
+  expect restored(Sizes { part, batch }, file_of(tiny(5, 64), all)) == original
+}
+
+test "the cores may finish in any order" {
+  file = compressed(tiny(5, 64), shifting(3))
+  simulate(only: [], () => { expect restored(smallest, file) == shifting(3) })
+}
+
+fn refusal(run: fn() -> List<u8> fails Damaged) -> Damaged? {
+  _ = run() catch damage { return damage }
+  none
+}
+
+test "damage is refused for the same reason as on one core" {
+  all = blocks(tiny(1, 16), concat(["ab".repeat(16), noise(16), "ab".repeat(10)]))
+  expect all.any(block => block.is_reset)
+
+  file = file_of(tiny(1, 16), all)
+  (flipped_bit, end) = each((1, file.size), (1, file.size - 1), (0, file.size + 1))
+  for position in 0..if flipped_bit == 0 { 1 } else { end } {
+    var damaged = copy concat([file, [0]])[..end]
+    damaged[position] ^= u8(flipped_bit)
+    expected = refusal(() => decompressed(damaged))
+    expect expected is not none and refusal(() => restored(smallest, damaged)) == expected
+  }
+}
+
+test "a part can't begin with the reset of a machine that isn't full" {
+  checksum = format.next_checksum(0, false, "ab")
+  all = [
+    Block { is_reset: false, size: 2, checksum, payload: ['a', 'b'] },
+    Block {
+      is_reset: true,
+      size: 1,
+      checksum: format.next_checksum(checksum, true, "c"),
+      payload: ['c'],
+    },
+  ]
+
+  expect restored(smallest, file_of(tiny(0, 2), all)) == "abc".bytes
+  expect restored(smallest, file_of(tiny(1, 2), all)) fails :bad_block
+}
