@@ -5,7 +5,7 @@
 import hint
 import ./coder { Decoder, Encoder, ZerosEncoder }
 import ./format { Block, Damaged, Settings }
-import ./machine { Machine }
+import ./machine { Capacity, Machine }
 import ./scouts { Scouts }
 import ./watch { Watch }
 
@@ -18,11 +18,11 @@ pub fn compress<E>(
   each_block(settings, read, (block, _) => write(block.bytes()))
 }
 
-// Compresses the input, and calls `visit` with each block and the machine as that block left it.
+// Compresses the input, and calls `visit` with each block and the number of states after it.
 pub fn each_block<E>(
   settings: Settings,
   read: fn(Size) -> List<u8> fails E,
-  visit: fn(Block, Machine) fails E,
+  visit: fn(Block, Capacity) fails E,
 ) {
   claim before Machine.reset(_) { last Watch.calls_for_reset returned true }
   claim before Machine.reset(target) { target.is_full() }
@@ -40,7 +40,7 @@ pub fn each_block<E>(
     size = u16(original.size)
     payload = if coded.size < size { coded } else { original }
     block = Block { is_reset, size, checksum, payload }
-    visit(block, machine)
+    visit(block, machine.size)
     if size < settings.window { return }
     is_reset_due = watch.calls_for_reset(block.payload.size, machine.is_full())
   }

@@ -98,3 +98,10 @@ pub fn Block.is_stored(self) -> Bool { @payload.size == @size }
 pub fn next_checksum(previous: u32, is_reset: Bool, original: [u8]) -> u32 {
   crc.crc32(crc.crc32(previous, [u8(is_reset)]), original)
 }
+
+// Returns what a block's checksum would be if it ran on from a different one. A CRC is linear, so
+// the difference doesn't depend on the block's bytes, and zeros can stand in for them.
+pub fn Block.checksum_after(self, previous: u32, instead_of: u32) -> u32 {
+  zeros = List.filled(1 + Int(@size), u8(0))
+  @checksum ^ crc.crc32(previous, zeros) ^ crc.crc32(instead_of, zeros)
+}

@@ -51,3 +51,20 @@ test "a block with impossible sizes, or too few bytes, is refused" {
   expect block_of(2, [0, 2, 0, 1, 0, 0, 0, 0, 0]) fails :truncated
   expect block_of(2, [0, 0, 0, 0, 0, 0, 0, 0]) fails :truncated
 }
+
+test "a checksum can be moved to run on from another" (
+  a: u32,
+  b: u32,
+  is_reset: Bool,
+  original: List<u8>,
+) {
+  size = u16(min(original.size, 65_535))
+  block = Block {
+    is_reset,
+    size,
+    checksum: next_checksum(a, is_reset, original[..size]),
+    payload: [],
+  }
+
+  expect block.checksum_after(b, instead_of: a) == next_checksum(b, is_reset, original[..size])
+}

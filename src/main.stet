@@ -1,13 +1,16 @@
 // The command line, and all the program's input and output.
 import cli
+import cores
 import file_changes { Writer }
 import io
 import sockets
 import tasks
+import ./board { Course }
 import ./codec
 import ./format { Damaged, Settings, Window }
 import ./machine { Capacity, Threshold, Thresholds }
 import ./parts
+import ./race { Race }
 import ./report
 
 // Compresses any kind of file with a state machine that grows by cloning its busy states.
@@ -78,6 +81,10 @@ fn RandomInput.read(self, at: Size, size: Size) -> List<u8> {
   @file.read_exact(at, min(size, @size - at)) else fail @file.error(:busy)
 }
 
+fn RandomInput.course(self, settings: Settings) -> Course? {
+  race.course_for(settings, @size, cores.count())
+}
+
 type RandomOutput { writer: Writer }
 
 locked port Output = RandomOutput { write_at, finish }
@@ -114,35 +121,65 @@ fn run(command: Command) {
   claim never uses files except [files.read, io.save_or_print, decompress_in_parts]
 
   match command {
-    :compress(input, output, tuning) => {
-      var reader = open_input(input.path(), output.path())
-      io.save_or_print(output.path(), write => {
-        codec.compress(tuning.settings(), size => read_up_to(edit reader, size), write)
-      })
-    }
-    :decompress(input, output) => {
-      var reader = open_input(input.path(), output.path())
-      if open_at_random(input.path(), reader) is some(file) and output.path() is some(path) {
-        if decompress_in_parts(file, path) { return }
-      }
+    :compress(input, output, tuning) => compress(input.path(), output.path(), tuning.settings())
+    :decompress(input, output) => decompress(input.path(), output.path())
+    :report(input, tuning, rows) => print_report(input.path(), tuning.settings(), rows)
+  }
+}
 
-      io.save_or_print(output.path(), write => {
-        codec.decompress(size => read_up_to(edit reader, size), write)
-      })
-    }
-    :report(input, tuning, rows) => {
-      var reader = io.reader_or_stdin(input.path())
-
-      // A pipe's size isn't known, so it gets a row for each window.
-      row_size =
-        rows.every else reader.size().map(size => report.usual_row_size(size)) else tuning.window
-      report.trace(
-        tuning.settings(),
-        row_size,
-        size => read_up_to(edit reader, size),
-        line => Console.print(line),
+fn compress(input: Path?, output: Path?, settings: Settings) {
+  var reader = open_input(input, output)
+  if open_at_random(input, reader) is some(file) and file.course(settings) is some(course) {
+    with Race = race.new(course) {
+      race.run(
+        settings,
+        course,
+        (at, size) => file.read(at, size),
+        () => {
+          io.save_or_print(output, write => race.compress(settings, write))
+        },
       )
     }
+  } else {
+    io.save_or_print(output, write => {
+      codec.compress(settings, size => read_up_to(edit reader, size), write)
+    })
+  }
+}
+
+fn decompress(input: Path?, output: Path?) {
+  var reader = open_input(input, output)
+  if open_at_random(input, reader) is some(file) and output is some(path) {
+    if decompress_in_parts(file, path) { return }
+  }
+
+  io.save_or_print(output, write => codec.decompress(size => read_up_to(edit reader, size), write))
+}
+
+fn print_report(input: Path?, settings: Settings, rows: Rows) {
+  var reader = io.reader_or_stdin(input)
+
+  // A pipe's size isn't known, so it gets a row for each window.
+  row_size =
+    rows.every else reader.size().map(size => report.usual_row_size(size)) else settings.window
+  if open_at_random(input, reader) is some(file) and file.course(settings) is some(course) {
+    with Race = race.new(course) {
+      race.run(
+        settings,
+        course,
+        (at, size) => file.read(at, size),
+        () => {
+          report.trace(settings, row_size, visit => race.each_block(settings, visit), Console.print)
+        },
+      )
+    }
+  } else {
+    report.trace(
+      settings,
+      row_size,
+      visit => codec.each_block(settings, size => read_up_to(edit reader, size), visit),
+      Console.print,
+    )
   }
 }
 
@@ -151,6 +188,7 @@ fn run_and_explain(command: Command) -> u8 {
     return match e {
       Damaged(damage) => io.report(1, "dmc: {damage.message}")
       OutputIsInput(_) => io.report(2, "dmc: the output is the same file as the input")
+      race.Canceled(_) => 2                                                   // A signal follows.
       io.Error(error) if tasks.is_canceled() or error.reason is :closed => 2  // A signal follows.
       io.Error(error) => io.report(2, "dmc: {error}")
     }

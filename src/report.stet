@@ -1,5 +1,4 @@
 // Traces the machine's growth, and the cost of coding, through an input.
-import ./codec
 import ./format { Block, Settings }
 import ./machine { Capacity, starting_states }
 
@@ -24,24 +23,24 @@ type Trace {
 // Returns how many bytes a row should cover for the table to fit on a screen.
 pub fn usual_row_size(input_size: Size) -> Int { input_size.ceil_div(usual_rows) }
 
-// Compresses the input, and prints a table in place of the result. A row ends with the window that
+// Prints a table of the blocks that `each_block` passes on. A row ends with the window that
 // brings it to `row_size` bytes, or sooner where the machine fills or is reset.
 pub fn trace<E>(
   settings: Settings,
   row_size: Int,
-  read: fn(Size) -> List<u8> fails E,
-  print: fn(Str) fails E,
+  each_block: fn(fn(Block, Capacity)) fails E,
+  print: fn(Str),
 ) {
   print(columns("up to byte", "states", "growth", "bits/byte", "cost", ""))
   var trace = Trace { capacity: settings.capacity, row_size }
-  codec.each_block(settings, read, (block, machine) => {
+  each_block((block, states) => {
     if block.is_reset {
       if trace.end_row() is some(line) { print(line) }
       rate = bits_per_byte(trace.last_payload_size, settings.window)
       print("{"reset".pad_start(14)} after a window of {rate} bits/byte")
     }
 
-    trace.add(block, machine.size)
+    trace.add(block, states)
     if trace.is_row_over() and trace.end_row() is some(line) { print(line) }
   })
 

@@ -1,8 +1,14 @@
+import ./codec
 import ./helpers { Source, noise, shifting, tiny }
 
 fn lines_of(settings: Settings, row_size: Int, original: [u8]) -> List<Text> {
   var source = Source { bytes: original }, lines = List<Text>()
-  trace(settings, row_size, size => source.read(size), line => lines.push(line))
+  trace(
+    settings,
+    row_size,
+    visit => codec.each_block(settings, size => source.read(size), visit),
+    line => lines.push(line),
+  )
   lines
 }
 

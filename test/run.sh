@@ -1,6 +1,7 @@
 #!/bin/sh
 # Runs the built program, $PROGRAM, on real files and pipes. It starts in an empty folder.
 set -eu
+export STET_CORES=4
 
 fail() { echo "$1"; exit 1; }
 size() { wc -c < "$1"; }
@@ -41,7 +42,9 @@ grep -q "in $(size mixed.dmc) bytes out .* [0-9]\{2,\} resets" summary ||
 round_trip binary --states 268435456 --window 65535 --route 1 --others 1
 round_trip binary --states 65280 --window 1 --route 32 --others 32
 
+# A pipe is compressed by one core, and a file by a race of several, to the same bytes.
 cat numbers | "$PROGRAM" compress - - | "$PROGRAM" decompress - - | cmp - numbers
+cat mixed | "$PROGRAM" compress - - --states 70000 --window 1000 | cmp - mixed.dmc
 
 # A file is restored in parts, on several cores, unless its output has to be written in order.
 seq 20000 > few
@@ -65,10 +68,15 @@ head -c 5000 binary.dmc | "$PROGRAM" decompress - lost 2> err || code=$?
 [ "$code" -eq 1 ] && [ ! -e lost ] || fail "a short file wasn't refused cleanly: $(cat err)"
 
 mkdir stopped
-code=0
-timeout --preserve-status 1 "$PROGRAM" compress /dev/zero stopped/endless || code=$?
-[ "$code" -eq 143 ] && [ -z "$(ls -A stopped)" ] || fail "a signal left $(ls -A stopped), with code $code"
+truncate -s 20G sparse
+for endless in /dev/zero sparse; do
+  code=0
+  timeout --preserve-status 1 "$PROGRAM" compress "$endless" stopped/endless || code=$?
+  [ "$code" -eq 143 ] && [ -z "$(ls -A stopped)" ] || fail "a signal left $(ls -A stopped), with code $code"
+done
+rm sparse
 
 "$PROGRAM" report numbers --every 1 2> err | head -n 1 > /dev/null
 "$PROGRAM" compress noise - 2>> err | head -c 1 > /dev/null
+"$PROGRAM" compress mixed - 2>> err | head -c 1 > /dev/null
 [ ! -s err ] || fail "a closed pipe wasn't quiet: $(cat err)"

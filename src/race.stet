@@ -1,0 +1,116 @@
+// Compresses a file on several cores, to the very bytes that one core would make.
+//
+// Where the machine is reset depends on all that came before, so a file can't be cut up in advance.
+// But resets tend to fall where the data changes, so two machines that start in different places
+// are soon reset at the same one, and from then on they agree. So one racer starts at the
+// beginning, and others at guesses further on. When a racer comes to a reset that another has
+// already had, it leaves the rest to that one, and is sent somewhere else.
+import cores
+import tasks { Notify }
+import ./board { Board, Course, Entry }
+import ./codec
+import ./format { Block, Settings }
+import ./machine { Capacity }
+
+const horizon = 4096  // in windows
+const min_gap_bytes = 1 << 20
+
+// Returns none if a race isn't worth running.
+pub fn course_for(settings: Settings, file_size: Size, core_count: Size) -> Course? {
+  // A guess is of no use until its machine has filled, which takes about a byte for each state.
+  min_gap = max(2 * settings.capacity, min_gap_bytes) / settings.window
+  length = file_size / settings.window + 1
+  racers = min(core_count, machine.most_at_once(settings.capacity))
+  if racers < 2 or min(length, horizon) < min_gap { return none }
+  Course { length, racers, min_gap, horizon }
+}
+
+// The racers and the output share one of these.
+pub port type Shared { board: Board, changed: Notify }
+
+pub locked port Race = Shared
+
+pub fn new(course: Course) -> Shared { Shared { board: Board.new(course), changed: Notify.new() } }
+
+internal fn Shared.notify(self) -> Notify { @changed }
+
+internal fn Shared.is_settled(self) -> Bool { @board.is_settled() }
+
+internal fn Shared.limit(self) -> Int { @board.limit() }
+
+internal fn Shared.send(edit self, number: Int) -> Size? { @board.send(number) }
+
+internal fn Shared.post(edit self, number: Int, take entry: Entry) -> Bool {
+  @changed.wake_all()
+  @board.post(number, entry)
+}
+
+internal fn Shared.take_ready(edit self) -> Entry? {
+  entry = try @board.take_ready()
+  @changed.wake_all()
+  entry
+}
+
+pub data Canceled {}
+
+type Retired {}
+
+// Runs the racers, and beside them `output`, which has to call `each_block` or `compress`.
+// `read_at(position, n)` returns n bytes, or fewer if the file ends first.
+pub fn run<E: Copy>(
+  settings: Settings,
+  course: Course,
+  read_at: concurrent fn(Size, Size) -> List<u8> fails E,
+  output: concurrent fn() fails E | Canceled,
+) fails E | Canceled {
+  _ = tasks.all(
+    () => cores.each(course.racers, number => run_racer(settings, number, read_at)),
+    output,
+  )
+}
+
+fn run_racer<E>(settings: Settings, number: Int, read_at: fn(Size, Size) -> List<u8> fails E)
+    fails E | Canceled {
+  loop {
+    var start: Size? = none
+    wait_until(() => {
+      start = Race.send(number)
+      start is not none or Race.is_settled()
+    })
+
+    var position = start else return
+    var checksum_before = u32(0)
+    codec.each_block(
+      settings,
+      size => {
+        wait_until(() => position < Race.limit())
+        position += 1
+        read_at((position - 1) * settings.window, size)
+      },
+      (block, states) => {
+        if not Race.post(number, Entry { block, checksum_before, states }) { fail Retired {} }
+        checksum_before = block.checksum
+      },
+    ) catch Retired(_) {}
+  }
+}
+
+fn wait_until(is_ready: nonblocking fn() -> Bool) fails Canceled {
+  if not Race.notify().wait_until(forever, is_ready) { fail Canceled {} }
+}
+
+// Gives `visit` what `codec.each_block` would.
+pub fn each_block<E>(settings: Settings, visit: fn(Block, Capacity) fails E) fails E | Canceled {
+  var checksum = u32(0)
+  loop {
+    :ok(entry) = Race.notify().wait_for_item(() => Race.take_ready()) else fail Canceled {}
+    checksum = entry.block.checksum_after(checksum, instead_of: entry.checksum_before)
+    visit(Block { ..entry.block, checksum }, entry.states)
+    if entry.block.size < settings.window { return }
+  }
+}
+
+pub fn compress<E>(settings: Settings, write: fn([u8]) fails E) fails E | Canceled {
+  write(settings.header())
+  each_block(settings, (block, _) => write(block.bytes()))
+}

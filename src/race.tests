@@ -1,0 +1,52 @@
+import ./helpers { Source, noise, read_at, shifting, tiny }
+
+fn expect_same_as_one_core(settings: Settings, original: [u8], racers: Size, reach: Size) {
+  var source = Source { bytes: original }, expected = List<(Block, Capacity)>()
+  codec.each_block(
+    settings,
+    size => source.read(size),
+    (block, states) => expected.push((block, states)),
+  )
+
+  course = Course { length: expected.size, racers, min_gap: 4, horizon: reach }
+  with Race = new(course) {
+    run(
+      settings,
+      course,
+      (at, size) => {
+        _ = tasks.sleep(1ms)  // This makes the racers take turns.
+        read_at(original, at, size)
+      },
+      () => {
+        var seen = List<(Block, Capacity)>()
+        each_block(settings, (block, states) => seen.push((block, states)))
+        expect seen == expected
+      },
+    )
+  }
+}
+
+test "a race gives one core's blocks" {
+  (racers, reach) = each((1, 1), (4, 1), (3, 12), (4, 100))
+  original = concat([shifting(6), noise(200), List.filled(300, u8(0)), shifting(4)])
+  expect_same_as_one_core(tiny(each(0, 20), 64), original, racers, reach)
+}
+
+test "a race may end with an empty block, even where a reset is due" {
+  original = shifting(4)[..each(0, 768, 768 + 64, 768 + 65)]
+  expect_same_as_one_core(tiny(0, 64), original, 3, 100)
+}
+
+test "the racers may go in any order" {
+  simulate(only: [], () => expect_same_as_one_core(tiny(0, 64), shifting(3), 3, 8))
+}
+
+test "there's no race on one core, or with a small file, tiny windows or a huge machine" {
+  usual = Settings { ..tiny(0, 32_768), capacity: 1 << 22 }
+  expect course_for(usual, 1 << 27, 4) == Course { length: 4097, racers: 4, min_gap: 256, horizon }
+  expect course_for(usual, 1 << 27, 64)?.racers == 8
+  expect course_for(usual, 1 << 27, 1) is none
+  expect course_for(usual, 1 << 22, 4) is none
+  expect course_for(Settings { ..usual, window: 100 }, 1 << 27, 4) is none
+  expect course_for(Settings { ..usual, capacity: 1 << 28 }, 1 << 40, 4) is none
+}
