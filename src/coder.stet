@@ -62,9 +62,11 @@ fn add_carry(edit number: [u8]) {
 
 // An encoder for bits that are all 0. The interval's lower end stays at 0, so all that there is to
 // find out is how many words are shifted out.
-pub type ZerosEncoder { words: Int, range: Range }
+pub type ZerosEncoder { output: List<u8>, range: Range }
 
-pub fn ZerosEncoder.new() -> ZerosEncoder { ZerosEncoder { words: 0, range: full_range } }
+pub fn ZerosEncoder.new() -> ZerosEncoder {
+  ZerosEncoder { output: List.filled(held_bytes, u8(0)), range: full_range }
+}
 
 pub inline fn ZerosEncoder.encode(edit self, chance_of_zero: Chance) {
   range = zero_part(@range, chance_of_zero)
@@ -72,12 +74,12 @@ pub inline fn ZerosEncoder.encode(edit self, chance_of_zero: Chance) {
     @range = range
   } else {
     hint.cold_path()
-    @words += 1
+    @output.put_be32(0)
     @range = range << 32
   }
 }
 
-pub fn ZerosEncoder.finish(self) -> List<u8> { List.filled(held_bytes + 4 * @words, u8(0)) }
+pub fn ZerosEncoder.finish(take self) -> List<u8> { take @output }
 
 // `offset` is how far the number is above the interval's lower end.
 pub type Decoder { input: [u8], position: Size, offset: Int, range: Range }

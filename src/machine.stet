@@ -85,9 +85,9 @@ inline fn State.count_visit(edit self, bit: Bit) {
 inline fn split(edit original: State, route_count: u32) -> State {
   require 0 < route_count <= original.total()
 
-  tested claim original.count(0) + result.count(0) == old original.count(0)
-  tested claim original.count(1) + result.count(1) == old original.count(1)
-  tested claim result.next == old original.next and original.next == old original.next
+  claim original.count(0) + result.count(0) == old original.count(0)
+  claim original.count(1) + result.count(1) == old original.count(1)
+  claim result.next == old original.next and original.next == old original.next
 
   total = original.total()
   zeros = original.count(0) * route_count / total
@@ -153,10 +153,10 @@ pub inline fn Machine.step(edit self, bit: Bit) {
   claim @states.size == old @states.size
 
   // A state is cloned exactly when there's room, and both thresholds are met.
-  tested claim @size == old @size + Int(old @size < @states.size and old @meets_thresholds(bit))
+  claim @size == old @size + Int(old @size < @states.size and old @meets_thresholds(bit))
 
   // Full or not, the bit is counted, unless its state is also the one that was split.
-  tested claim if old @target(bit) != old @current {
+  claim if old @target(bit) != old @current {
     @states[old @current].is_one_visit_after(old @states[@current], bit)
   }
 
@@ -181,11 +181,18 @@ spec fn Machine.meets_thresholds(self, bit: Bit) -> Bool {
 }
 
 inline fn Machine.is_busy_route(self, bit: Bit) -> Bool {
+  claim result == @meets_thresholds(bit)
+
   by_route = Int(@states[@current].count(bit))
   by_others = Int(@states[@states[@current].next[bit]].total()) - by_route
+  neither_is_negative(by_route - @thresholds.route * visit, by_others - @thresholds.others * visit)
+}
 
-  // One test of both signs leaves one branch to mispredict.
-  ((by_route - @thresholds.route * visit) | (by_others - @thresholds.others * visit)) >= 0
+// One test of both signs leaves one branch to mispredict.
+inline fn neither_is_negative(a: Int, b: Int) -> Bool {
+  claim result == (a >= 0 and b >= 0)
+
+  (a | b) >= 0
 }
 
 inline fn Machine.clone_target(edit self, bit: Bit) {
@@ -238,6 +245,8 @@ const chances_with_no_ones: List<Chance> = List.filled_by(
 // the machine is in such a ring, this takes up to `limit` zeros with the counts in registers, and
 // returns how many it took. It stops wherever a clone could be due.
 inline fn Machine.go_round(edit self, limit: Int, on_chance: fn(Chance)) -> Int {
+  claim @size == old @size
+
   var ring = [u32(0); 8], zeros: [Count; 8] = [0; 8], state = @current
   for place in 0..8 {
     ring[place] = state
