@@ -2,7 +2,6 @@
 // window to the next, and the arithmetic coder starts afresh.
 //
 // `read(n)` returns the next n bytes, or fewer if the input ends first.
-import hint
 import ./coder { Decoder, Encoder, ZerosEncoder }
 import ./format { Block, Damaged, Settings }
 import ./machine { Capacity, Machine }
@@ -131,16 +130,15 @@ simd fn encode(edit machine: Machine, edit scouts: Scouts, original: [u8]) -> Li
 fn is_zeros(bytes: [u8]) -> Bool { bytes.all(byte => byte == 0) }
 
 // Zeros go round a few states that stay in the cache, so they need no scouts.
-fn encode_zeros(edit machine: Machine, size: Size) -> List<u8> {
-  hint.no_inline()
+simd fn encode_zeros(edit machine: Machine, size: Size) -> List<u8> {
   var encoder = ZerosEncoder.new()
   machine.step_zeros(8 * Int(size), chance => encoder.encode(chance))
   encoder.finish()
 }
 
 // Returns whether the bytes took up exactly the coded input.
-fn decode(edit machine: Machine, coded: [u8], edit original: [u8]) -> Bool fails coder.Exhausted {
-  hint.no_inline()
+simd fn decode(edit machine: Machine, coded: [u8], edit original: [u8]) -> Bool
+    fails coder.Exhausted {
   var decoder = Decoder.new(coded)
   for edit byte in original {
     var bits = u8(0)

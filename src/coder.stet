@@ -4,7 +4,6 @@
 // lies: a 0 keeps the lower part, in proportion to its chance, and a 1 keeps the rest. Only 56 bits
 // of the interval are held. Once it's narrower than 24 bits, 32 are shifted out at a time, so that
 // the branch is seldom taken. The number that's written is the last interval's lower end.
-import hint
 import ./machine { Bit, Chance, chance_bits }
 
 const held_bytes = 7
@@ -32,7 +31,6 @@ pub inline fn Encoder.encode(edit self, bit: Bit, chance_of_zero: Chance) {
   if range >= min_range {
     @range = range
   } else {
-    hint.cold_path()
     @shift_out()
     @range = range << 32
   }
@@ -73,7 +71,6 @@ pub inline fn ZerosEncoder.encode(edit self, chance_of_zero: Chance) {
   if range >= min_range {
     @range = range
   } else {
-    hint.cold_path()
     @output.put_be32(0)
     @range = range << 32
   }
@@ -114,7 +111,6 @@ inline fn Decoder.narrow(edit self, offset: Int, range: Int) fails Exhausted {
   if range >= min_range {
     (@offset, @range) = (offset, range)
   } else {
-    hint.cold_path()
     word = @input.be32(@position) else fail Exhausted {}
     @position += 4
     (@offset, @range) = ((offset << 32) + Int(word), range << 32)

@@ -6,8 +6,6 @@
 
 must not panic
 
-import hint
-
 // The starting machine has a tree of 255 states for the bits of a byte, for each previous byte.
 const tree_size = 255
 pub const starting_states = 256 * tree_size
@@ -75,7 +73,6 @@ inline fn State.count_visit(edit self, bit: Bit) {
   if @count(bit) <= max_count - visit {
     @counts = raised
   } else {
-    hint.cold_path()
     @counts = (raised >> 1) & 0x7fff_7fff  // The mask keeps the two counts apart.
   }
 }
@@ -162,7 +159,6 @@ pub inline fn Machine.step(edit self, bit: Bit) {
 
   var target = @states[@current].next[bit]
   if not @is_full() and @is_busy_route(bit) {
-    hint.cold_path()
     target = u32(@size)
     @clone_target(bit)
   }

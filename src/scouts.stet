@@ -5,7 +5,6 @@
 // starts in the wrong state, but a state depends mostly on the last few bytes, so it soon joins the
 // path that the machine will take. A leg's states don't fit the nearest cache, so the scouts also
 // leave a trail, by which each is loaded again just before it's needed.
-import hint
 import ./machine { Bit, Chance, Machine, first_state_after }
 
 const scout_count = 32
@@ -57,7 +56,6 @@ fn bits_of(byte: u8) -> [Bit; 8] {
 
 // If there are too few bytes for a leg, the last scouts walk what was there before.
 fn Leg.start(edit self, ahead: [u8]) {
-  hint.no_inline()
   bytes = ahead.first_items(leg_size)
   for index, byte in bytes {
     @bits[8 * index..8 * index + 8].copy_from(bits_of_byte[byte])
@@ -69,7 +67,6 @@ fn Leg.start(edit self, ahead: [u8]) {
 }
 
 fn Leg.scout_all(edit self, machine: Machine) {
-  hint.no_inline()
   for turn in 0..leg_bits { @scout(machine, turn) }
 }
 
