@@ -118,7 +118,13 @@ fn decompress_in_parts(input: RandomInput, output: Path) -> Bool {
 
 fn run(command: Command) {
   // An output file only ever changes by a save that's all or nothing.
-  claim never uses files except [files.read, io.save_or_print, decompress_in_parts]
+  claim never uses files except [
+    files.read,
+    io.save_or_print,
+    file_changes.save_by_writer,
+    Writer.add,
+    Writer.rewrite,
+  ]
 
   match command {
     :compress(input, output, tuning) => compress(input.path(), output.path(), tuning.settings())
