@@ -1,6 +1,6 @@
 #!/bin/sh
-# Tries the largest sizes, which takes some minutes and about 7 GB of memory. PROGRAM is the path
-# of the built program.
+# Tries the largest sizes, which takes some minutes, about 7 GB of memory and 5 GB of disk. PROGRAM
+# is the path of the built program.
 set -eu
 
 work=$(mktemp -d)
@@ -34,3 +34,13 @@ round_trip --states 268435456 --route 1 --others 1
 echo "more than 4 GiB"
 input() { head -c 4300000000 /dev/zero; }
 round_trip
+
+echo "a file of more than 4 GiB, with resets near both ends, on several cores"
+busy() { for _ in $(seq 12); do head -c 4000000 "$work/noise"; seq 3000000; done; }
+busy > "$work/image"
+truncate -s 4200000000 "$work/image"
+busy >> "$work/image"
+"$PROGRAM" compress "$work/image" "$work/image.dmc"
+cat "$work/image" | "$PROGRAM" compress - - | cmp - "$work/image.dmc"
+"$PROGRAM" decompress "$work/image.dmc" "$work/back"
+cmp "$work/image" "$work/back"
