@@ -17,6 +17,7 @@
 5. The machine is reset only when it's full and recent compression has worsened.
 6. A damaged file is refused, and a failed run never spoils a file that I already had.
 7. The report tells me what compressing really does, down to the byte.
+8. The compressed file and the report are the same on any number of cores.
 
 ## Other rules that a user would notice
 - The starting machine knows only that bytes have eight bits, and remembers the previous byte.
