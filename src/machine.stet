@@ -6,6 +6,8 @@
 
 must not panic
 
+import ./model { Model, Node, Route }
+
 // The starting machine has a tree of 255 states for the bits of a byte, for each previous byte.
 const tree_size = 255
 pub const starting_states = 256 * tree_size
@@ -55,7 +57,16 @@ inline fn State.total(self) -> u32 {
 
 spec fn State.leads_below(self, size: Int) -> Bool { @next[0] < size and @next[1] < size }
 
+spec fn State.node(self) -> Node {
+  Node {
+    zero: Route { to: @next[0], count: @count(0) },
+    one: Route { to: @next[1], count: @count(1) },
+  }
+}
+
 inline fn State.chance_of_zero(self) -> Chance {
+  claim result == @node().chance_of_zero()
+
   ((@count(0) + smoothing) << chance_bits) / (@total() + 2 * smoothing)
 }
 
@@ -69,6 +80,9 @@ spec fn State.is_one_visit_after(self, before: State, bit: Bit) -> Bool {
 
 // Halving lets old evidence fade.
 inline fn State.count_visit(edit self, bit: Bit) {
+  claim @is_one_visit_after(old self, bit) and @next == old @next
+  claim @node() == (old self).node().visited(bit)
+
   raised = @counts + (u32(visit) << (16 * bit))
   if @count(bit) <= max_count - visit {
     @counts = raised
@@ -85,6 +99,8 @@ inline fn split(edit original: State, route_count: u32) -> State {
   claim original.count(0) + result.count(0) == old original.count(0)
   claim original.count(1) + result.count(1) == old original.count(1)
   claim result.next == old original.next and original.next == old original.next
+  claim result.node() == (old original).node().clone(route_count)
+  claim original.node() == (old original).node().less(result.node())
 
   total = original.total()
   zeros = original.count(0) * route_count / total
@@ -94,11 +110,32 @@ inline fn split(edit original: State, route_count: u32) -> State {
   State { next: original.next, counts: share }
 }
 
+// Returns how many bits of a byte come before a starting state.
+spec fn starting_depth(index: Int) -> Int {
+  path = index % tree_size + 1
+  Int(path >= 2)
+    + Int(path >= 4)
+    + Int(path >= 8)
+    + Int(path >= 16)
+    + Int(path >= 32)
+    + Int(path >= 64)
+    + Int(path >= 128)
+}
+
+spec fn starting_depths() -> List<Int> {
+  claim result.size == starting_states
+  claim every index in 0..starting_states { result[index] == starting_depth(index) }
+
+  range_list(0, starting_states).map(index => starting_depth(index))
+}
+
 // In each tree, the state for the bits seen so far is at the number "1, then those bits", less one.
 fn starting_state(index: Int) -> State {
   require 0 <= index < starting_states
 
   claim result.leads_below(starting_states)
+  claim starting_depth(result.next[0]) == (starting_depth(index) + 1) % 8
+  claim starting_depth(result.next[1]) == (starting_depth(index) + 1) % 8
 
   root = index - index % tree_size
   path = 2 * (index % tree_size + 1)
@@ -116,20 +153,55 @@ pub type Machine {
   pub readonly size: Capacity,
   current: u32,
   thresholds: Thresholds,
+  depths: ProofOnly<List<Int>>,  // for each state, how many bits of a byte come before it
 }
   // The machine fits its array, and no route leads out of it.
   claim @current < @size <= @states.size <= max_states
   claim every index in 0..@size { @states[index].leads_below(@size) }
+
+  // Each route goes one bit further into a byte. So none leads back in fewer than eight steps.
+  claim @depths.size == @size
+  claim every index in 0..@size { @states[index].follows(@depths, @depths[index]) }
+
+spec fn State.follows(self, depths: [Int], depth: Int) -> Bool {
+  0 <= depth < 8
+    and @leads_below(depths.size)
+    and depths[@next[0]] == (depth + 1) % 8
+    and depths[@next[1]] == (depth + 1) % 8
+}
+
+pub spec fn Machine.model(self) -> Model {
+  // No route leads to its own state, or out of the machine.
+  claim result.can_follow(0) and result.can_follow(1)
+
+  Model {
+    nodes: @states[..@size].map(state => state.node()),
+    current: @current,
+    capacity: @states.size,
+    route_threshold: @thresholds.route,
+    others_threshold: @thresholds.others,
+  }
+}
 
 pub fn Machine.new(capacity: Capacity, thresholds: Thresholds) -> Machine {
   claim result.states.size == capacity and result.thresholds == thresholds
 
   var states = List.filled(capacity, State { next: [0, 0], counts: 0 })
   for index in 0..starting_states { states[index] = starting_state(index) }
-  Machine { states, size: starting_states, current: 0, thresholds }
+  Machine {
+    states,
+    size: starting_states,
+    current: 0,
+    thresholds,
+    depths: proof_only(starting_depths()),
+  }
 }
 
-pub fn Machine.is_full(self) -> Bool { @size == @states.size }
+pub fn Machine.is_full(self) -> Bool {
+  claim result == @model().is_full()
+
+  @size == @states.size
+}
 
 // Forgets all that was learned.
 pub fn Machine.reset(edit self) {
@@ -139,10 +211,15 @@ pub fn Machine.reset(edit self) {
   for index in 0..starting_states { @states[index] = starting_state(index) }
   @size = starting_states
   @current = 0
+  @depths = proof_only(starting_depths())
 }
 
 // Returns the chance that the next bit is 0.
-pub inline fn Machine.predict(self) -> Chance { @states[@current].chance_of_zero() }
+pub inline fn Machine.predict(self) -> Chance {
+  claim result == @model().predict()
+
+  @states[@current].chance_of_zero()
+}
 
 // Counts a bit and follows its route, which first gets a clone of its target if one is due.
 pub inline fn Machine.step(edit self, bit: Bit) {
@@ -152,10 +229,11 @@ pub inline fn Machine.step(edit self, bit: Bit) {
   // A state is cloned exactly when there's room, and both thresholds are met.
   claim @size == old @size + Int(old @size < @states.size and old @meets_thresholds(bit))
 
-  // Full or not, the bit is counted, unless its state is also the one that was split.
-  claim if old @target(bit) != old @current {
-    @states[old @current].is_one_visit_after(old @states[@current], bit)
-  }
+  // Full or not, the bit is counted.
+  claim @states[old @current].is_one_visit_after(old @states[@current], bit)
+
+  // Nothing else happens to any state.
+  claim @model() == (old self).model().after(bit)
 
   var target = @states[@current].next[bit]
   if not @is_full() and @is_busy_route(bit) {
@@ -207,6 +285,7 @@ inline fn Machine.clone_target(edit self, bit: Bit) {
   // The route now leads to the clone, which has the target's exits.
   claim @size == old @size + 1 and @target(bit) == old @size
   claim @states[old @size].next == old @states[@target(bit)].next
+  claim @model() == (old self).model().cloned(bit)
 
   target = @states[@current].next[bit]
   route_count = @states[@current].count(bit)
@@ -214,6 +293,7 @@ inline fn Machine.clone_target(edit self, bit: Bit) {
   @states[@size] = clone
   @states[@current].next[bit] = u32(@size)
   @size += 1
+  @depths = proof_only(@depths + [@depths[target]])
 }
 
 // Does what `count` calls of `step(0)` would, and passes on the prediction before each.

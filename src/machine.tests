@@ -95,7 +95,9 @@ test "a run of zeros does what single steps do" {
       stepped.step(0)
     }
 
-    expect chances == expected and fast == stepped
+    expect chances == expected and fast.states == stepped.states
+    expect (fast.size, fast.current, fast.thresholds)
+      == (stepped.size, stepped.current, stepped.thresholds)
   }
 
   expect fast.go_round(80, _ => {}) == 80
