@@ -6,7 +6,7 @@
 
 must not panic
 
-import ./model { Model, Node, Route }
+import ./model { Model, Node, Route, zeros_add_up }
 
 // The starting machine has a tree of 255 states for the bits of a byte, for each previous byte.
 const tree_size = 255
@@ -298,11 +298,21 @@ inline fn Machine.clone_target(edit self, bit: Bit) {
 
 // Does what `count` calls of `step(0)` would, and passes on the prediction before each.
 pub inline fn Machine.step_zeros(edit self, count: Int, on_chance: fn(Chance)) {
+  claim @model() == (old self).model().after_zeros(count)
+
+  spec start = @model()
   var left = count
   while left > 0 {
-    left -= @go_round(left, on_chance)
+    invariant left <= count and @model() == start.after_zeros(count - left)
+    invariant left >= 0 or left == count
+
+    taken = @go_round(left, on_chance)
+    proof zeros_add_up(start, count - left, taken)
+    left -= taken
     plain_steps = min(left, 64)
-    for _ in 0..plain_steps {
+    for steps in 0..plain_steps {
+      invariant @model() == start.after_zeros(count - left + steps)
+
       on_chance(@predict())
       @step(0)
     }
@@ -311,20 +321,50 @@ pub inline fn Machine.step_zeros(edit self, count: Int, on_chance: fn(Chance)) {
   }
 }
 
-// This is indexed by the count of zeros.
-const chances_with_no_ones: List<Chance> = List.filled_by(
-  max_count + 1,
-  zeros => State { next: [0, 0], counts: u32(zeros) }.chance_of_zero(),
-)
+// The chances of a 0 in states that have seen no 1.
+type ChanceTable { by_zeros: List<Chance> }
+  claim @by_zeros.size == max_count + 1
+  claim every zeros in 0..=max_count {
+    @by_zeros[zeros] == with_no_ones(u32(zeros)).chance_of_zero()
+  }
+
+fn with_no_ones(zeros: Count) -> State { State { next: [0, 0], counts: zeros } }
+
+fn ChanceTable.new() -> ChanceTable {
+  ChanceTable {
+    by_zeros: List.filled_by(max_count + 1, zeros => with_no_ones(u32(zeros)).chance_of_zero()),
+  }
+}
+
+const chance_table = ChanceTable.new()
 
 // A long run of zeros settles into a ring of eight states, whose counts of ones fade to nothing. If
 // the machine is in such a ring, this takes up to `limit` zeros with the counts in registers, and
 // returns how many it took. It stops wherever a clone could be due.
 inline fn Machine.go_round(edit self, limit: Int, on_chance: fn(Chance)) -> Int {
-  claim @size == old @size
+  proved require limit >= 0
 
+  claim @size == old @size and 0 <= result <= limit
+  claim @model() == (old self).model().after_zeros(result)
+
+  spec before = @model()
   var ring = [u32(0); 8], zeros: [Count; 8] = [0; 8], state = @current
   for place in 0..8 {
+    invariant state < @size and @depths[state] == (@depths[@current] + place) % 8
+    invariant if place == 0 {
+      state == @current
+    } else {
+      ring[0] == @current and state == @states[ring[place - 1]].next[0]
+    }
+
+    invariant every at in 0..place {
+      ring[at] < @size
+        and @depths[ring[at]] == (@depths[@current] + at) % 8
+        and zeros[at] == @states[ring[at]].counts
+    }
+
+    invariant every at in 1..place { ring[at] == @states[ring[at - 1]].next[0] }
+
     ring[place] = state
     zeros[place] = Count.of(@states[state].counts) else return 0
     state = @states[state].next[0]
@@ -332,22 +372,91 @@ inline fn Machine.go_round(edit self, limit: Int, on_chance: fn(Chance)) -> Int 
 
   if state != @current { return 0 }
   others = if @is_full() { max_count + 1 } else { @thresholds.others * visit }
-  taken = count_laps(edit zeros, limit / 8, others, on_chance)
-  for place in 0..8 { @states[ring[place]].counts = zeros[place] }
+  prove is_ring(before, ring)
+  prove is_in_ring(before, before, ring, zeros, 0)
+  taken = count_laps(edit zeros, limit / 8, others, on_chance, proof_only(before), proof_only(ring))
+  spec end = before.after_zeros(taken)
+  spec states = @states
+  for place in 0..8 {
+    invariant @states.size == states.size
+    invariant every at in 0..place { @states[ring[at]].node() == end.nodes[ring[at]] }
+    invariant every index in 0..@size {
+      @states[index].next == states[index].next
+        and (ring.has(u32(index)) or @states[index] == states[index])
+    }
+
+    @states[ring[place]].counts = zeros[place]
+  }
+
   @current = ring[taken % 8]
+  prove every index in 0..@size { @states[index].node() == end.nodes[index] }
   taken
 }
 
 type Count = u32 where it <= max_count
 
+// Whether these are eight different states, each of which leads to the next by a 0.
+spec fn is_ring(model: Model, ring: [u32; 8]) -> Bool {
+  (every place in 0..8 {
+    model.has(ring[place]) and model.nodes[ring[place]].zero.to == ring[(place + 1) % 8]
+  })
+    and every place in 0..8 {
+      every other in 0..place { ring[other] != ring[place] }
+    }
+}
+
+// Whether `now` is `before`, but at this place in the ring and with these counts there.
+spec fn is_in_ring(
+  now: Model,
+  before: Model,
+  ring: [u32; 8],
+  zeros: [Count; 8],
+  place: Int,
+) -> Bool {
+  require 0 <= place < 8
+
+  now == Model { ..before, nodes: now.nodes, current: ring[place] }
+    and now.nodes.size == before.nodes.size
+    and (every at in 0..8 {
+      before.has(ring[at])
+        and now.nodes[ring[at]] == before.nodes[ring[at]].with_counts(zeros[at], 0)
+    })
+    and every index in 0..before.nodes.size {
+      now.nodes[index] == before.nodes[index] or any at in 0..8 { ring[at] == index }
+    }
+}
+
 // Returns how many zeros it counted before a target had `others` more than the route to it.
-inline fn count_laps(edit zeros: [Count; 8], laps: Int, others: Int, on_chance: fn(Chance)) -> Int {
+inline fn count_laps(
+  edit zeros: [Count; 8],
+  laps: Int,
+  others: Int,
+  on_chance: fn(Chance),
+  before: ProofOnly<Model>,
+  ring: ProofOnly<[u32; 8]>,
+) -> Int {
+  proved require 0 <= laps <= Int.max_value() / 8
+    and is_ring(before, ring)
+    and is_in_ring(before, before, ring, zeros, 0)
+  proved require before.is_full() or others <= 256 * before.others_threshold
+
+  claim 0 <= result <= 8 * laps
+  claim is_in_ring(before.after_zeros(result), before, ring, zeros, result % 8)
+
   for lap in 0..laps {
+    invariant is_in_ring(before.after_zeros(8 * lap), before, ring, zeros, 0)
+
     for place in 0..8 {
+      invariant is_in_ring(before.after_zeros(8 * lap + place), before, ring, zeros, place % 8)
+
       if Int(zeros[(place + 1) % 8]) - Int(zeros[place]) >= others { return 8 * lap + place }
-      on_chance(chances_with_no_ones[zeros[place]])
+      spec now = before.after_zeros(8 * lap + place)
+      prove not now.is_clone_due(0)
+      prove chance_table.by_zeros[zeros[place]] == now.predict()
+      on_chance(chance_table.by_zeros[zeros[place]])
       raised = zeros[place] + visit
       zeros[place] = if raised <= max_count { raised } else { raised / 2 }
+      prove is_in_ring(now.moved(0), before, ring, zeros, (place + 1) % 8)
     }
   }
 

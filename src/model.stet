@@ -106,6 +106,18 @@ pub spec fn Model.after(self, bit: Int) -> Model {
   if @is_clone_due(bit) { @cloned(bit).moved(bit) } else { @moved(bit) }
 }
 
+pub spec fn Model.after_zeros(self, count: Int) -> Model {
+  decreases count
+
+  if count <= 0 { self } else { @after_zeros(count - 1).after(0) }
+}
+
+pub proof fn zeros_add_up(model: Model, first: Int, second: Int) {
+  require first >= 0 and second >= 0
+
+  claim model.after_zeros(first).after_zeros(second) == model.after_zeros(first + second)
+}
+
 // Returns how often the whole machine has seen a bit.
 pub spec fn Model.count(self, bit: Int) -> Int { @nodes.sum(node => node.route(bit).count) }
 
