@@ -7,6 +7,7 @@ import ./format { Block, Damaged, Settings }
 import ./machine { Capacity, Machine }
 import ./scouts { Scouts }
 import ./watch { Watch }
+import ./window { bit_at, interval_after, is_coded_as, learned, model_after, zeros_are_zero_bits }
 
 pub fn compress<E>(
   settings: Settings,
@@ -117,13 +118,24 @@ fn original_of(edit machine: Machine, edit scouts: Scouts, block: Block) -> List
 }
 
 simd fn learn(edit machine: Machine, edit scouts: Scouts, original: [u8]) {
-  scouts.guide(edit machine, original, (_, _) => {})
+  claim machine.model() == learned((old machine).model(), original)
+
+  scouts.guide(edit machine, original, (_, _, _) => {})
 }
 
 simd fn encode(edit machine: Machine, edit scouts: Scouts, original: [u8]) -> List<u8> {
+  claim machine.model() == learned((old machine).model(), original)
+  claim is_coded_as((old machine).model(), original, result)
+
   if is_zeros(original) { return encode_zeros(edit machine, original.size) }
   var encoder = Encoder.new()
-  scouts.guide(edit machine, original, (bit, chance) => encoder.encode(bit, chance))
+  spec start = machine.model()
+  scouts.guide(edit machine, original, (done, bit, chance) => {
+    invariant encoder.interval() == interval_after(start, original, done)
+
+    encoder.encode(bit, chance)
+  })
+
   encoder.finish()
 }
 
@@ -131,8 +143,24 @@ fn is_zeros(bytes: [u8]) -> Bool { bytes.all(byte => byte == 0) }
 
 // Zeros go round a few states that stay in the cache, so they need no scouts.
 simd fn encode_zeros(edit machine: Machine, size: Size) -> List<u8> {
+  spec start = (old machine).model()
+  spec zeros = repeated_byte(0, size)
+  claim machine.model() == learned(start, zeros)
+  claim is_coded_as(start, zeros, result)
+
   var encoder = ZerosEncoder.new()
-  machine.step_zeros(8 * Int(size), chance => encoder.encode(chance))
+  prove every bits in 0..8 * size + 1 {
+    model_after(start, zeros, bits) == start.after_zeros(bits)
+  } by {
+    zeros_are_zero_bits(start, zeros, bits)
+  }
+
+  machine.step_zeros(8 * Int(size), (done, chance) => {
+    invariant encoder.interval() == interval_after(start, zeros, done)
+
+    encoder.encode(chance)
+  })
+
   encoder.finish()
 }
 

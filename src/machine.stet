@@ -296,28 +296,34 @@ inline fn Machine.clone_target(edit self, bit: Bit) {
   @depths = proof_only(@depths + [@depths[target]])
 }
 
-// Does what `count` calls of `step(0)` would, and passes on the prediction before each.
-pub inline fn Machine.step_zeros(edit self, count: Int, on_chance: fn(Chance)) {
+// Does what `count` calls of `step(0)` would. Before each, it passes on how many are done, and the
+// prediction.
+pub inline fn Machine.step_zeros(edit self, count: Int, on_chance: fn(Int, Chance)) {
+  require count >= 0
+
   claim @model() == (old self).model().after_zeros(count)
 
   spec start = @model()
-  var left = count
-  while left > 0 {
-    invariant left <= count and @model() == start.after_zeros(count - left)
-    invariant left >= 0 or left == count
+  var done = 0
+  while done < count {
+    invariant 0 <= done <= count and @model() == start.after_zeros(done)
 
-    taken = @go_round(left, on_chance)
-    proof zeros_add_up(start, count - left, taken)
-    left -= taken
-    plain_steps = min(left, 64)
+    taken = @go_round(count - done, (more, chance) => {
+      proof zeros_add_up(start, done, more)
+      on_chance(done + more, chance)
+    })
+
+    proof zeros_add_up(start, done, taken)
+    done += taken
+    plain_steps = min(count - done, 64)
     for steps in 0..plain_steps {
-      invariant @model() == start.after_zeros(count - left + steps)
+      invariant @model() == start.after_zeros(done + steps)
 
-      on_chance(@predict())
+      on_chance(done + steps, @predict())
       @step(0)
     }
 
-    left -= plain_steps
+    done += plain_steps
   }
 }
 
@@ -341,7 +347,7 @@ const chance_table = ChanceTable.new()
 // A long run of zeros settles into a ring of eight states, whose counts of ones fade to nothing. If
 // the machine is in such a ring, this takes up to `limit` zeros with the counts in registers, and
 // returns how many it took. It stops wherever a clone could be due.
-inline fn Machine.go_round(edit self, limit: Int, on_chance: fn(Chance)) -> Int {
+inline fn Machine.go_round(edit self, limit: Int, on_chance: fn(Int, Chance)) -> Int {
   proved require limit >= 0
 
   claim @size == old @size and 0 <= result <= limit
@@ -431,7 +437,7 @@ inline fn count_laps(
   edit zeros: [Count; 8],
   laps: Int,
   others: Int,
-  on_chance: fn(Chance),
+  on_chance: fn(Int, Chance),
   before: ProofOnly<Model>,
   ring: ProofOnly<[u32; 8]>,
 ) -> Int {
@@ -453,7 +459,7 @@ inline fn count_laps(
       spec now = before.after_zeros(8 * lap + place)
       prove not now.is_clone_due(0)
       prove chance_table.by_zeros[zeros[place]] == now.predict()
-      on_chance(chance_table.by_zeros[zeros[place]])
+      on_chance(8 * lap + place, chance_table.by_zeros[zeros[place]])
       raised = zeros[place] + visit
       zeros[place] = if raised <= max_count { raised } else { raised / 2 }
       prove is_in_ring(now.moved(0), before, ring, zeros, (place + 1) % 8)

@@ -89,7 +89,7 @@ test "a run of zeros does what single steps do" {
   var fast = copy stepped
   for count in [0, 5, 6000, 3003] {
     var chances = List<Chance>(), expected = List<Chance>()
-    fast.step_zeros(count, chance => chances.push(chance))
+    fast.step_zeros(count, (_, chance) => chances.push(chance))
     for _ in 0..count {
       expected.push(stepped.predict())
       stepped.step(0)
@@ -100,5 +100,5 @@ test "a run of zeros does what single steps do" {
       == (stepped.size, stepped.current, stepped.thresholds)
   }
 
-  expect fast.go_round(80, _ => {}) == 80
+  expect fast.go_round(80, (_, _) => {}) == 80
 }

@@ -10,7 +10,7 @@ test "a guided machine predicts just as one that's stepped, at the edges of a le
   // The second time, the scouts begin with an old trail.
   for _ in 0..2 {
     var seen = List<(Bit, Chance)>(), expected = List<(Bit, Chance)>()
-    scouts.guide(edit guided, bytes, (bit, chance) => seen.push((bit, chance)))
+    scouts.guide(edit guided, bytes, (_, bit, chance) => seen.push((bit, chance)))
     for byte in bytes {
       for shift in reverse 0..8 {
         bit = (byte >> shift) & 1
