@@ -7,7 +7,12 @@ import ./format { Block, Damaged, Settings }
 import ./machine { Capacity, Machine }
 import ./scouts { Scouts }
 import ./watch { Watch }
-import ./window { bit_at, interval_after, is_coded_as, learned, model_after, zeros_are_zero_bits }
+import ./interval { bytes_tell_the_bit }
+import ./model { Model }
+import ./window {
+  every_interval_holds, first_bits, one_more_bit, only_zeros_are_coded_as_zero, bit_at,
+  interval_after, is_coded_as, learned, model_after, zeros_are_zero_bits,
+}
 
 pub fn compress<E>(
   settings: Settings,
@@ -95,9 +100,26 @@ pub fn Decompressor.restore(edit self, block: Block) -> List<u8> fails Damaged {
   original
 }
 
+// Whether a block holds this window, for a machine that begins it as `start`.
+spec fn holds(block: Block, start: Model, original: [u8]) -> Bool {
+  block.size == original.size
+    and if block.is_stored() {
+      block.payload == original
+    } else {
+      is_coded_as(start, original, block.payload)
+    }
+}
+
 fn original_of(edit machine: Machine, edit scouts: Scouts, block: Block) -> List<u8> fails Damaged {
   claim never panics
   claim if succeeds { result.size == block.size }
+
+  spec start = (old machine).model()
+  claim every meant: List<u8> {
+    if holds(block, start, meant) {
+      succeeds and result == meant and machine.model() == learned(start, meant)
+    }
+  }
 
   if block.is_stored() {
     learn(edit machine, edit scouts, block.payload)
@@ -108,7 +130,18 @@ fn original_of(edit machine: Machine, edit scouts: Scouts, block: Block) -> List
 
   // The number 0 is in the lower part of every interval, so it can only stand for zeros.
   is_exact = if is_zeros(block.payload) {
-    encode_zeros(edit machine, block.size) == block.payload
+    coded = encode_zeros(edit machine, block.size)
+    prove every meant: List<u8> {
+      if holds(block, start, meant) {
+        meant == original and meant == repeated_byte(0, block.size) and coded == block.payload
+      }
+    } by {
+      coder.zeros_are_zero(block.payload)
+      only_zeros_are_coded_as_zero(start, meant, block.payload)
+      big_endian_order(coded, block.payload)
+    }
+
+    coded == block.payload
   } else {
     decode(edit machine, block.payload, edit original) catch _ { false }
   }
@@ -167,10 +200,55 @@ simd fn encode_zeros(edit machine: Machine, size: Size) -> List<u8> {
 // Returns whether the bytes took up exactly the coded input.
 simd fn decode(edit machine: Machine, coded: [u8], edit original: [u8]) -> Bool
     fails coder.Exhausted {
+  spec start = (old machine).model()
+  spec size = old original.size
+  claim every meant: List<u8> {
+    if meant.size == size and is_coded_as(start, meant, coded) {
+      succeeds and result and original == meant and machine.model() == learned(start, meant)
+    }
+  }
+
+  prove every meant: List<u8> {
+    if is_coded_as(start, meant, coded) { interval_after(start, meant, 0).holds(coded) }
+  } by {
+    every_interval_holds(start, meant, coded, 0)
+  }
+
   var decoder = Decoder.new(coded)
-  for edit byte in original {
+  for index in 0..original.size {
+    invariant decoder.input == coded and original.size == size
+    invariant every meant: List<u8> {
+      if meant.size == size and is_coded_as(start, meant, coded) {
+        original[..index] == meant[..index]
+          and is_in_step(machine, decoder, start, meant, 8 * index)
+      }
+    }
+
     var bits = u8(0)
-    for _ in 0..8 {
+    for place in 0..8 {
+      invariant decoder.input == coded
+      invariant every meant: List<u8> {
+        if meant.size == size and is_coded_as(start, meant, coded) {
+          bits == first_bits(meant[index], place)
+            and is_in_step(machine, decoder, start, meant, 8 * index + place)
+        }
+      }
+
+      spec done = 8 * index + place
+      prove every meant: List<u8> {
+        if meant.size == size and is_coded_as(start, meant, coded) {
+          decoder.interval().after(bit_at(meant, done), machine.predict()).holds(coded)
+            and (decoder.interval().offset_of(coded)
+                < decoder.interval().zero_part(machine.predict()))
+              == (bit_at(meant, done) == 0)
+            and first_bits(meant[index], place + 1) == 2 * bits + bit_at(meant, done)
+        }
+      } by {
+        one_more_bit(meant[index], place)
+        every_interval_holds(start, meant, coded, done + 1)
+        bytes_tell_the_bit(decoder.interval(), bit_at(meant, done), machine.predict(), coded)
+      }
+
       decoder.decode(machine.predict(), bit => {
         machine.prefetch_beyond(bit)
         machine.step(bit)
@@ -178,8 +256,20 @@ simd fn decode(edit machine: Machine, coded: [u8], edit original: [u8]) -> Bool
       })
     }
 
-    byte = bits
+    original[index] = bits
   }
 
   decoder.is_at_end()
+}
+
+// Whether the machine and the decoder are where the encoder's were, this many bits into a window.
+spec fn is_in_step(
+  machine: Machine,
+  decoder: Decoder,
+  start: Model,
+  meant: [u8],
+  bits: Int,
+) -> Bool {
+  machine.model() == model_after(start, meant, bits)
+    and decoder.interval() == interval_after(start, meant, bits)
 }
