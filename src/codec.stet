@@ -4,7 +4,7 @@
 // `read(n)` returns the next n bytes, or fewer if the input ends first.
 import ./coder { Decoder, Encoder, ZerosEncoder }
 import ./format { Block, Damaged, Settings }
-import ./machine { Capacity, Machine }
+import ./machine { Capacity, Machine, restarted, starting_model }
 import ./scouts { Scouts }
 import ./watch { Watch }
 import ./interval { bytes_tell_the_bit }
@@ -32,23 +32,104 @@ pub fn each_block<E>(
   claim before Machine.reset(_) { last Watch.calls_for_reset returned true }
   claim before Machine.reset(target) { target.is_full() }
 
-  var machine = Machine.new(settings.capacity, settings.thresholds), scouts = Scouts.new()
-  var watch = Watch.new(settings.window), is_reset_due = false, checksum = u32(0)
+  var compressor = Compressor.new(settings)
   loop {
-    original = read(settings.window)
-    is_reset = is_reset_due and not original.is_empty()
-    if is_reset { machine.reset() }
-    checksum = format.next_checksum(checksum, is_reset, original)
-
-    // A window that coding doesn't shrink is stored, but the machine has still learned from it.
-    coded = encode(edit machine, edit scouts, original)
-    size = u16(original.size)
-    payload = if coded.size < size { coded } else { original }
-    block = Block { is_reset, size, checksum, payload }
-    visit(block, machine.size)
-    if size < settings.window { return }
-    is_reset_due = watch.calls_for_reset(block.payload.size, machine.is_full())
+    block = compressor.pack(read(settings.window))
+    visit(block, compressor.machine.size)
+    if block.size < settings.window { return }
   }
+}
+
+pub type Compressor {
+  pub readonly machine: Machine,
+  pub readonly checksum: u32,
+  scouts: Scouts,
+  watch: Watch,
+  is_reset_due: Bool,
+
+  // The payload size of each window since the machine filled, counting the one that filled it.
+  pub readonly costs: ProofOnly<List<Int>>,
+}
+  claim @is_reset_due == has_worsened(@costs, @watch.window)
+  claim @costs.size == 0 or @machine.model().is_full()
+  claim if not @is_reset_due {
+    match @watch.best {
+      some(best) => @costs.has(best) and every cost in @costs { best <= cost }
+      none => @costs.size == 0
+    }
+  }
+  claim if @is_reset_due { @watch.best is none }
+
+pub spec fn Compressor.window(self) -> Int { @watch.window }
+
+// The last window cost over a quarter more than an earlier one, and over an eighth of a bit per
+// byte more.
+pub spec fn has_worsened(costs: [Int], window: Int) -> Bool {
+  last = costs.last() else return false
+  any earlier in costs { 4 * last > 5 * earlier and 64 * (last - earlier) > window }
+}
+
+pub fn Compressor.new(settings: Settings) -> Compressor {
+  claim result.machine.model() == starting_model(settings.capacity, settings.thresholds)
+  claim result.checksum == 0 and result.costs.size == 0 and result.window() == settings.window
+
+  Compressor {
+    machine: Machine.new(settings.capacity, settings.thresholds),
+    checksum: 0,
+    scouts: Scouts.new(),
+    watch: Watch.new(settings.window),
+    is_reset_due: false,
+    costs: proof_only([]),
+  }
+}
+
+// Returns the block for the next window.
+pub fn Compressor.pack(edit self, take original: List<u8>) -> Block {
+  require original.size <= 65_535
+
+  spec before = (old self).machine.model()
+  spec bytes = old original
+  claim never panics
+
+  // The rule: there's a reset exactly when compression has worsened, and there's more to compress.
+  claim result.is_reset == (bytes.size > 0 and has_worsened(old @costs, @window()))
+  claim if bytes.size > 0 {
+    @costs
+      == (if result.is_reset { [] } else { old @costs })
+        + if @machine.model().is_full() { [Int(result.payload.size)] } else { [] }
+  }
+
+  // The harm: a machine that has room is never thrown away.
+  claim if result.is_reset { before.is_full() }
+
+  // The block says all that happened to the machine.
+  claim holds(result, model_for(result, before), bytes)
+  claim @machine.model() == learned(model_for(result, before), bytes)
+  claim result.checksum == format.next_checksum(old @checksum, result.is_reset, bytes)
+  claim @checksum == result.checksum and @window() == (old self).window()
+
+  is_reset = @is_reset_due and not original.is_empty()
+  if is_reset { @machine.reset() }
+  @checksum = format.next_checksum(@checksum, is_reset, original)
+
+  // A window that coding doesn't shrink is stored, but the machine has still learned from it.
+  coded = encode(edit @machine, edit @scouts, original)
+  size = u16(original.size)
+  payload = if coded.size < size { coded } else { original }
+  if size > 0 {
+    is_full = @machine.is_full()
+    @is_reset_due = @watch.calls_for_reset(payload.size, is_full)
+    @costs = proof_only(
+      (if is_reset { [] } else { @costs }) + if is_full { [Int(payload.size)] } else { [] }
+    )
+  }
+
+  Block { is_reset, size, checksum: @checksum, payload }
+}
+
+// Returns the machine with which a block begins, given the one that the last block left.
+pub spec fn model_for(block: Block, before: Model) -> Model {
+  if block.is_reset { restarted(before) } else { before }
 }
 
 // No window is written until its checksum has passed.
@@ -101,7 +182,7 @@ pub fn Decompressor.restore(edit self, block: Block) -> List<u8> fails Damaged {
 }
 
 // Whether a block holds this window, for a machine that begins it as `start`.
-spec fn holds(block: Block, start: Model, original: [u8]) -> Bool {
+pub spec fn holds(block: Block, start: Model, original: [u8]) -> Bool {
   block.size == original.size
     and if block.is_stored() {
       block.payload == original

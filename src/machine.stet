@@ -183,8 +183,32 @@ pub spec fn Machine.model(self) -> Model {
   }
 }
 
+spec fn starting_nodes() -> List<Node> {
+  opaque
+
+  claim result.size == starting_states
+  claim every index in 0..starting_states { result[index] == starting_state(index).node() }
+
+  range_list(0, starting_states).map(index => starting_state(index).node())
+}
+
+pub spec fn starting_model(capacity: Int, thresholds: Thresholds) -> Model {
+  Model {
+    nodes: starting_nodes(),
+    current: 0,
+    capacity,
+    route_threshold: thresholds.route,
+    others_threshold: thresholds.others,
+  }
+}
+
+pub spec fn restarted(model: Model) -> Model {
+  Model { ..model, nodes: starting_nodes(), current: 0 }
+}
+
 pub fn Machine.new(capacity: Capacity, thresholds: Thresholds) -> Machine {
   claim result.states.size == capacity and result.thresholds == thresholds
+  claim result.model() == starting_model(capacity, thresholds)
 
   var states = List.filled(capacity, State { next: [0, 0], counts: 0 })
   for index in 0..starting_states { states[index] = starting_state(index) }
@@ -207,6 +231,7 @@ pub fn Machine.is_full(self) -> Bool {
 pub fn Machine.reset(edit self) {
   claim @size == starting_states and @current == 0 and @states.size == old @states.size
   claim every index in 0..starting_states { @states[index] == starting_state(index) }
+  claim @model() == restarted((old self).model())
 
   for index in 0..starting_states { @states[index] = starting_state(index) }
   @size = starting_states

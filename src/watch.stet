@@ -2,8 +2,9 @@
 must not panic
 
 pub type Watch {
-  window: Size,
-  best: Size?,  // the lowest cost since the machine filled, counting the window that filled it
+  pub readonly window: Size,
+  // the lowest cost since the machine filled, counting the window that filled it
+  pub readonly best: Size?,
 }
 
 pub fn Watch.new(window: Size) -> Watch {

@@ -41,6 +41,10 @@ pub spec fn bit_at(bytes: [u8], position: Int) -> Int {
 pub spec fn model_after(start: Model, bytes: [u8], bits: Int) -> Model {
   decreases bits
 
+  // The settings never change, and a full machine stays full.
+  claim result == Model { ..start, nodes: result.nodes, current: result.current }
+  claim result.nodes.size >= start.nodes.size
+
   if bits <= 0 {
     start
   } else {
