@@ -150,12 +150,15 @@ pub type Decompressor {
   pub readonly machine: Machine,
   pub readonly checksum: u32,
   scouts: Scouts,
-  is_joining: Bool,
+  pub readonly is_joining: Bool,
 }
 
 // A decompressor can join a file at a block that has a reset, given the checksum before that block.
 // It's then for the caller to check that the machine which was reset was full.
 pub fn Decompressor.new(settings: Settings, joins_after: u32?) -> Decompressor {
+  claim result.machine.model() == starting_model(settings.capacity, settings.thresholds)
+  claim result.checksum == (joins_after else 0) and result.is_joining == (joins_after is not none)
+
   Decompressor {
     machine: Machine.new(settings.capacity, settings.thresholds),
     checksum: joins_after else 0,
@@ -168,6 +171,27 @@ pub fn Decompressor.new(settings: Settings, joins_after: u32?) -> Decompressor {
 pub fn Decompressor.restore(edit self, block: Block) -> List<u8> fails Damaged {
   claim never panics
   claim if succeeds { result.size == block.size }
+
+  spec before = (old self).machine.model()
+  spec is_reset = block.is_reset and not old @is_joining
+  spec start = if is_reset { restarted(before) } else { before }
+
+  // Whatever is returned has passed its checksum, and a reset is only believed of a full machine.
+  claim if succeeds {
+    block.checksum == format.next_checksum(old @checksum, block.is_reset, result)
+      and @checksum == block.checksum
+      and not @is_joining
+      and (before.is_full() or not is_reset)
+  }
+
+  // A good block is never refused.
+  claim every meant: List<u8> {
+    if holds(block, start, meant)
+        and (before.is_full() or not is_reset)
+        and block.checksum == format.next_checksum(old @checksum, block.is_reset, meant) {
+      succeeds and result == meant and @machine.model() == learned(start, meant)
+    }
+  }
 
   if block.is_reset and not @is_joining {
     if not @machine.is_full() { fail Damaged.bad_block }

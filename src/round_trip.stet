@@ -1,0 +1,72 @@
+// Proofs that what's written reads back. Each function runs the real code on any input, and claims
+// how that ends. The program never calls them.
+import ./codec { Compressor, Decompressor }
+import ./format { Block, Damaged, Settings, Window }
+import ./machine { restarted, starting_model }
+
+// Every window comes back bit for bit, through any number of resets. Wherever `joins` says so, a
+// block with a reset goes to a new decompressor, as it does at the start of a part.
+pub fn windows_come_back(settings: Settings, windows: [List<u8>], joins: Set<Int>) -> Bool
+    fails Damaged {
+  require every window in windows { window.size <= settings.window }
+
+  claim never panics
+  claim terminates
+  claim succeeds and result
+
+  var compressor = Compressor.new(settings), decompressor = Decompressor.new(settings, none)
+  for index, window in windows {
+    invariant decompressor.machine.model() == compressor.machine.model()
+    invariant decompressor.checksum == compressor.checksum and not decompressor.is_joining
+    invariant restarted(compressor.machine.model())
+      == starting_model(settings.capacity, settings.thresholds)
+
+    block = compressor.pack(window)
+    if block.is_reset and joins.has(index) {
+      decompressor = Decompressor.new(settings, decompressor.checksum)
+    }
+
+    if not block_reads_back(block, settings.window, []) { return false }
+    if decompressor.restore(block) != window { return false }
+  }
+
+  true
+}
+
+// The bytes of a file that haven't been read yet.
+type Tape { rest: [u8] }
+
+fn Tape.read(edit self, size: Size) -> List<u8> {
+  piece = copy @rest.first_items(size)
+  @rest = @rest[piece.size..]
+  piece
+}
+
+// A header is read as the settings that it was written for, whatever follows it.
+pub fn header_reads_back(settings: Settings, rest: [u8]) -> Bool fails Damaged {
+  claim succeeds and result
+
+  file = settings.header() + rest
+  var tape = Tape { rest: file }
+  format.read_header(size => tape.read(size)) == settings and tape.rest == rest
+}
+
+// And so is a block.
+pub fn block_reads_back(block: Block, window: Window, rest: [u8]) -> Bool fails Damaged {
+  require block.size <= window
+
+  claim succeeds and result
+
+  file = block.bytes() + rest
+  var tape = Tape { rest: file }
+  format.read_block(window, size => tape.read(size)) == block and tape.rest == rest
+}
+
+// No file, however damaged, can crash the decompressor or keep it going forever.
+pub fn any_file_is_safe(file: [u8]) fails Damaged {
+  claim never panics
+  claim terminates
+
+  var tape = Tape { rest: file }
+  codec.decompress(size => tape.read(size), _ => {})
+}
