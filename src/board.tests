@@ -78,3 +78,14 @@ test "guesses stop in data that's never reset" {
 
   expect board.send(1) is none
 }
+
+test "a racer may not post at the limit, until a block has been taken" {
+  lives: List<Life> = List.filled(100, 12)
+  var board = Board.new(Course { length: 100, racers: 2, min_gap: 0, horizon: 3 })
+  var first = Fake { start: 0, position: 0 }
+  expect board.send(0) == 0
+  for _ in 0..3 { expect board.post(0, first.next(lives)) }
+  entry = first.next(lives)
+  expect not board.may_post(0, entry)
+  expect board.take_ready() is not none and board.may_post(0, entry)
+}

@@ -41,6 +41,38 @@ test "the racers may go in any order" {
   simulate(only: [], () => expect_same_as_one_core(tiny(0, 64), shifting(3), 3, 8))
 }
 
+type Reads { furthest: Size = 0 }
+
+locked port Input = Reads { note, end }
+
+fn Reads.note(edit self, end: Size) { @furthest = max(@furthest, end) }
+
+fn Reads.end(self) -> Size { @furthest }
+
+test "however slow the output is, the racers read just as far ahead of it as the horizon" {
+  settings = tiny(0, 64)
+  original = shifting(10)
+  course = Course { length: 41, racers: each(1, 4), min_gap: 2, horizon: each(1, 12) }
+  with Race = new(course), Input = Reads {} {
+    run(
+      settings,
+      course,
+      (at, size) => {
+        Input.note(at + size)
+        read_at(original, at, size)
+      },
+      () => {
+        var taken = 0
+        each_block(settings, (_, _) => {
+          taken += 1
+          _ = tasks.sleep(1h)
+          expect Input.end() == 64 * min(taken + course.horizon, course.length)
+        })
+      },
+    )
+  }
+}
+
 test "there's no race on one core, or with a small file, tiny windows or a huge machine" {
   usual = Settings { ..tiny(0, 32_768), capacity: 1 << 22 }
   expect course_for(usual, 1 << 27, 4) == Course { length: 4097, racers: 4, min_gap: 256, horizon }
