@@ -27,7 +27,15 @@ pub type Bit = u8 where it <= 1
 pub type Capacity = Int where starting_states <= it <= max_states
 
 // Returns how many machines may be at work side by side. Several never take over 768 MiB.
-pub fn most_at_once(capacity: Capacity) -> Int { (max_states / 4 / capacity).clamp(1, 8) }
+pub fn most_at_once(capacity: Capacity) -> Int {
+  claim 1 <= result <= 8 and fit_together(result, capacity)
+
+  (max_states / 4 / capacity).clamp(1, 8)
+}
+
+pub spec fn fit_together(machines: Int, capacity: Int) -> Bool {
+  machines <= 1 or machines * capacity * 12 <= 768 * 1024 * 1024
+}
 
 // A number of visits. A busy route's count falls to 32 when it's halved, so that's the limit.
 pub type Threshold = Int where 1 <= it <= 32

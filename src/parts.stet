@@ -3,6 +3,7 @@
 //
 // `read_at(position, n)` returns n bytes, or fewer if the file ends first.
 import cores
+import system { Threads }
 import ./bookmark { Bookmark }
 import ./codec { Decompressor }
 import ./format { Block, Damaged, Settings }
@@ -36,6 +37,14 @@ pub fn decompress<E: Copy>(
   read_at: concurrent fn(Size, Size) -> List<u8> fails E,
   write_at: concurrent fn(Size, [u8]) fails E,
 ) fails E | Damaged {
+  // The cores are limited before any machine is made.
+  claim before Decompressor.new(_, _) { Threads.at_most called }
+  claim before Threads.at_most(count) {
+    last format.read_header returned settings
+      and count <= 8
+      and machine.fit_together(count, settings.capacity)
+  }
+
   var bookmark = Bookmark.new(0)
   settings = format.read_header(size => bookmark.read(size, read_at))
   cores.at_most(machine.most_at_once(settings.capacity))

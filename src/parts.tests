@@ -76,3 +76,19 @@ test "a part can't begin with the reset of a machine that isn't full" {
   expect restored(smallest, file_of(tiny(0, 2), all)) == "abc".bytes
   expect restored(smallest, file_of(tiny(1, 2), all)) fails :bad_block
 }
+
+type Unplugged {}
+
+test "no more cores are used than there's memory for their machines" {
+  (capacity, most) =
+    each((1 << 22, 8), (1 << 24, 4), (1 << 25, 2), ((1 << 25) + 1, 1), (1 << 28, 1))
+  header = Settings { ..tiny(0, 16), capacity }.header()
+
+  // The second read fails, so that no machine of this size is really made.
+  expect decompress(
+    smallest,
+    (at, _) => if at == 0 { header } else { fail Unplugged {} },
+    (_, _) => {},
+  ) fails Unplugged {}
+  expect Threads.at_most.calls.map(call => call.args.n) == [most]
+}

@@ -17,6 +17,10 @@ const min_gap_bytes = 1 << 20
 
 // Returns none if a race isn't worth running.
 pub fn course_for(settings: Settings, file_size: Size, core_count: Size) -> Course? {
+  claim if result is some(course) {
+    course.racers <= 8 and machine.fit_together(course.racers, settings.capacity)
+  }
+
   // A guess is of no use until its machine has filled, which takes about a byte for each state.
   min_gap = max(2 * settings.capacity, min_gap_bytes) / settings.window
   length = file_size / settings.window + 1
