@@ -30,6 +30,20 @@ type Part {
   ends_in_reset: Bool = false,
 }
 
+spec fn Part.end(self) -> Int { @original_position + @size }
+
+// A part begins just where the last one ends, and runs on from its checksum.
+spec fn Part.follows(self, last: Part) -> Bool {
+  @original_position == last.end() and @joins_after == last.last_checksum and last.ends_in_reset
+}
+
+// Whether the parts cover a stretch of the output, from `start` on, with no gap or overlap.
+spec fn are_joined(batch: [Part], start: Int) -> Bool {
+  batch.size > 0
+    and batch[0].original_position == start
+    and every index in 1..batch.size { batch[index].follows(batch[index - 1]) }
+}
+
 // Refuses the same files as `codec.decompress`, for the same reasons. No window is written until
 // its checksum has passed, but windows after a damaged one may have been.
 pub fn decompress<E: Copy>(
@@ -49,18 +63,41 @@ pub fn decompress<E: Copy>(
   settings = format.read_header(size => bookmark.read(size, read_at))
   cores.at_most(machine.most_at_once(settings.capacity))
   var next: Part? = Part { position: bookmark.position, original_position: 0, joins_after: none }
+  spec var done = 0
   while next.take() is some(first) {
+    invariant if next is some(part) { part.original_position == done }
+
     var batch: List<Part> = [first], damage: Damaged? = none
     next = find_batch(sizes, settings, edit bookmark, edit batch, read_at) catch Damaged(found) {
       damage = found  // There may be earlier damage, inside a block.
       none
     }
 
-    // With the longest first, the cores finish at about the same time.
-    batch.sort_by(part => -part.effort)
-    _ = cores.map(batch, part => restore(settings, part, read_at, write_at))
+    spec start = done
+    spec done = batch[batch.size - 1].end()
+    restore_batch(settings, batch, proof_only(start), read_at, write_at)
     if damage is some(found) { fail found }
   }
+}
+
+fn restore_batch<E: Copy>(
+  settings: Settings,
+  take batch: List<Part>,
+  start: ProofOnly<Int>,  // where the batches before this one end
+  read_at: concurrent fn(Size, Size) -> List<u8> fails E,
+  write_at: concurrent fn(Size, [u8]) fails E,
+) fails E | Damaged {
+  proved require are_joined(batch, start)
+
+  claim if succeeds {
+    every part in old batch {
+      any restore(_, restored, _, _) returned _ { restored == part }
+    }
+  }
+
+  // With the longest first, the cores finish at about the same time.
+  batch.sort_by(part => -part.effort)
+  _ = cores.map(batch, part => restore(settings, part, read_at, write_at))
 }
 
 // Adds blocks to the batch, and returns the part that begins the next one, if there is one.
@@ -71,7 +108,15 @@ fn find_batch<E>(
   edit batch: List<Part>,
   read_at: fn(Size, Size) -> List<u8> fails E,
 ) -> Part? fails E | Damaged {
+  proved require batch.size == 1
+
+  spec start = (old batch)[0].original_position
+  claim are_joined(batch, start)
+  claim if succeeds and result is some(next) { next.follows(batch[batch.size - 1]) }
+
   loop {
+    invariant are_joined(batch, start)
+
     position = bookmark.position
     block = format.read_block(settings.window, size => bookmark.read(size, read_at))
     edit last = batch[batch.size - 1]
@@ -113,15 +158,44 @@ fn restore<E>(
   read_at: fn(Size, Size) -> List<u8> fails E,
   write_at: fn(Size, [u8]) fails E,
 ) fails E | Damaged {
+  // The windows are written end to end, and fill just the part's stretch of the output.
+  claim before write_window(at, _, _) { is_written_up_to(part, at) }
+  claim if succeeds { is_written_up_to(part, part.end()) }
+
+  // The checksum that the next part ran on from is that of this one's last window.
+  claim if succeeds and part.block_count > 0 {
+    last Decompressor.restore(_, block) returned _ and block.checksum == part.last_checksum
+  }
+
   var decompressor = Decompressor.new(settings, part.joins_after)
-  var bookmark = Bookmark.new(part.position), size: Size = 0
-  for _ in 0..part.block_count {
+  var bookmark = Bookmark.new(part.position), end = part.original_position
+  for done in 0..part.block_count {
+    invariant is_written_up_to(part, end)
+    invariant done == 0
+      or (last Decompressor.restore(_, block) returned _
+        and block.checksum == decompressor.checksum)
+
     block = format.read_block(settings.window, count => bookmark.read(count, read_at))
-    write_at(part.original_position + size, decompressor.restore(block))
-    size += block.size
+    end = write_window(end, decompressor.restore(block), write_at)
   }
 
   // The next part took these on trust.
-  if size != part.size or decompressor.checksum != part.last_checksum { fail Damaged.bad_block }
+  if end - part.original_position != part.size or decompressor.checksum != part.last_checksum {
+    fail Damaged.bad_block
+  }
+
   if part.ends_in_reset and not decompressor.machine.is_full() { fail Damaged.bad_block }
+}
+
+// Returns where the window ends.
+fn write_window<E>(at: Size, window: [u8], write_at: fn(Size, [u8]) fails E) -> Size fails E {
+  claim if succeeds { result == at + window.size }
+
+  write_at(at, window)
+  at + window.size
+}
+
+spec fn is_written_up_to(part: Part, position: Int) -> Bool {
+  (write_window never called and position == part.original_position)
+    or (last write_window returned end and end == position)
 }

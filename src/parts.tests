@@ -77,6 +77,34 @@ test "a part can't begin with the reset of a machine that isn't full" {
   expect restored(smallest, file_of(tiny(1, 2), all)) fails :bad_block
 }
 
+// The first read takes in all of so small a file, and the parts are found from that.
+fn restored_while_changing(first: Block, later: Block) -> List<u8> {
+  (found, read) = (file_of(tiny(0, 9), [first]), file_of(tiny(0, 9), [later]))
+  with Written = Pieces {} {
+    decompress(
+      smallest,
+      (at, size) => read_at(if at == 0 { found } else { read }, at, size),
+      Written.add,
+    )
+    Written.joined()
+  }
+}
+
+fn stored(text: Str) -> Block {
+  checksum = format.next_checksum(0, false, text)
+  Block { is_reset: false, size: u16(text.size), checksum, payload: copy text.bytes }
+}
+
+test "a part is refused if its size or its last checksum has changed since it was found" {
+  block = stored("a")
+  expect restored_while_changing(block, block) == "a".bytes
+  expect restored_while_changing(stored("b"), block) fails :bad_block
+  expect restored_while_changing(
+    Block { ..stored("ab"), checksum: block.checksum },
+    block,
+  ) fails :bad_block
+}
+
 type Unplugged {}
 
 test "no more cores are used than there's memory for their machines" {
