@@ -137,7 +137,7 @@ fn Board.best_start(self) -> Size? {
     start < min(@course.length, @limit())
   }
 
-  if @is_steady() { return none }
+  if @is_steady() or @is_crowded() { return none }
   (gap, position) =
     try @racers.map((_, racer) => (@gap_after(racer.position), racer.position)).max()
   if gap < max(@course.min_gap, 2) { return none }
@@ -153,6 +153,13 @@ fn Board.gap_after(self, position: Size) -> Int {
   }
 
   end - position
+}
+
+// A guess's runs are kept after its racer has been sent elsewhere, so they could pile up. Once no
+// more are sent, the racers can only add as many blocks again.
+fn Board.is_crowded(self) -> Bool {
+  held = @ready.size + @runs.map((_, run) => run.entries.size).sum()
+  held / @course.racers >= @course.horizon
 }
 
 // Data that has gone so long without a reset isn't worth guessing at, until it has another.

@@ -89,3 +89,28 @@ test "a racer may not post at the limit, until a block has been taken" {
   expect not board.may_post(0, entry)
   expect board.take_ready() is not none and board.may_post(0, entry)
 }
+
+// Each guess is soon reset at a place of its own, and meets the others only near the horizon. So
+// every guess leaves a long run behind, and frees its racer for another.
+test "guesses don't pile up while the true racer is held up" {
+  course = Course { length: 600, racers: each(3, 4, 8), min_gap: 0, horizon: 512 }
+  var board = Board.new(course), fakes = Map<Int, Fake>()
+  expect board.send(0) == 0
+  for turn in 0..30_000 {
+    number = 1 + turn % (course.racers - 1)
+    if edit fakes.get(number) is some(fake) {
+      if fake.position >= board.limit() { continue }
+      is_reset =
+        fake.position > fake.start and (fake.position == fake.start + 2 or fake.position == 500)
+      fake.position += 1
+      block = Block { is_reset, size: 0, checksum: 0, payload: [] }
+      entry = Entry { block, checksum_before: 0, states: starting_states }
+      if not board.post(number, entry) { fakes.swap_remove(number) }
+    } else if board.send(number) is some(start) {
+      fakes[number] = Fake { start, position: start }
+    }
+  }
+
+  held = board.runs.map((_, run) => run.entries.size).sum()
+  expect course.horizon < held <= 2 * course.racers * course.horizon
+}
