@@ -1,9 +1,11 @@
 // These tests run the real main on a simulated machine.
+import random
 import server/scenarios {
   CommandResult, check_all_or_nothing, check_concurrent, read_file, read_file_bytes, run_command,
   write_file,
 }
 import system { FakeDisk }
+import ./helpers { noise }
 
 const verse = "the cat sat on the mat, and the rat sat on the cat\n".repeat(4)
 
@@ -106,4 +108,20 @@ test "pieces of an output may come in any order"
   })
 
   expect io.read("out") == concat(["ab", List.filled(8998, u8(0)), "yz!"])
+}
+
+test "an output that's cut anywhere and written in any order is whole" (seed: u32, sizes: [u16; 6])
+    with Fs, Disk, FileInfo, FileControl = FakeDisk.new() {
+  whole = noise(sizes.sum(size => Int(size)))
+  var pieces =
+    List.filled_by(6, index => (sizes[..index].sum(size => Int(size)), Int(sizes[index])))
+  var rng = random.new(seed)
+  rng.shuffle(edit pieces)
+  file_changes.save_by_writer("out", (edit writer) => {
+    var output = RandomOutput { writer: writer.take() }
+    for (at, size) in pieces { output.write_at(at, whole[at..at + size]) }
+    writer = output.finish()
+  })
+
+  expect io.read("out") == whole
 }

@@ -49,6 +49,9 @@ pub fn trace<E>(
 }
 
 fn Trace.add(edit self, block: Block, states: Capacity) {
+  claim @output_size == old @output_size + block.bytes().size
+  claim @input_size == old @input_size + block.size
+
   states_before = if block.is_reset { starting_states } else { @states }
   @clones += states - states_before
   @resets += Int(block.is_reset)

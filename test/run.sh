@@ -46,6 +46,21 @@ round_trip binary --states 65280 --window 1 --route 32 --others 32
 cat numbers | "$PROGRAM" compress - - | "$PROGRAM" decompress - - | cmp - numbers
 cat mixed | "$PROGRAM" compress - - --states 70000 --window 1000 | cmp - mixed.dmc
 
+# The report is the same too, row for row.
+rows() { "$PROGRAM" report "$1" --states 70000 --window 1000 --every 1; }
+rows mixed > raced
+cat mixed | rows - | cmp - raced
+
+# Damage near the end of a file of several parts leaves the earlier output, and nothing beside it.
+mkdir spoiled
+echo precious > spoiled/kept
+cp mixed.dmc damaged.dmc
+printf 'damaged!' | dd of=damaged.dmc bs=1 seek=$(($(size mixed.dmc) - 5000)) conv=notrunc 2> /dev/null
+code=0
+"$PROGRAM" decompress damaged.dmc spoiled/kept 2> err || code=$?
+[ "$code" -eq 1 ] && [ "$(cat spoiled/kept)" = precious ] && [ "$(ls -A spoiled)" = kept ] ||
+  fail "a damaged part wasn't refused cleanly: $(cat err)"
+
 # A file is restored in parts, on several cores, unless its output has to be written in order.
 seq 20000 > few
 round_trip few
