@@ -256,10 +256,6 @@ fn Board.settle(edit self) {
   claim (old @known).is_prefix_of(@known) and @taken() == (old self).taken()
 
   loop {
-    invariant @runs.has(@true_run)
-      and (old @known).is_prefix_of(@known)
-      and @taken() == (old self).taken()
-
     run = @runs.get(@true_run) else panic("a run only ends where another starts")
     if not run.entries.is_empty() {
       @settle_one(@true_run)

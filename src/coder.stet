@@ -4,7 +4,7 @@
 // lies: a 0 keeps the lower part, in proportion to its chance, and a 1 keeps the rest. Only 56 bits
 // of the interval are held. Once it's narrower than 24 bits, 32 are shifted out at a time, so that
 // the branch is seldom taken. The number that's written is the last interval's lower end.
-import ./interval { Interval, four_more_bytes }
+import ./interval { Interval }
 import ./machine { Bit, Chance, chance_bits }
 
 const held_bytes = 7
@@ -61,10 +61,7 @@ pub fn Encoder.finish(take self) -> List<u8> {
 
   var output = take @output
   low = shift_out(edit output, @low)
-  last = u64(low).be_bytes()
-  prove big_endian(last[1..4]) * (1 << 32) == low
-  proof big_endian_join(output, last[1..4])
-  output.extend(last[1..4])
+  output.extend(u64(low).be_bytes()[1..4])
   output
 }
 
@@ -79,9 +76,7 @@ inline fn shift_out(edit output: List<u8>, low: Int) -> Int {
   claim pow256(output.size) == pow256(old output.size) * (1 << 32)
 
   if low >= full_range { add_carry(edit output) }
-  word = u32.wrap(low / min_range)
-  proof big_endian_join(output, big_endian_bytes(word, 4))
-  output.put_be32(word)
+  output.put_be32(u32.wrap(low / min_range))
   (low % min_range) << 32
 }
 
@@ -93,7 +88,7 @@ fn add_carry(edit number: [u8]) {
   claim big_endian(number) == big_endian(old number) + 1
 
   for index in reverse 0..number.size {
-    invariant number[..index] == (old number)[..index]
+    // The carry has run through bytes that were all ones.
     invariant every at in index..number.size { number[at] == 0 and (old number)[at] == 255 }
 
     number[index] = number[index] +% 1
@@ -214,7 +209,6 @@ inline fn Decoder.narrow(edit self, offset: Int, range: Int) fails Exhausted {
     (@offset, @range) = (offset, range)
   } else {
     word = @input.be32(@position) else fail Exhausted {}
-    proof four_more_bytes(@input, @position)
     @position += 4
     (@offset, @range) = ((offset << 32) + Int(word), range << 32)
   }

@@ -52,17 +52,4 @@ pub proof fn bytes_tell_the_bit(interval: Interval, bit: Int, chance: Int, bytes
 
   claim interval.holds(bytes)
   claim (interval.offset_of(bytes) < interval.zero_part(chance)) == (bit == 0)
-
-  if interval.size + 4 <= bytes.size { four_more_bytes(bytes, interval.size) }
-}
-
-pub proof fn four_more_bytes(bytes: [u8], size: Int) {
-  require 0 <= size <= bytes.size - 4
-
-  claim big_endian(bytes[..size + 4])
-    == big_endian(bytes[..size]) * (1 << 32) + big_endian(bytes[size..size + 4])
-  claim 0 <= big_endian(bytes[size..size + 4]) < 1 << 32
-
-  big_endian_join(bytes[..size], bytes[size..size + 4])
-  prove bytes[..size] + bytes[size..size + 4] == bytes[..size + 4]
 }

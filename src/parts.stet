@@ -115,8 +115,6 @@ fn find_batch<E>(
   claim if succeeds and result is some(next) { next.follows(batch[batch.size - 1]) }
 
   loop {
-    invariant are_joined(batch, start)
-
     position = bookmark.position
     block = format.read_block(settings.window, size => bookmark.read(size, read_at))
     edit last = batch[batch.size - 1]

@@ -18,6 +18,8 @@ pub fn windows_come_back(settings: Settings, windows: [List<u8>], joins: Set<Int
   for index, window in windows {
     invariant decompressor.machine.model() == compressor.machine.model()
     invariant decompressor.checksum == compressor.checksum and not decompressor.is_joining
+
+    // This is why a new decompressor can take over at a reset.
     invariant restarted(compressor.machine.model())
       == starting_model(settings.capacity, settings.thresholds)
 

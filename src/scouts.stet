@@ -40,7 +40,6 @@ pub inline fn Scouts.guide(
   if bytes.size >= min_scouted_size { @leg.scout_all(machine) }
 
   for start in 0..bytes.size by leg_size {
-    invariant machine.model() == model_after(model, bytes, 8 * start)
     invariant @leg.begins(bytes[start..])
 
     size = min(bytes.size - start, leg_size)
@@ -49,7 +48,6 @@ pub inline fn Scouts.guide(
 
     for turn in 0..8 * size {
       invariant machine.model() == model_after(model, bytes, 8 * start + turn)
-      invariant if has_next { @next.begins(bytes[start + size..]) }
 
       if has_next { @next.scout(machine, turn) }
       machine.prefetch(@leg.trail[turn + lead])
@@ -96,8 +94,6 @@ fn Leg.start(edit self, ahead: [u8]) {
 
   bytes = ahead.first_items(leg_size)
   for index, byte in bytes {
-    invariant every position in 0..8 * index { @bits[position] == bit_at(ahead, position) }
-
     @bits[8 * index..8 * index + 8].copy_from(bit_table.by_byte[byte])
   }
 

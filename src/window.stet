@@ -27,9 +27,7 @@ pub spec fn first_bits(byte: u8, count: Int) -> Int {
 pub proof fn one_more_bit(byte: u8, count: Int) {
   require 0 <= count < 8
 
-  claim first_bits(byte, count + 1) == 2 * first_bits(byte, count) + bit_of(byte, count) by {
-    cases count
-  }
+  claim first_bits(byte, count + 1) == 2 * first_bits(byte, count) + bit_of(byte, count)
 }
 
 pub spec fn bit_at(bytes: [u8], position: Int) -> Int {
@@ -96,20 +94,7 @@ pub proof fn only_zeros_are_coded_as_zero(start: Model, bytes: [u8], coded: [u8]
   claim bytes == repeated_byte(0, bytes.size)
 
   a_one_raises_the_interval(start, bytes, 8 * bytes.size)
-  prove every index in 0..bytes.size { bytes[index] == 0 } by {
-    prove every place in 0..8 { bit_at(bytes, 8 * index + place) == 0 }
-    prove every place in 0..8 { bit_of(bytes[index], place) == 0 } by {
-      prove bit_at(bytes, 8 * index + place) == 0
-    }
-
-    has_no_ones(bytes[index])
-  }
-}
-
-proof fn has_no_ones(byte: u8) {
-  require every place in 0..8 { bit_of(byte, place) == 0 }
-
-  claim byte == 0
+  prove every index in 0..bytes.size { bytes[index] == 0 }
 }
 
 proof fn a_one_raises_the_interval(start: Model, bytes: [u8], bits: Int) {
