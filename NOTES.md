@@ -25,8 +25,9 @@
   cloning, and is why a threshold can't be over 32.
 - A window that coding wouldn't shrink is stored, and counts as 8 bits per byte. So a file grows by
   at most 25 bytes, plus 9 for each whole window.
-- An existing OUTPUT is replaced without asking, unless it's the INPUT, which is refused. The INPUT
-  is never removed, and its permissions and times aren't copied.
+- An existing OUTPUT is replaced without asking, unless it's the INPUT, which is refused. That goes
+  for a `-` that's redirected to or from the file too. The INPUT is never removed, and its
+  permissions and times aren't copied.
 - When damage is found while writing to a pipe, some of the good windows before it may have been
   written already.
 - Two compressed files that are joined together are refused.

@@ -4,6 +4,7 @@ import cores
 import file_changes { Writer }
 import io
 import sockets
+import system { Stat }
 import tasks
 import ./board { Course }
 import ./codec
@@ -57,11 +58,22 @@ fn read_up_to(edit reader: io.Reader, size: Size) -> List<u8> {
 }
 
 fn open_input(input: Path?, output: Path?) -> io.Reader {
-  if input is some(from) and output is some(to) and io.is_same_file(from, to) {
-    fail OutputIsInput {}
-  }
-
+  if is_same_file(input, output) { fail OutputIsInput {} }
   io.reader_or_stdin(input)
+}
+
+fn is_same_file(input: Path?, output: Path?) -> Bool {
+  from = file_behind(input, "/dev/stdin") else return false
+  to = file_behind(output, "/dev/stdout") else return false
+  from.is_same_file(to)
+}
+
+// Describes the file that's named, or else the one that a standard stream is redirected to. A
+// terminal or a socket doesn't count as that, since one often serves for both streams.
+fn file_behind(name: Path?, stream: Path) -> Stat? {
+  if name is some(path) { return io.stat(path) }
+  stat = io.stat(stream) catch _ { return none }  // The stream still works.
+  if stat?.kind is some(:char_device | :socket) { none } else { stat }
 }
 
 // A file that several cores can read, at any position. Like a Reader, it ignores later growth.
@@ -125,6 +137,10 @@ fn run(command: Command) {
     Writer.add,
     Writer.rewrite,
   ]
+
+  // And it's never the input.
+  claim before io.save_or_print(to, _) { is_same_file(output: to) returned false }
+  claim before file_changes.save_by_writer(to, _, _) { is_same_file(output: to) returned false }
 
   match command {
     :compress(input, output, tuning) => compress(input.path(), output.path(), tuning.settings())
