@@ -1,0 +1,29 @@
+#!/bin/sh
+# Checks that the built program, $PROGRAM, says why and exits with 2 when its output is lost.
+set -eu
+export STET_CORES=4
+
+status=0
+
+# Runs a command line, which has to fail with a message about the output that's named first.
+expect_lost() {
+  name=$1
+  shift
+  code=0
+  eval "timeout 60 \"\$PROGRAM\" $*" 2> err || code=$?
+  [ $code -eq 2 ] && [ "$(wc -l < err)" -eq 1 ] && grep -q "^dmc: \"$name\": " err ||
+    { echo "$*: code $code: $(cat err)"; status=1; }
+}
+
+seq 300000 > numbers
+"$PROGRAM" compress numbers packed
+
+# A named pipe's reader leaves early. With so few states, several cores race.
+mkfifo pipe
+for command in 'compress numbers' 'compress --states 70000 numbers' 'decompress packed'; do
+  head -c 1 pipe > /dev/null &
+  expect_lost pipe "$command" pipe
+  wait
+done
+
+exit $status
