@@ -220,6 +220,9 @@ fn run_and_explain(command: Command) -> u8 {
 }
 
 fn main() -> u8 {
+  // A run that fails says why, unless a signal ends it.
+  claim result == 0 or cli.report called or io.report called or Signals.exit_with_signal called
+
   command = cli.read<Command>("dmc") catch e { return cli.report(e) }
 
   // Signals are caught so that an unfinished output's temporary file is removed.
