@@ -205,18 +205,22 @@ fn print_report(input: Path?, settings: Settings, rows: Rows) {
   }
 }
 
-fn run_and_explain(command: Command) -> u8 {
+type Failure { exit_code: u8, message: LogLine }
+
+fn try_to_run(command: Command) -> Failure? {
   run(command) catch e {
     return match e {
-      Damaged(damage) => io.report(1, "dmc: {damage.message}")
-      OutputIsInput(_) => io.report(2, "dmc: the output is the same file as the input")
-      race.Canceled(_) => 2                                                   // A signal follows.
-      io.Error(error) if tasks.is_canceled() or error.reason is :closed => 2  // A signal follows.
-      io.Error(error) => io.report(2, "dmc: {error}")
+      Damaged(damage) => Failure { exit_code: 1, message: damage.message }
+      OutputIsInput(_) => Failure {
+        exit_code: 2,
+        message: "the output is the same file as the input",
+      }
+      race.Canceled(_) => Failure { exit_code: 2, message: "the work was canceled" }
+      io.Error(error) => Failure { exit_code: 2, message: "{error}" }
     }
   }
 
-  0
+  none
 }
 
 fn main() -> u8 {
@@ -226,8 +230,9 @@ fn main() -> u8 {
   command = cli.read<Command>("dmc") catch e { return cli.report(e) }
 
   // Signals are caught so that an unfinished output's temporary file is removed.
-  (exit_code, received) =
-    sockets.until_signal([:int, :term, :hup], 5s, () => run_and_explain(command))
+  (outcome, received) = sockets.until_signal([:int, :term, :hup], 5s, () => try_to_run(command))
   if received is some(signal) { Signals.exit_with_signal(signal) }
-  exit_code
+  failure = outcome else return 0
+  if received is not none { return failure.exit_code }  // The signal is the reason.
+  io.report(failure.exit_code, "dmc: {failure.message}")
 }
