@@ -26,4 +26,12 @@ for command in 'compress numbers' 'compress --states 70000 numbers' 'decompress 
   wait
 done
 
+# The disk is full. That has to stop the work, as the endless input shows.
+: > empty
+for input in empty numbers 'numbers --states 70000' /dev/zero; do
+  expect_lost 'standard output' "compress $input - > /dev/full"
+  expect_lost 'standard output' "report $input > /dev/full"
+done
+expect_lost 'standard output' 'decompress packed - > /dev/full'
+
 exit $status
