@@ -142,6 +142,9 @@ fn run(command: Command) {
   claim before io.save_or_print(to, _) { is_same_file(output: to) returned false }
   claim before file_changes.save_by_writer(to, _, _) { is_same_file(output: to) returned false }
 
+  // Nothing is printed by a call that would hide a failure to write it.
+  claim never uses Console except [io.save_or_print, io.with_stdout]
+
   match command {
     :compress(input, output, tuning) => compress(input.path(), output.path(), tuning.settings())
     :decompress(input, output) => decompress(input.path(), output.path())
