@@ -8,7 +8,7 @@ import system { Stat }
 import tasks
 import ./board { Course }
 import ./codec
-import ./format { Damaged, Settings, Window }
+import ./format { Block, Damaged, Settings, Window }
 import ./machine { Capacity, Threshold, Thresholds }
 import ./parts
 import ./race { Race }
@@ -193,19 +193,22 @@ fn print_report(input: Path?, settings: Settings, rows: Rows) {
         settings,
         course,
         (at, size) => file.read(at, size),
-        () => {
-          report.trace(settings, row_size, visit => race.each_block(settings, visit), Console.print)
-        },
+        () => print_trace(settings, row_size, visit => race.each_block(settings, visit)),
       )
     }
   } else {
-    report.trace(
-      settings,
-      row_size,
-      visit => codec.each_block(settings, size => read_up_to(edit reader, size), visit),
-      Console.print,
-    )
+    print_trace(settings, row_size, visit => {
+      codec.each_block(settings, size => read_up_to(edit reader, size), visit)
+    })
   }
+}
+
+fn print_trace<E>(
+  settings: Settings,
+  row_size: Int,
+  each_block: fn(fn(Block, Capacity) fails io.Error) fails E | io.Error,
+) {
+  io.with_stdout(write => report.trace(settings, row_size, each_block, line => write("{line}\n")))
 }
 
 type Failure { exit_code: u8, message: LogLine }

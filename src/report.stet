@@ -1,4 +1,5 @@
 // Traces the machine's growth, and the cost of coding, through an input.
+import io
 import ./format { Block, Settings }
 import ./machine { Capacity, starting_states }
 
@@ -28,8 +29,8 @@ pub fn usual_row_size(input_size: Size) -> Int { input_size.ceil_div(usual_rows)
 pub fn trace<E>(
   settings: Settings,
   row_size: Int,
-  each_block: fn(fn(Block, Capacity)) fails E,
-  print: fn(Str),
+  each_block: fn(fn(Block, Capacity) fails io.Error) fails E | io.Error,
+  print: fn(Str) fails io.Error,
 ) {
   print(columns("up to byte", "states", "growth", "bits/byte", "cost", ""))
   var trace = Trace { capacity: settings.capacity, row_size }
