@@ -96,6 +96,18 @@ test "a report has rows by the file's size, by --every, or for each window of a 
   })
 }
 
+test "an input that shrinks isn't taken to have ended, and one that grows ends where it did"
+    with Fs, Disk, FileInfo, FileControl = FakeDisk.new() {
+  io.save("in", "abcdef")
+  input = open_at_random("in", io.reader("in")) else panic("it's a regular file")
+  file = io.open_to_write("in")
+  file.write_at(6, "gh")
+  expect input.read(4, 4) == "ef".bytes and input.read(6, 4) == []
+
+  file.resize(each(0..6))
+  expect input.read(4, 4) fails io.Error { reason: :busy, .. }
+}
+
 test "pieces of an output may come in any order"
     with Fs, Disk, FileInfo, FileControl = FakeDisk.new() {
   file_changes.save_by_writer("out", (edit writer) => {

@@ -41,6 +41,33 @@ test "the racers may go in any order" {
   simulate(only: [], () => expect_same_as_one_core(tiny(0, 64), shifting(3), 3, 8))
 }
 
+type Fault = unreadable | unwritable
+
+test "a race ends with the failure of any one read or write" {
+  settings = tiny(0, 64)
+  original = shifting(3)
+  course = Course { length: 13, racers: 3, min_gap: 2, horizon: 8 }
+  (fault, faulty_block) = (each(Fault.all), each(0..13))
+  with Race = new(course) {
+    expect run(
+      settings,
+      course,
+      (at, size) => {
+        _ = tasks.sleep(1ms)
+        if fault is :unreadable and at == 64 * faulty_block { fail fault }
+        read_at(original, at, size)
+      },
+      () => {
+        var written = 0
+        each_block(settings, (_, _) => {
+          if fault is :unwritable and written == faulty_block { fail fault }
+          written += 1
+        })
+      },
+    ) fails Fault(_)
+  }
+}
+
 type Reads { furthest: Size = 0 }
 
 locked port Input = Reads { note, end }
