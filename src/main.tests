@@ -33,6 +33,20 @@ test "a file comes back, through files or standard streams" with scenarios {
   })
 }
 
+// This has coded and stored windows, a reset, and windows of zeros. Users keep such files, so never
+// make it again.
+const version1: [u8] = embed "golden/version1.dmc"
+
+test "a file from an earlier build still comes back" with scenarios {
+  input = each("packed", "-")
+  with_tool(() => {
+    write_file("packed", version1)
+    expect run_command("decompress {input} back", input: version1) == CommandResult {}
+    expect bytes_of("back")
+      == concat(["ab".repeat(16), "Quick, vex a dog", List.filled(32, u8(0)), "end"])
+  })
+}
+
 test "the options go in the header" with scenarios {
   with_tool(() => {
     expect run_command("compress in packed --states 65536 --route 3 --others 5 --window 7")
