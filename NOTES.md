@@ -4,10 +4,15 @@
 - **What is "recent compression worsens"?** The input is cut into windows. Here it means that the
   last window took over a quarter more room than the best one since the machine filled. So a machine
   that filled up on noise, and then does badly but steadily on what follows, is never reset, though
-  a new one would do better. The spec allows no reset without a worsening, so that's left as it is.
+  a new one would do better. For example, 60 copies of a 100 KB block take 0.8 MB alone, and 2.0 MB
+  after 4 MB of noise. The spec allows no reset without a worsening, so that's left as it is.
 - **Which are the "usage thresholds"?** They're taken to be Cormack and Horspool's: how often the
   route being followed has been used, and how often its target has been reached by other routes.
   Both are read from the counts as they stand before the bit is counted.
+- **Should a private INPUT give a private OUTPUT?** A new OUTPUT gets the usual permissions, so
+  others may be able to read the compressed copy of a file that only I can. gzip copies them.
+- **Should an INPUT that grows while it's read be an error?** It's read up to the size that it had
+  at the start, with no warning. One that shrinks is an error.
 
 ## Rules that must always hold
 1. I get my file back bit for bit, however many times the model was reset.
@@ -30,6 +35,8 @@
   permissions and times aren't copied.
 - When damage is found while writing to a pipe, some of the good windows before it may have been
   written already.
+- A run that's killed outright, or runs out of memory, may leave a hidden temporary file beside the
+  OUTPUT.
 - Two compressed files that are joined together are refused.
 - A report's rows leave out the headers, and its last line includes them. Without `--every`, a file
   gets about 32 rows, and a pipe gets one for each window. A row is never finer than a window, and
