@@ -60,7 +60,8 @@ pub data Canceled {}
 type Retired {}
 
 // Runs the racers, and beside them `output`, which has to call `each_block` or `compress`.
-// `read_at(position, n)` returns n bytes, or fewer if the file ends first.
+// `read_at(position, n)` returns n bytes, or fewer for the course's last block. If the file ends
+// before that, it has to fail.
 pub fn run<E: Copy>(
   settings: Settings,
   course: Course,
