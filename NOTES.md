@@ -1,14 +1,6 @@
 # Notes
 
 ## Open questions about the spec
-- **What is "recent compression worsens"?** The input is cut into windows. Here it means that the
-  last window took over a quarter more room than the best one since the machine filled. So a machine
-  that filled up on noise, and then does badly but steadily on what follows, is never reset, though
-  a new one would do better. For example, 60 copies of a 100 KB block take 0.8 MB alone, and 2.0 MB
-  after 4 MB of noise. The spec allows no reset without a worsening, so that's left as it is.
-- **Which are the "usage thresholds"?** They're taken to be Cormack and Horspool's: how often the
-  route being followed has been used, and how often its target has been reached by other routes.
-  Both are read from the counts as they stand before the bit is counted.
 - **Should a private INPUT give a private OUTPUT?** A new OUTPUT gets the usual permissions, so
   others may be able to read the compressed copy of a file that only I can. gzip copies them.
 - **Should an INPUT that grows while it's read be an error?** It's read up to the size that it had
@@ -25,6 +17,13 @@
 8. The compressed file and the report are the same on any number of cores.
 
 ## Other rules that a user would notice
+- The "usage thresholds" are Cormack and Horspool's: how often the route being followed has been
+  used, and how often its target has been reached by other routes. Both are read from the counts as
+  they stand before the bit is counted.
+- "Recent compression worsens" when the last window took over a quarter more room than the best one
+  since the machine filled. So a machine that filled up on noise, and then does badly but steadily
+  on what follows, isn't reset, though a new one would do better. That has a cost: 60 copies of a
+  100 KB block take 0.8 MB alone, and 2.0 MB after 4 MB of noise.
 - The starting machine knows only that bytes have eight bits, and remembers the previous byte.
 - A state's counts are halved when one passes 64 visits, so old evidence fades. That's separate from
   cloning, and is why a threshold can't be over 32.
