@@ -4,8 +4,9 @@ import server/scenarios {
   CommandResult, check_all_or_nothing, check_concurrent, read_file, read_file_bytes, run_command,
   write_file,
 }
+import sim
 import system { FakeDisk }
-import ./helpers { noise }
+import ./helpers { decompressed, noise }
 
 const verse = "the cat sat on the mat, and the rat sat on the cat\n".repeat(4)
 
@@ -107,6 +108,62 @@ test "a report has rows by the file's size, by --every, or for each window of a 
     expect run_command("report - {options}", input: verse).stdout.lines().size == 2 + 102
     expect run_command("report in --every 0").exit_code == 2
     expect run_command("report x") == refusal(2, "\"x\": no such file or folder")
+  })
+}
+
+const most_file_operations = 40
+
+// Runs a command, and calls `act` just before one of its file operations. The test is run for each.
+fn run_interrupted(command: Str, act: concurrent fn()) -> CommandResult {
+  operation = each(1..=most_file_operations)
+  (outcome, acted) =
+    sim.pause_at_file_operation(operation, 1m, () => run_command(command), _ => act())
+  if operation == most_file_operations { expect acted is none }  // So none was left out.
+  outcome
+}
+
+const changed_size = "the input changed size while it was read"
+
+// Returns an input's bytes before and after a change of size. They all differ, so a run that read
+// any of the later ones can't pass for one that had finished.
+fn each_resizing() -> (Text, Text) {
+  (before, after) = each((5, 6), (0, 5), (5, 0), (64, 65), (65, 64), (5000, 9000), (9000, 5000))
+  ("a".repeat(before), "b".repeat(after))
+}
+
+test "whenever the input changes size, it's compressed whole or refused" with scenarios {
+  (before, after) = each_resizing()
+  output = each("new", "kept")
+  with_tool(() => {
+    write_file("in", before)
+    had = read_file(output)
+    outcome = run_interrupted(
+      "compress in {output} --states 65280 --window 64",
+      () => write_file("in", after),
+    )
+    if outcome == CommandResult {} {
+      restored = decompressed(bytes_of(output))
+      expect restored == before.bytes or restored == after.bytes
+    } else {
+      expect outcome == refusal(2, changed_size)
+      expect read_file(output) == had
+    }
+  })
+}
+
+test "whenever the input changes size, a report is of all of it or has no totals" with scenarios {
+  (before, after) = each_resizing()
+  with_tool(() => {
+    write_file("in", before)
+    outcome = run_interrupted("report in --states 65280 --window 64", () => write_file("in", after))
+    if outcome.exit_code == 0 {
+      expect [before, after].any(
+        text => outcome.stdout.contains("\n{text.size.with_commas()} bytes in")
+      )
+    } else {
+      expect CommandResult { ..outcome, stdout: "" } == refusal(2, changed_size)
+      expect not outcome.stdout.contains("bytes out")
+    }
   })
 }
 
