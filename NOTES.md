@@ -3,8 +3,6 @@
 ## Open questions about the spec
 - **Should a private INPUT give a private OUTPUT?** A new OUTPUT gets the usual permissions, so
   others may be able to read the compressed copy of a file that only I can. gzip copies them.
-- **Should an INPUT that grows while it's read be an error?** It's read up to the size that it had
-  at the start, with no warning. One that shrinks is an error.
 
 ## Rules that must always hold
 1. I get my file back bit for bit, however many times the model was reset.
@@ -15,6 +13,8 @@
 6. A damaged file is refused, and a failed run never spoils a file that I already had.
 7. The report tells me what compressing really does, down to the byte.
 8. The compressed file and the report are the same on any number of cores.
+9. If `compress` succeeds on a regular file, its size didn't change while it was read, and I get all
+   of it back.
 
 ## Other rules that a user would notice
 - The "usage thresholds" are Cormack and Horspool's: how often the route being followed has been
@@ -32,6 +32,8 @@
 - An existing OUTPUT is replaced without asking, unless it's the INPUT, which is refused. That goes
   for a `-` that's redirected to or from the file too. The INPUT is never removed, and its
   permissions and times aren't copied.
+- It's the file that was opened whose size counts. Renaming, removing or replacing INPUT during a
+  run is no error.
 - When damage is found while writing to a pipe, some of the good windows before it may have been
   written already.
 - A run that's killed outright, or runs out of memory, may leave a hidden temporary file beside the

@@ -48,6 +48,8 @@ fn Tuning.settings(self) -> Settings {
 
 type OutputIsInput {}
 
+type ChangedSize {}
+
 // Returns the next bytes, and fewer than `size` only if the input ends first.
 fn read_up_to(edit reader: io.Reader, size: Size) -> List<u8> {
   _ = tasks.yield_now()  // This lets a signal cancel the work, which makes the next read fail.
@@ -57,9 +59,54 @@ fn read_up_to(edit reader: io.Reader, size: Size) -> List<u8> {
   bytes
 }
 
-fn open_input(input: Path?, output: Path?) -> io.Reader {
+// What's being read. It's opened only once, since its name may come to mean another file.
+type Input {
+  file: io.File?,  // none for a standard input that can only be read in order
+  is_named: Bool,
+  size: Size?,  // at the start, if it's a regular file
+}
+
+fn Input.open(path: Path?) -> (Input, io.Reader) {
+  file = if path is some(name) { io.open(name) } else { io.open_stdin() }
+  reader = if file is some(opened) { opened.reader() } else { io.stdin() }
+  size = if file is none { size_of_stdin() } else { reader.size() }
+  (Input { file, is_named: path is not none, size }, reader)
+}
+
+// Standard input may be a regular file, and yet have to be read in order, as after `<> file`.
+fn size_of_stdin() -> Size? {
+  stat = try file_behind(none, "/dev/stdin")
+  if stat.kind is :file { stat.size } else { none }
+}
+
+fn Input.check_size(self) {
+  at_start = @size else return
+  now = if @file is some(file) { file.size() } else { size_of_stdin() }
+  if now != at_start { fail ChangedSize {} }
+}
+
+// A read fails with :busy if the file has shrunk, but it may have other reasons to.
+fn Input.explain_shrinking(self, read: fn() -> List<u8> fails io.Error) -> List<u8> {
+  read() catch error {
+    if error.reason is :busy { @check_size() }
+    fail error
+  }
+}
+
+// Like `read_up_to`, but the input only ends if its size is as it was.
+fn Input.read_window(self, edit reader: io.Reader, size: Size) -> List<u8> {
+  claim if succeeds and result.size < size {
+    after read_up_to returned _ { Input.check_size returned _ }
+  }
+
+  bytes = @explain_shrinking(() => read_up_to(edit reader, size))
+  if bytes.size < size { @check_size() }
+  bytes
+}
+
+fn open_input(input: Path?, output: Path?) -> (Input, io.Reader) {
   if is_same_file(input, output) { fail OutputIsInput {} }
-  io.reader_or_stdin(input)
+  Input.open(input)
 }
 
 fn is_same_file(input: Path?, output: Path?) -> Bool {
@@ -77,13 +124,12 @@ fn file_behind(name: Path?, stream: Path) -> Stat? {
 }
 
 // A file that several cores can read, at any position. Like a Reader, it ignores later growth.
-type RandomInput { file: io.File, size: Size }
+type RandomInput { file: read io.File, size: Size }
 
-// Returns none if the input can only be read in order.
-fn open_at_random(path: Path?, reader: io.Reader) -> RandomInput? {
-  size = try reader.size()
-  file = io.open(try path) catch _ { return none }  // The reader still works.
-  if size > 0 and file.size() == size { RandomInput { file, size } } else { none }
+// Returns none if the input is only to be read in order.
+fn Input.at_random(self) -> RandomInput? {
+  size = try @size
+  if @is_named and size > 0 { RandomInput { file: try @file, size } } else { none }
 }
 
 fn RandomInput.read(self, at: Size, size: Size) -> List<u8> {
@@ -152,53 +198,60 @@ fn run(command: Command) {
   }
 }
 
-fn compress(input: Path?, output: Path?, settings: Settings) {
-  var reader = open_input(input, output)
-  if open_at_random(input, reader) is some(file) and file.course(settings) is some(course) {
+fn compress(from: Path?, output: Path?, settings: Settings) {
+  var (input, reader) = open_input(from, output)
+  if input.at_random() is some(file) and file.course(settings) is some(course) {
     with Race = race.new(course) {
       race.run(
         settings,
         course,
-        (at, size) => file.read(at, size),
+        (at, size) => input.explain_shrinking(() => file.read(at, size)),
         () => {
-          io.save_or_print(output, write => race.compress(settings, write))
+          io.save_or_print(
+            output,
+            write => race.compress(settings, () => input.check_size(), write),
+          )
         },
       )
     }
   } else {
     io.save_or_print(output, write => {
-      codec.compress(settings, size => read_up_to(edit reader, size), write)
+      codec.compress(settings, size => input.read_window(edit reader, size), write)
     })
   }
 }
 
-fn decompress(input: Path?, output: Path?) {
-  var reader = open_input(input, output)
-  if open_at_random(input, reader) is some(file) and output is some(path) {
+fn decompress(from: Path?, output: Path?) {
+  var (input, reader) = open_input(from, output)
+  if input.at_random() is some(file) and output is some(path) {
     if decompress_in_parts(file, path) { return }
   }
 
   io.save_or_print(output, write => codec.decompress(size => read_up_to(edit reader, size), write))
 }
 
-fn print_report(input: Path?, settings: Settings, rows: Rows) {
-  var reader = io.reader_or_stdin(input)
+fn print_report(from: Path?, settings: Settings, rows: Rows) {
+  var (input, reader) = Input.open(from)
 
   // A pipe's size isn't known, so it gets a row for each window.
   row_size =
     rows.every else reader.size().map(size => report.usual_row_size(size)) else settings.window
-  if open_at_random(input, reader) is some(file) and file.course(settings) is some(course) {
+  if input.at_random() is some(file) and file.course(settings) is some(course) {
     with Race = race.new(course) {
       race.run(
         settings,
         course,
-        (at, size) => file.read(at, size),
-        () => print_trace(settings, row_size, visit => race.each_block(settings, visit)),
+        (at, size) => input.explain_shrinking(() => file.read(at, size)),
+        () => print_trace(
+          settings,
+          row_size,
+          visit => race.each_block(settings, () => input.check_size(), visit),
+        ),
       )
     }
   } else {
     print_trace(settings, row_size, visit => {
-      codec.each_block(settings, size => read_up_to(edit reader, size), visit)
+      codec.each_block(settings, size => input.read_window(edit reader, size), visit)
     })
   }
 }
@@ -220,6 +273,10 @@ fn try_to_run(command: Command) -> Failure? {
       OutputIsInput(_) => Failure {
         exit_code: 2,
         message: "the output is the same file as the input",
+      }
+      ChangedSize(_) => Failure {
+        exit_code: 2,
+        message: "the input changed size while it was read",
       }
       race.Canceled(_) => Failure { exit_code: 2, message: "the work was canceled" }
       io.Error(error) => Failure { exit_code: 2, message: "{error}" }

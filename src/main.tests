@@ -170,7 +170,8 @@ test "whenever the input changes size, a report is of all of it or has no totals
 test "an input that shrinks isn't taken to have ended, and one that grows ends where it did"
     with Fs, Disk, FileInfo, FileControl = FakeDisk.new() {
   io.save("in", "abcdef")
-  input = open_at_random("in", io.reader("in")) else panic("it's a regular file")
+  (opened, _) = Input.open("in")
+  input = opened.at_random() else panic("it's a regular file")
   file = io.open_to_write("in")
   file.write_at(6, "gh")
   expect input.read(4, 4) == "ef".bytes and input.read(6, 4) == []

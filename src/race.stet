@@ -104,18 +104,26 @@ fn wait_until(is_ready: nonblocking fn() -> Bool) fails Canceled {
   if not Race.notify().wait_until(forever, is_ready) { fail Canceled {} }
 }
 
-// Gives `visit` what `codec.each_block` would.
-pub fn each_block<E>(settings: Settings, visit: fn(Block, Capacity) fails E) fails E | Canceled {
+// Gives `visit` what `codec.each_block` would. `check_input` is called once all of the file has
+// been read, and before the last block is given, so that its failure leaves the output unfinished.
+pub fn each_block<E>(
+  settings: Settings,
+  check_input: fn() fails E,
+  visit: fn(Block, Capacity) fails E,
+) fails E | Canceled {
   var checksum = u32(0)
   loop {
     :ok(entry) = Race.notify().wait_for_item(() => Race.take_ready()) else fail Canceled {}
     checksum = entry.block.checksum_after(checksum, instead_of: entry.checksum_before)
+    is_last = entry.block.size < settings.window
+    if is_last { check_input() }
     visit(Block { ..entry.block, checksum }, entry.states)
-    if entry.block.size < settings.window { return }
+    if is_last { return }
   }
 }
 
-pub fn compress<E>(settings: Settings, write: fn([u8]) fails E) fails E | Canceled {
+pub fn compress<E>(settings: Settings, check_input: fn() fails E, write: fn([u8]) fails E)
+    fails E | Canceled {
   write(settings.header())
-  each_block(settings, (block, _) => write(block.bytes()))
+  each_block(settings, check_input, (block, _) => write(block.bytes()))
 }

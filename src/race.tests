@@ -19,7 +19,7 @@ fn expect_same_as_one_core(settings: Settings, original: [u8], racers: Size, rea
       },
       () => {
         var seen = List<(Block, Capacity)>()
-        each_block(settings, (block, states) => seen.push((block, states)))
+        each_block(settings, () => {}, (block, states) => seen.push((block, states)))
         expect seen == expected
       },
     )
@@ -59,22 +59,55 @@ test "a race ends with the failure of any one read or write" {
       },
       () => {
         var written = 0
-        each_block(settings, (_, _) => {
-          if fault is :unwritable and written == faulty_block { fail fault }
-          written += 1
-        })
+        each_block(
+          settings,
+          () => {},
+          (_, _) => {
+            if fault is :unwritable and written == faulty_block { fail fault }
+            written += 1
+          },
+        )
       },
     ) fails Fault(_)
   }
 }
 
-type Reads { furthest: Size = 0 }
+type Reads { ends: List<Size> = [] }
 
-locked port Input = Reads { note, end }
+locked port Input = Reads { note, end, has }
 
-fn Reads.note(edit self, end: Size) { @furthest = max(@furthest, end) }
+fn Reads.note(edit self, end: Size) { @ends.push(end) }
 
-fn Reads.end(self) -> Size { @furthest }
+fn Reads.end(self) -> Size? { @ends.max() }
+
+fn Reads.has(self, end: Size) -> Bool { @ends.has(end) }
+
+test "the input is checked after every window has been read, and before the last block" {
+  settings = tiny(0, 64)
+  original = shifting(4)[..each(768, 800)]
+  course = Course { length: 13, racers: each(1, 3), min_gap: 2, horizon: 100 }
+  with Race = new(course), Input = Reads {} {
+    expect run(
+      settings,
+      course,
+      (at, size) => {
+        _ = tasks.sleep(1ms)
+        Input.note(at + size)
+        read_at(original, at, size)
+      },
+      () => {
+        each_block(
+          settings,
+          () => {
+            for window in 1..=course.length { expect Input.has(64 * window) }
+            fail Fault.unreadable
+          },
+          (block, _) => { expect block.size == 64 },
+        )
+      },
+    ) fails Fault(_)
+  }
+}
 
 test "however slow the output is, the racers read just as far ahead of it as the horizon" {
   settings = tiny(0, 64)
@@ -90,11 +123,15 @@ test "however slow the output is, the racers read just as far ahead of it as the
       },
       () => {
         var taken = 0
-        each_block(settings, (_, _) => {
-          taken += 1
-          _ = tasks.sleep(1h)
-          expect Input.end() == 64 * min(taken + course.horizon, course.length)
-        })
+        each_block(
+          settings,
+          () => {},
+          (_, _) => {
+            taken += 1
+            _ = tasks.sleep(1h)
+            expect Input.end() == 64 * min(taken + course.horizon, course.length)
+          },
+        )
       },
     )
   }

@@ -5,7 +5,8 @@ set -eu
 status=0
 complain() { echo "$1"; status=1; }
 
-head -c 2000000 /dev/urandom > noise
+head -c 300000 /dev/urandom > original
+truncate -s 2000000 original
 
 # With these options several cores race, and a report is long.
 compress() { "$PROGRAM" compress "$1" - --states 70000 --window 512; }
@@ -19,13 +20,13 @@ named_as_stream() { $1 /dev/stdin < file; }
 
 grow() { echo more >> file; }
 shrink() { truncate -s -1 file; }
-move_and_grow() { mv file moved; cp noise file; echo more >> moved; }
+move_and_grow() { mv file moved; cp original file; echo more >> moved; }
 replace() { rm file; echo other > file; }
 
 # Runs a command on `file`, given in some way, and makes a change once it has begun. The output is
 # too long for the pipe, so the command can't have ended by then.
 try() {
-  cp noise file
+  cp original file
   echo 0 > code
   { $2 $1 2> err || echo $? > code; } | { dd bs=1 count=1 2> /dev/null; $3; cat; } > out
 }
@@ -51,7 +52,7 @@ for cores in 1 4; do
 
   # It's the file that counts, and not its name.
   try compress named replace
-  [ "$(cat code)" -eq 0 ] && "$PROGRAM" decompress out - | cmp - noise ||
+  [ "$(cat code)" -eq 0 ] && "$PROGRAM" decompress out - | cmp - original ||
     complain "a file that only lost its name didn't come back: $(cat err)"
 done
 
