@@ -1,7 +1,6 @@
-// The command line, and all the program's input and output.
+// The command line, and the program's input and output.
 import cli
 import cores
-import file_changes { Writer }
 import io
 import sockets
 import system { Stat }
@@ -13,6 +12,7 @@ import ./machine { Capacity, Threshold, Thresholds }
 import ./parts
 import ./race { Race }
 import ./report
+import ./saving { Output }
 
 // Compresses any kind of file with a state machine that grows by cloning its busy states.
 // An INPUT or OUTPUT of - is standard input or output.
@@ -143,50 +143,23 @@ fn RandomInput.course(self, settings: Settings) -> Course? {
   race.course_for(settings, @size, cores.count())
 }
 
-type RandomOutput { writer: Writer }
-
-locked port Output = RandomOutput { write_at, finish }
-
-const filler = [u8(0); 4096]
-
-fn RandomOutput.write_at(edit self, at: Size, bytes: [u8]) fails io.Error {
-  while @writer.position() < at { @writer.add(filler.first_items(at - @writer.position())) }
-  overlap = bytes.first_items(@writer.position() - at)
-  if not overlap.is_empty() { @writer.rewrite(at, overlap) }
-  @writer.add(bytes[overlap.size..])
-}
-
-fn RandomOutput.finish(edit self) -> Writer { @writer.take() }
-
 // Returns false, with nothing done, if the output can't be saved out of order, as a pipe can't.
 fn decompress_in_parts(input: RandomInput, output: Path) -> Bool {
-  var has_begun = false
-  file_changes.save_by_writer(output, (edit writer) => {
-    has_begun = true
-    with Output = RandomOutput { writer: writer.take() } {
+  saving.save(output, (edit draft) => {
+    with Output = copy draft {
       parts.decompress(parts.Sizes {}, (at, size) => input.read(at, size), Output.write_at)
-      writer = Output.finish()
+      draft = Output.give_back()
     }
-  }) catch io.Error(error) {
-    if has_begun { fail error }
-  }
-
-  has_begun
+  })
 }
 
 fn run(command: Command) {
   // An output file only ever changes by a save that's all or nothing.
-  claim never uses files except [
-    files.read,
-    io.save_or_print,
-    file_changes.save_by_writer,
-    Writer.add,
-    Writer.rewrite,
-  ]
+  claim never uses files except [files.read, io.save_or_print, saving.save, saving.Draft.write_at]
 
   // And it's never the input.
   claim before io.save_or_print(to, _) { is_same_file(output: to) returned false }
-  claim before file_changes.save_by_writer(to, _, _) { is_same_file(output: to) returned false }
+  claim before saving.save(to, _) { is_same_file(output: to) returned false }
 
   // Nothing is printed by a call that would hide a failure to write it.
   claim never uses Console except [io.save_or_print, io.with_stdout]

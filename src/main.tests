@@ -1,5 +1,4 @@
 // These tests run the real main on a simulated machine.
-import random
 import server/scenarios {
   CommandResult, check_all_or_nothing, check_concurrent, read_file, read_file_bytes, run_command,
   write_file,
@@ -178,34 +177,4 @@ test "an input that shrinks isn't taken to have ended, and one that grows ends w
 
   file.resize(each(0..6))
   expect input.read(4, 4) fails io.Error { reason: :busy, .. }
-}
-
-test "pieces of an output may come in any order"
-    with Fs, Disk, FileInfo, FileControl = FakeDisk.new() {
-  file_changes.save_by_writer("out", (edit writer) => {
-    var output = RandomOutput { writer: writer.take() }
-    for (at, text) in [(9000, "yz"), (1, "b"), (9002, "!"), (0, "a"), (9003, "")] {
-      output.write_at(at, text)
-    }
-
-    writer = output.finish()
-  })
-
-  expect io.read("out") == concat(["ab", List.filled(8998, u8(0)), "yz!"])
-}
-
-test "an output that's cut anywhere and written in any order is whole" (seed: u32, sizes: [u16; 6])
-    with Fs, Disk, FileInfo, FileControl = FakeDisk.new() {
-  whole = noise(sizes.sum(size => Int(size)))
-  var pieces =
-    List.filled_by(6, index => (sizes[..index].sum(size => Int(size)), Int(sizes[index])))
-  var rng = random.new(seed)
-  rng.shuffle(edit pieces)
-  file_changes.save_by_writer("out", (edit writer) => {
-    var output = RandomOutput { writer: writer.take() }
-    for (at, size) in pieces { output.write_at(at, whole[at..at + size]) }
-    writer = output.finish()
-  })
-
-  expect io.read("out") == whole
 }
