@@ -1,7 +1,8 @@
 // These tests run the real main on a simulated machine.
+import file_details
 import server/scenarios {
-  CommandResult, check_all_or_nothing, check_concurrent, read_file, read_file_bytes, run_command,
-  write_file,
+  CommandResult, check_all_or_nothing, check_concurrent, main_host, read_file, read_file_bytes,
+  run_command, write_file,
 }
 import sim
 import system { FakeDisk }
@@ -177,4 +178,77 @@ test "an input that shrinks isn't taken to have ended, and one that grows ends w
 
   file.resize(each(0..6))
   expect input.read(4, 4) fails io.Error { reason: :busy, .. }
+}
+
+const private = 0o600
+const staff = 50
+
+data Access { mode: Int, group: Int }
+
+fn access_to(name: Str) -> Access? {
+  found = try main_host().run_function(() => file_details.metadata("./{name}", true))
+  Access { mode: found.mode, group: found.group }
+}
+
+fn all_names() -> List<Text> { main_host().run_function(() => io.list_names(".")) }
+
+// Runs the scene with each command that makes "new" from "in", which has this mode and is staff's.
+fn with_each_command(mode: Int, scene: fn(Str)) {
+  command = each("compress in new --states 65280", "decompress in new")
+  with_tool(() => {
+    write_file("in", version1)
+    main_host().run_function(() => {
+      file_details.chown("in", none, staff)
+      file_details.chmod("in", mode)
+    })
+
+    scene(command)
+  })
+}
+
+test "at every moment, all that a run has made is private, or complete with its input's permissions"
+    with scenarios {
+  copied = Access { mode: each(0o600, 0o640, 0o604), group: staff }
+  with_each_command(copied.mode, command => {
+    _ = run_command(command.replace("new", "kept"))
+    had = all_names()
+    outcome = run_interrupted(command, () => {
+      for name in all_names() {
+        if had.has(name) or access_to(name)?.mode == private { continue }
+        expect (name, access_to(name)) == ("new", copied)
+        expect bytes_of(name) == bytes_of("kept")
+      }
+    })
+
+    expect outcome == CommandResult {}
+    expect access_to("new") == copied
+  })
+}
+
+test "whichever call of the disk fails, a new output is private or has its input's permissions"
+    with scenarios {
+  with_each_command(0o640, command => {
+    calls = each(0..=most_file_operations)
+    main_host().edit_disk(disk => { disk.failing_calls = [calls] })
+    outcome = run_command(command)
+    unused = main_host().edit_disk(disk => replace(edit disk.failing_calls, []))
+    if calls == most_file_operations { expect unused.size == 1 }  // So none was left out.
+
+    if access_to("new") is some(access) {
+      expect access.mode == private or access == Access { mode: 0o640, group: staff }
+    } else {
+      expect outcome.exit_code == 2
+    }
+  })
+}
+
+test "a run never opens up a private file that's saved under its output's name" with scenarios {
+  with_each_command(0o644, command => {
+    outcome = run_interrupted(
+      command,
+      () => main_host().run_function(() => io.save_private("new", "secret")),
+    )
+    expect outcome == CommandResult {}
+    if bytes_of("new") == "secret".bytes { expect access_to("new")?.mode == private }
+  })
 }
