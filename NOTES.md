@@ -1,8 +1,7 @@
 # Notes
 
 ## Open questions about the spec
-- **Should a private INPUT give a private OUTPUT?** A new OUTPUT gets the usual permissions, so
-  others may be able to read the compressed copy of a file that only I can. gzip copies them.
+None.
 
 ## Rules that must always hold
 1. I get my file back bit for bit, however many times the model was reset.
@@ -15,6 +14,7 @@
 8. The compressed file and the report are the same on any number of cores.
 9. If `compress` succeeds on a regular file, its size didn't change while it was read, and I get all
    of it back.
+10. A new OUTPUT never lets in anyone whom the INPUT's own permissions shut out, even for a moment.
 
 ## Other rules that a user would notice
 - The "usage thresholds" are Cormack and Horspool's: how often the route being followed has been
@@ -31,7 +31,12 @@
   at most 25 bytes, plus 9 for each whole window.
 - An existing OUTPUT is replaced without asking, unless it's the INPUT, which is refused. That goes
   for a `-` that's redirected to or from the file too. The INPUT is never removed, and its
-  permissions and times aren't copied.
+  owner and times aren't copied.
+- A new OUTPUT gets the permissions that the INPUT has at the end of the run. That includes its
+  POSIX access list, or its lack of one, whatever the folder's default list says.
+- A new OUTPUT stays private if the INPUT is someone else's and gives its owner fewer rights than
+  others, as mode 044 does, or if it has an access list and its group can't be kept.
+- A kill or a power cut at the very end of a run may leave a complete OUTPUT that's still private.
 - It's the file that was opened whose size counts. Renaming, removing or replacing INPUT during a
   run is no error.
 - When damage is found while writing to a pipe, some of the good windows before it may have been

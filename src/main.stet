@@ -73,6 +73,11 @@ fn Input.open(path: Path?) -> (Input, io.Reader) {
   (Input { file, is_named: path is not none, size }, reader)
 }
 
+// A new output gets the permissions of this, and several cores may read it.
+fn Input.named_regular_file(self) -> read io.File? {
+  if @is_named and @size is not none { try @file } else { none }
+}
+
 // Standard input may be a regular file, and yet have to be read in order, as after `<> file`.
 fn size_of_stdin() -> Size? {
   stat = try file_behind(none, "/dev/stdin")
@@ -129,7 +134,7 @@ type RandomInput { file: read io.File, size: Size }
 // Returns none if the input is only to be read in order.
 fn Input.at_random(self) -> RandomInput? {
   size = try @size
-  if @is_named and size > 0 { RandomInput { file: try @file, size } } else { none }
+  if size > 0 { RandomInput { file: try @named_regular_file(), size } } else { none }
 }
 
 fn RandomInput.read(self, at: Size, size: Size) -> List<u8> {
@@ -145,12 +150,26 @@ fn RandomInput.course(self, settings: Settings) -> Course? {
 
 // Returns false, with nothing done, if the output can't be saved out of order, as a pipe can't.
 fn decompress_in_parts(input: RandomInput, output: Path) -> Bool {
-  saving.save(output, (edit draft) => {
+  saving.save(output, input.file, (edit draft) => {
     with Output = copy draft {
       parts.decompress(parts.Sizes {}, (at, size) => input.read(at, size), Output.write_at)
       draft = Output.give_back()
     }
   })
+}
+
+fn write_output<E>(
+  input: Input,
+  output: Path?,
+  fill: fn(fn([u8]) fails io.Error) fails E | io.Error,
+) {
+  if output is some(path) {
+    is_saved =
+      saving.save(path, input.named_regular_file(), (edit draft) => fill(bytes => draft.add(bytes)))
+    if is_saved { return }
+  }
+
+  io.save_or_print(output, fill)
 }
 
 fn run(command: Command) {
@@ -159,7 +178,7 @@ fn run(command: Command) {
 
   // And it's never the input.
   claim before io.save_or_print(to, _) { is_same_file(output: to) returned false }
-  claim before saving.save(to, _) { is_same_file(output: to) returned false }
+  claim before saving.save(to, _, _) { is_same_file(output: to) returned false }
 
   // Nothing is printed by a call that would hide a failure to write it.
   claim never uses Console except [io.save_or_print, io.with_stdout]
@@ -180,7 +199,8 @@ fn compress(from: Path?, output: Path?, settings: Settings) {
         course,
         (at, size) => input.explain_shrinking(() => file.read(at, size)),
         () => {
-          io.save_or_print(
+          write_output(
+            input,
             output,
             write => race.compress(settings, () => input.check_size(), write),
           )
@@ -188,7 +208,7 @@ fn compress(from: Path?, output: Path?, settings: Settings) {
       )
     }
   } else {
-    io.save_or_print(output, write => {
+    write_output(input, output, write => {
       codec.compress(settings, size => input.read_window(edit reader, size), write)
     })
   }
@@ -200,7 +220,11 @@ fn decompress(from: Path?, output: Path?) {
     if decompress_in_parts(file, path) { return }
   }
 
-  io.save_or_print(output, write => codec.decompress(size => read_up_to(edit reader, size), write))
+  write_output(
+    input,
+    output,
+    write => codec.decompress(size => read_up_to(edit reader, size), write),
+  )
 }
 
 fn print_report(from: Path?, settings: Settings, rows: Rows) {
@@ -263,6 +287,7 @@ fn main() -> u8 {
   // A run that fails says why, unless a signal ends it.
   claim result == 0 or cli.report called or io.report called or Signals.exit_with_signal called
 
+  system.private_file_modes()  // `io.save_or_print` may make a file where `saving.save` couldn't.
   command = cli.read<Command>("dmc") catch e { return cli.report(e) }
 
   // Signals are caught so that an unfinished output's temporary file is removed.

@@ -34,6 +34,32 @@ test "a file comes back, through files or standard streams" with scenarios {
   })
 }
 
+test "a file that ends with a whole window comes back, and is reported" with scenarios {
+  with_tool(() => {
+    write_file("a", "abcdefgh")
+    expect run_command("compress a a.dmc --window 4") == CommandResult {}
+    expect run_command("decompress a.dmc -") == CommandResult { stdout: "abcdefgh" }
+    expect run_command("decompress a.dmc b") == CommandResult {}
+    lines = [
+      "    up to byte      states growth           bits/byte cost",
+      "             4      65,280 ................     8.000 ################",
+      "             8      65,280 ................     8.000 ################",
+      "8 bytes in, 51 bytes out (51.000 bits/byte), 0 clones, 0 resets",
+    ]
+    expect run_command("report b --window 4") == CommandResult { stdout: lines.join("\n") + "\n" }
+  })
+}
+
+test "a piped input comes back, and so does an empty one that replaces it" with scenarios {
+  with_tool(() => {
+    write_file("empty", "")
+    expect run_command("compress - s.dmc", input: "secret\n") == CommandResult {}
+    expect run_command("decompress s.dmc -") == CommandResult { stdout: "secret\n" }
+    expect run_command("compress empty s.dmc") == CommandResult {}
+    expect run_command("decompress s.dmc -") == CommandResult {}
+  })
+}
+
 // This has coded and stored windows, a reset, and windows of zeros. Users keep such files, so never
 // make it again.
 const version1: [u8] = embed "golden/version1.dmc"
@@ -81,6 +107,8 @@ test "a run that fails leaves the output as it was" with scenarios {
     expect run_command("compress x kept") == refusal(2, "\"x\": no such file or folder")
     expect run_command("compress kept ./kept")
       == refusal(2, "the output is the same file as the input")
+    expect run_command("compress kept kept/")
+      == refusal(2, "\"kept/\": the path or the operation is invalid")
     expect read_file("kept") == "precious"
   })
 }
@@ -250,5 +278,41 @@ test "a run never opens up a private file that's saved under its output's name" 
     )
     expect outcome == CommandResult {}
     if bytes_of("new") == "secret".bytes { expect access_to("new")?.mode == private }
+  })
+}
+
+test "if the group can't be kept, an output is private where that would let someone in"
+    with scenarios {
+  (mode, expected) = each((0o644, 0o644), (0o755, 0o755), (0o640, private), (0o604, private))
+  with_each_command(mode, command => {
+    main_host().run_function(() => file_details.chown("in", 1000, none))
+    main_host().edit_disk(disk => { (disk.user, disk.group) = (1000, 1000) })
+    expect run_command(command) == CommandResult {}
+    expect access_to("new") == Access { mode: expected, group: 1000 }
+  })
+}
+
+test "an existing output keeps its permissions" with scenarios {
+  with_each_command(each(private, 0o755), command => {
+    write_file("new", "old")
+    had = access_to("new")
+    expect run_command(command) == CommandResult {}
+    expect access_to("new") == had
+  })
+}
+
+test "a run succeeds on a disk that has no permissions" with scenarios {
+  with_each_command(0o644, command => {
+    main_host().edit_disk(disk => { disk.fixed_mode = 0o700 })
+    expect run_command(command) == CommandResult {}
+  })
+}
+
+test "an output gets its permissions in a folder that can't be listed" with scenarios {
+  with_each_command(0o640, command => {
+    main_host().run_function(() => file_details.make_folder("drop", 0o300))
+    expect run_command(command.replace("new", "drop/new")) == CommandResult {}
+    main_host().run_function(() => io.rename("drop/new", "new"))
+    expect access_to("new") == Access { mode: 0o640, group: staff }
   })
 }

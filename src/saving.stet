@@ -1,9 +1,9 @@
-// Saves an output file, all or nothing.
-import file_changes { SaveOptions }
+// Saves an output file, all or nothing, and gives a new one its permissions.
 import file_details
 import io
-import system { FileId }
-import unix { FileInfo }
+import system { Disk, FileId, OpenFile }
+import unix { FileControl, FileInfo }
+import ./permissions
 
 const buffer_size = 1 << 16
 
@@ -25,6 +25,9 @@ pub fn Draft.write_at(edit self, at: Size, bytes: [u8]) fails io.Error {
   @buffer.extend(bytes)
 }
 
+// Writes just after the last write.
+pub fn Draft.add(edit self, bytes: [u8]) { @write_at(@buffer_start + @buffer.size, bytes) }
+
 fn Draft.flush(edit self) fails io.Error {
   @file.write_at(@buffer_start, @buffer) catch reason { fail io.error(@path, reason) }
   @buffer_start += @buffer.size
@@ -33,33 +36,105 @@ fn Draft.flush(edit self) fails io.Error {
 
 // Saves what `fill` writes. Returns false, with nothing done, if `path` can't have a draft.
 // `io.save_or_print` then either writes there in order, as to a pipe, or says what's wrong.
-pub fn save<E>(path: Path, fill: fn(edit Draft) fails E | io.Error) -> Bool fails E | io.Error {
-  var has_begun = false
-  file_details.with_parent(file_details.resolve_link(path), (folder, name) => {
-    if not is_ordinary(folder, name) { return }
-    file_changes.with_uncommitted_file_in(folder, name, SaveOptions { mode: 0o666 }, pending => {
-      has_begun = true
-      var draft = Draft { file: pending.file, path }
-      fill(edit draft)
-      draft.flush()
-      pending.commit()
-    })
-  }) catch io.Error(error) {
-    if has_begun { fail error }
+//
+// An existing file keeps its permissions. A new one is private until it has its name, and then gets
+// those of `like`.
+pub fn save<E>(path: Path, like: read io.File?, fill: fn(edit Draft) fails E | io.Error) -> Bool
+    fails E | io.Error {
+  claim before publish(_) { io.File.sync returned _ }
+  claim before set_permissions(_, _) { Disk.publish returned :done }
+
+  // These are the steps of `io.save`, which doesn't give out its handle. By name, the permissions
+  // might go to another file, and `with_uncommitted_file_in` needs a folder that can be listed.
+  place = (find_place(path) catch _ { none }) else return false
+  :ok(handle) =
+    Disk.draft(place.folder, place.name.bytes, :writable, permissions.private) else return false
+  file = io.File.of(handle, place.path.display())
+  {
+    var draft = Draft { file: file.handle.id(), path: place.path }
+    fill(edit draft)
+    draft.flush()
+    file.sync()
+    publish(file)
+  } catch error {
+    _ = Disk.unlink(file.handle)
+    fail error
   }
 
-  has_begun
+  if place.is_free { set_permissions(file.handle, like) }
+  io.sync_parent(place.path)
+  true
 }
 
-// Whether a name is that of a regular file, or free for one. A mistyped device's isn't.
-fn is_ordinary(folder: io.Folder, name: Str) -> Bool {
-  if FileInfo.real_path_of(folder.handle) is :ok(path) and is_for_devices("{path}/") {
-    return false
+fn publish(file: io.File) {
+  match Disk.publish(file.handle, even_if_canceled: false, stays_open: true) {
+    :done => {}
+    :failed(reason) => fail file.error(reason)
+    :canceled => fail file.error(:canceled)
+    :timed_out => fail file.error(:busy)
+    :malformed => fail file.error(:other)
   }
+}
 
-  file_details.metadata_in(folder, name)?.kind is none | some(:file)
+// Where a file is to be saved, after any link has been followed.
+type Place { path: Path, folder: OpenFile, name: system.FileName, is_free: Bool }
+
+// Returns none unless the path is that of a regular file, or free for one. A mistyped device's
+// isn't.
+fn find_place(given: Path) -> Place? {
+  path = file_details.resolve_link(given)
+  if path.display().ends_with("/") { return none }
+  found = io.stat_no_follow(path)
+  if found is some(stat) and stat.kind is not :file { return none }
+  :ok(folder) = Disk.open_to_change(:path(path)) else return none
+  if FileInfo.real_path_of(folder) is :ok(real) and is_for_devices("{real}/") { return none }
+  Place { path, folder, name: try path.name(), is_free: found is none }
 }
 
 fn is_for_devices(path: Str) -> Bool {
   path.starts_with("/sys/") or (path.starts_with("/dev/") and not path.starts_with("/dev/shm/"))
+}
+
+const access_list = "system.posix_acl_access"
+const empty_list: [u8; 4] = [2, 0, 0, 0]  // just its version
+
+// Gives a private file the group, mode and access list of `like`. Only the last step lets anyone
+// in, so it stays private if any fails. `file_details.copy_permissions` would give the file away
+// too.
+fn set_permissions(file: OpenFile, like: read io.File?) {
+  // The umask may have shut out the owner.
+  :done = FileControl.chmod_in(file, "", permissions.private) else return
+  source = like else return
+  :ok(wanted) = FileInfo.stat_of(source.handle) else return
+  list = access_list_of(source.handle) catch _ { return }
+
+  _ = FileControl.chown_in(file, "", none, wanted.group)  // The next line sees if this worked.
+  :ok(actual) = FileInfo.stat_of(file) else return
+  change = permissions.Change {
+    has_other_owner: actual.user != wanted.user,
+    has_other_group: actual.group != wanted.group,
+  }
+
+  mode = wanted.mode & 0o777
+  if not permissions.can_copy(mode, list is not none, change) { return }
+  if list is some(entries) {
+    _ = FileControl.set_attribute(file, access_list, entries)  // This sets the mode too.
+    return
+  }
+
+  // A list that came from the folder lets in those on it as soon as the group has any rights.
+  inherited = access_list_of(file) catch _ { return }
+  if inherited is not none {
+    :done = FileControl.set_attribute(file, access_list, empty_list) else return
+  }
+
+  _ = FileControl.chmod_in(file, "", mode)
+}
+
+fn access_list_of(file: OpenFile) -> List<u8>? {
+  match FileInfo.get_attribute(file, access_list) {
+    :ok(entries) => entries
+    :failed(:missing | :unsupported) => none
+    :failed(reason) => fail reason
+  }
 }

@@ -5,7 +5,7 @@ import ./helpers { noise }
 with Fs, Disk, FileInfo, FileControl = FakeDisk.new()
 
 test "pieces of an output may come in any order" {
-  expect save("out", (edit draft) => {
+  expect save("out", none, (edit draft) => {
     for (at, text) in [(9000, "yz"), (1, "b"), (9002, "!"), (0, "a"), (9003, "")] {
       draft.write_at(at, text)
     }
@@ -23,7 +23,7 @@ test "an output that's cut anywhere and written in any order is whole" (
     List.filled_by(6, index => (sizes[..index].sum(size => Int(size)), Int(sizes[index])))
   var rng = random.new(seed)
   rng.shuffle(edit pieces)
-  expect save("out", (edit draft) => {
+  expect save("out", none, (edit draft) => {
     for (at, size) in pieces { draft.write_at(at, whole[at..at + size]) }
   })
 
@@ -33,8 +33,8 @@ test "an output that's cut anywhere and written in any order is whole" (
 test "a file isn't saved in place of a device, even one that's missing" {
   for path in ["/dev/sda", "/sys/setting", "/dev/shm/old", "/devices/old"] { Fs.files[path] = [] }
   for path in ["/dev/null", "/dev/sda", "/dev/sdb", "/sys/setting"] {
-    expect not save(system.any_path(path), _ => {})
+    expect not save(system.any_path(path), none, _ => {})
   }
 
-  expect save("/dev/shm/new", _ => {}) and save("/devices/new", _ => {})
+  expect save("/dev/shm/new", none, _ => {}) and save("/devices/new", none, _ => {})
 }
