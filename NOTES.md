@@ -36,6 +36,8 @@ None.
   POSIX access list, or its lack of one, whatever the folder's default list says.
 - A new OUTPUT stays private if the INPUT is someone else's and gives its owner fewer rights than
   others, as mode 044 does, or if it has an access list and its group can't be kept.
+- An OUTPUT that I may not write isn't replaced, even if it's an earlier run's copy of a read-only
+  INPUT.
 - A kill or a power cut at the very end of a run may leave a complete OUTPUT that's still private.
 - It's the file that was opened whose size counts. Renaming, removing or replacing INPUT during a
   run is no error.

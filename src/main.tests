@@ -301,6 +301,13 @@ test "an existing output keeps its permissions" with scenarios {
   })
 }
 
+test "the copy of a read-only input isn't replaced" with scenarios {
+  with_each_command(0o444, command => {
+    expect run_command(command) == CommandResult {}
+    expect run_command(command) == refusal(2, "\"new\": access is denied")
+  })
+}
+
 test "a run succeeds on a disk that has no permissions" with scenarios {
   with_each_command(0o644, command => {
     main_host().edit_disk(disk => { disk.fixed_mode = 0o700 })
