@@ -9,12 +9,19 @@ None.
 3. Cloning neither makes nor loses a count: the two states add up to the one before.
 4. The machine never outgrows its array, and goes on predicting and learning when it's full.
 5. The machine is reset only when it's full and recent compression has worsened.
-6. A damaged file is refused, and a failed run never spoils a file that I already had.
+6. `decompress` refuses a damaged file, even if a whole segment is missing, repeated, moved or from
+   another file. A failed run never spoils a file that I already had.
 7. The report tells me what compressing really does, down to the byte.
 8. The compressed file and the report are the same on any number of cores.
 9. If `compress` succeeds on a regular file, its size didn't change while it was read, and I get all
    of it back.
 10. A new OUTPUT never lets in anyone whom the INPUT's own permissions shut out, even for a moment.
+11. Within README.md's limits, every byte that `salvage` gives and doesn't list as lost is my
+    original's, in its place, even if my original itself holds compressed files.
+12. Overwritten bytes cost me only the segments that they touch.
+13. Without `--segment`, compressed files and reports stay byte for byte the same, and my old files
+    still open.
+14. `salvage` never replaces a file.
 
 ## Other rules that a user would notice
 - The "usage thresholds" are Cormack and Horspool's: how often the route being followed has been
@@ -28,9 +35,10 @@ None.
 - A state's counts are halved when one passes 64 visits, so old evidence fades. That's separate from
   cloning, and is why a threshold can't be over 32.
 - A window that coding wouldn't shrink is stored, and counts as 8 bits per byte. So a file grows by
-  at most 25 bytes, plus 9 for each whole window.
-- An existing OUTPUT is replaced without asking, unless it's the INPUT, which is refused. That goes
-  for a `-` that's redirected to or from the file too. The INPUT is never removed, and its
+  at most 25 bytes, plus 9 for each whole window. With `--segment`, 40 for each segment take the
+  place of 16 of those 25.
+- `compress` and `decompress` replace an existing OUTPUT without asking. No command writes to its
+  INPUT, even by a `-` that's redirected to or from the file. The INPUT is never removed, and its
   owner and times aren't copied.
 - A new OUTPUT gets the permissions that the INPUT has at the end of the run. That includes its
   POSIX access list, or its lack of one, whatever the folder's default list says.
@@ -48,4 +56,13 @@ None.
 - Two compressed files that are joined together are refused.
 - A report's rows leave out the headers, and its last line includes them. Without `--every`, a file
   gets about 32 rows, and a pipe gets one for each window. A row is never finer than a window, and
-  ends early where the machine fills or is reset.
+  ends early where the machine fills or is reset, or a segment ends.
+- A report's count of segments, and a segment's number, have commas like its other numbers.
+- Damage to a segment's header comes before all of its windows, so `salvage` loses that segment.
+- `salvage` stops at the file's end mark, and never looks for segments in what follows. It doesn't
+  look for them in a file whose header says that it has none, either.
+- `salvage` says "nothing was lost" only if it lists no loss. A loss is always in "bytes", even if
+  it's 1.
+- An empty original with any damage gives "nothing could be salvaged", since no byte was restored.
+- `salvage` also refuses a link to a regular file, and a file that takes OUTPUT's name during the
+  run. It writes to /dev/stdout as it does to `-`, even if that's redirected to a file.
