@@ -13,10 +13,12 @@
 //   2 bytes   the size of the payload, which is no greater
 //   4 bytes   the CRC-32 of the reset byte and the original bytes of each block so far
 //   the rest  the payload: the original bytes if the sizes are equal, or else their coded form
+//
+// A file that's made with --segment has version 2, which is described in segments.stet.
 import crc
 import ./machine { Capacity, Threshold, Thresholds }
 
-const magic = "DMC"
+pub const magic = "DMC"
 const version = 1
 pub const header_size = 16
 pub const block_header_size = 9
@@ -28,27 +30,36 @@ pub data Settings { capacity: Capacity, thresholds: Thresholds, window: Window }
 pub data Block { is_reset: Bool, size: u16, checksum: u32, payload: List<u8> }
   where payload.size <= size
 
-pub table Damaged | message: LogLine {
-  wrong_format    | "not a dmc file"
-  unknown_version | "made by an unknown version of dmc"
-  bad_header      | "the header is damaged"
-  bad_block       | "a block is damaged"
-  truncated       | "the file is cut short"
-  trailing_bytes  | "there's more data after the last block"
+pub table Damaged   | message: LogLine {
+  wrong_format      | "not a dmc file"
+  unknown_version   | "made by an unknown version of dmc"
+  bad_header        | "the header is damaged"
+  bad_block         | "a block is damaged"
+  truncated         | "the file is cut short"
+  trailing_bytes    | "there's more data after the last block"
+  misplaced_segment | "a segment is missing, out of place or from another file"
+}
+
+pub fn Settings.bytes(self) -> List<u8> {
+  var bytes = List<u8>()
+  bytes.put_le32(u32(@capacity))
+  bytes.extend([u8(@thresholds.route), u8(@thresholds.others)])
+  bytes.put_le16(u16(@window))
+  bytes
 }
 
 pub fn Settings.header(self) -> List<u8> {
-  var header = concat([magic, [version]])
-  header.put_le32(u32(@capacity))
-  header.extend([u8(@thresholds.route), u8(@thresholds.others)])
-  header.put_le16(u16(@window))
+  var header = concat([magic, [version], @bytes()])
   header.put_le32(crc.crc32(0, header))
   header
 }
 
 // Here and below, `read(n)` returns the next n bytes, or fewer if the input ends first.
 pub fn read_header<E>(read: fn(Size) -> List<u8> fails E) -> Settings fails E | Damaged {
-  header = read(header_size)
+  parse_header(read(header_size))
+}
+
+pub fn parse_header(header: [u8]) -> Settings fails Damaged {
   if not header.starts_with(magic) { fail Damaged.wrong_format }
   if header.size < header_size { fail Damaged.truncated }
   if header[3] != version { fail Damaged.unknown_version }
@@ -56,7 +67,7 @@ pub fn read_header<E>(read: fn(Size) -> List<u8> fails E) -> Settings fails E | 
   parse_settings(header) else fail Damaged.bad_header
 }
 
-fn parse_settings(header: [u8]) -> Settings? {
+pub fn parse_settings(header: [u8]) -> Settings? {
   require header.size >= header_size
 
   Settings {
@@ -82,7 +93,12 @@ pub fn Block.bytes(self) -> List<u8> {
 
 pub fn read_block<E>(window: Window, read: fn(Size) -> List<u8> fails E) -> Block
     fails E | Damaged {
-  header = read(block_header_size)
+  finish_block(read(block_header_size), window, read)
+}
+
+// Reads the rest of the block that has this header.
+pub fn finish_block<E>(header: [u8], window: Window, read: fn(Size) -> List<u8> fails E) -> Block
+    fails E | Damaged {
   if header.size < block_header_size { fail Damaged.truncated }
   size = header.load_le16(1)
   payload_size = header.load_le16(3)
