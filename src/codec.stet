@@ -7,6 +7,7 @@ import ./machine { Capacity, Machine, restarted, starting_model }
 import ./model { Model }
 import ./payloads
 import ./scouts { Scouts }
+import ./segments { Length, Reader }
 import ./watch { Watch }
 import ./window { learned }
 
@@ -33,6 +34,28 @@ pub fn each_block<E>(
     block = compressor.pack(read(settings.window))
     visit(block, compressor.machine.size)
     if block.size < settings.window { return }
+  }
+}
+
+// Does the same with a new machine for each segment, if there are any.
+pub fn each_block_of_segments<E>(
+  settings: Settings,
+  segment: Length?,
+  read: fn(Size) -> List<u8> fails E,
+  visit: fn(Block, Capacity) fails E,
+) {
+  length = segment else return each_block(settings, read, visit)
+  var original = read(settings.window), index = 0
+  loop {
+    var compressor = Compressor.new(settings)
+    loop {
+      block = compressor.pack(original)
+      visit(block, compressor.machine.size)
+      if block.size < settings.window { return }
+      original = read(settings.window)
+      index += 1
+      if segments.is_cut(length, index, original.size) { break }
+    }
   }
 }
 
@@ -131,12 +154,13 @@ pub spec fn model_for(block: Block, before: Model) -> Model {
 // No window is written until its checksum has passed.
 pub fn decompress<E>(read: fn(Size) -> List<u8> fails E, write: fn([u8]) fails E)
     fails E | Damaged {
-  settings = format.read_header(read)
-  var decompressor = Decompressor.new(settings, none)
+  var reader = Reader.open(read)
+  var decompressor = Decompressor.new(reader.settings, none)
   loop {
-    block = format.read_block(settings.window, read)
+    (block, is_cut) = reader.next(read)
+    if is_cut { decompressor.start_segment() }
     write(decompressor.restore(block))
-    if block.size < settings.window { break }
+    if block.size < reader.settings.window { break }
   }
 
   if not read(1).is_empty() { fail Damaged.trailing_bytes }
@@ -161,6 +185,16 @@ pub fn Decompressor.new(settings: Settings, joins_after: u32?) -> Decompressor {
     scouts: Scouts.new(),
     is_joining: joins_after is not none,
   }
+}
+
+// Makes it as new, without holding two machines at once.
+pub fn Decompressor.start_segment(edit self) {
+  claim @machine.model() == restarted((old self).machine.model())
+  claim @checksum == 0 and not @is_joining
+
+  @machine.reset()
+  @checksum = 0
+  @is_joining = false
 }
 
 // Returns the next block's original bytes, if they pass its checksum.

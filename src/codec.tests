@@ -1,4 +1,6 @@
-import ./helpers { Source, blocks, compressed, decompressed, file_of, noise, shifting, tiny }
+import ./helpers {
+  Source, blocks, compressed, decompressed, file_of, noise, segmented, segments_of, shifting, tiny,
+}
 import ./plain
 
 test "any bytes come back" (original: List<u8>, spare_states: u8, window: format.Window) {
@@ -133,4 +135,69 @@ test "a reset of a machine that isn't full is refused" {
 
   expect decompressed(file_of(tiny(0, 4), [block])) == "a".bytes
   expect decompressed(file_of(tiny(1, 4), [block])) fails :bad_block
+}
+
+test "any bytes come back from segments" (original: List<u8>, window: Small, length: Small) {
+  expect decompressed(segmented(tiny(1, 4 * window), length, original)) == original
+}
+
+test "each segment has the blocks that its piece would have alone, and costs at most 24 bytes more" {
+  settings = tiny(each(5, 5000), 64)
+  (length, size) = each((1, 128), (9, 1151), (9, 1152), (9, 1153), (10, 2000), (99, 2000), (3, 0))
+  original = shifting(8)[..size]
+  pieces = if size == 0 { [original].list() } else { original.chunks(64 * length).list() }
+
+  var source = Source { bytes: original }, made = List<Block>(), expected = List<Block>()
+  each_block_of_segments(settings, length, n => source.read(n), (block, _) => made.push(block))
+  for piece in pieces {
+    if not expected.is_empty() { expect expected.pop()?.size == 0 }  // Only the file has an end.
+    expected.extend(blocks(settings, piece))
+  }
+
+  expect made == expected
+  file = segmented(settings, length, original)
+  expect decompressed(file) == original
+  expect segments_of(file).size == pieces.size
+  for index, segment in segments_of(file) {
+    expect segment.size <= compressed(settings, pieces[index]).size + 24
+  }
+}
+
+test "segments that are changed anywhere, are cut short or run on are refused" {
+  file = segmented(tiny(1, 16), 3, sample())
+  flipped_bit: u8 = each(0x01, 0x80)
+  for position in 0..file.size {
+    var damaged = copy file
+    damaged[position] ^= flipped_bit
+    var source = Source { bytes: damaged }, output = List<u8>()
+    expect decompress(size => source.read(size), bytes => output.extend(bytes)) fails _
+    expect sample().starts_with(output)
+  }
+
+  for size in 3..file.size { expect decompressed(file[..size]) fails :truncated }
+  expect decompressed(concat([file, [0]])) fails :trailing_bytes
+  expect decompressed(file + file) fails :trailing_bytes
+}
+
+test "a segment that's missing, repeated or moved is refused, even if they all hold the same" {
+  original = each("harefroggoat", "harefrogox", "hareharehare")
+  all = segments_of(segmented(tiny(0, 2), 2, original))
+  order = each("12", "02", "01", "0012", "0112", "0122", "102", "021", "210")
+  expect decompressed(order.bytes.flat_map(digit => all[digit - '0'])) fails _
+}
+
+// Every window of one size that ends with its own checksum leaves the same checksum.
+fn self_checked(text: Str) -> List<u8> {
+  concat([text, format.next_checksum(0, false, text).le_bytes()])
+}
+
+test "a segment from another file is refused, even if its size and its checksums are the same" {
+  ours = ["hare", "frog", "goat"].flat_map(text => self_checked(text))
+  theirs = ["lynx", "newt", "wolf"].flat_map(text => self_checked(text))
+  expect blocks(tiny(0, 8), ours[..8])[0].checksum == blocks(tiny(0, 8), theirs[..8])[0].checksum
+
+  var all = segments_of(segmented(tiny(0, 8), 1, ours))
+  index = each(0..3)
+  all[index] = segments_of(segmented(tiny(0, 8), 1, theirs))[index]
+  expect decompressed(all.flatten()) fails :misplaced_segment
 }

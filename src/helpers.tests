@@ -2,6 +2,7 @@ import random
 import ./codec
 import ./format { Block, Settings, Window }
 import ./machine { Thresholds, starting_states }
+import ./segments { Length }
 
 // Stands in for a file that's being read.
 pub data Source { bytes: [u8] }
@@ -40,6 +41,38 @@ pub fn compressed(settings: Settings, original: [u8]) -> List<u8> {
   var source = Source { bytes: original }, output = List<u8>()
   codec.compress(settings, size => source.read(size), bytes => output.extend(bytes))
   output
+}
+
+pub fn segmented(settings: Settings, length: Length, original: [u8]) -> List<u8> {
+  var source = Source { bytes: original }, output = List<u8>()
+  segments.write_file(
+    settings,
+    length,
+    visit => codec.each_block_of_segments(
+      settings,
+      length,
+      size => source.read(size),
+      (block, _) => visit(block),
+    ),
+    bytes => output.extend(bytes),
+  ) catch _ {
+    panic("a list can always be written")
+  }
+
+  output
+}
+
+// Cuts a file before each of its segments' headers.
+pub fn segments_of(file: [u8]) -> List<List<u8>> {
+  var all = List<List<u8>>(), position = 0
+  while position < file.size {
+    if file[position] == 'D' { all.push([]) }
+    size = if file[position] == 'D' { 40 } else { 9 + Int(file.load_le16(position + 3)) }
+    all[all.size - 1].extend(file[position..position + size])
+    position += size
+  }
+
+  all
 }
 
 pub fn decompressed(file: [u8]) -> List<u8> {
