@@ -54,11 +54,7 @@ pub fn Settings.header(self) -> List<u8> {
   header
 }
 
-// Here and below, `read(n)` returns the next n bytes, or fewer if the input ends first.
-pub fn read_header<E>(read: fn(Size) -> List<u8> fails E) -> Settings fails E | Damaged {
-  parse_header(read(header_size))
-}
-
+// Here and below, a header is short if the input ended first.
 pub fn parse_header(header: [u8]) -> Settings fails Damaged {
   if not header.starts_with(magic) { fail Damaged.wrong_format }
   if header.size < header_size { fail Damaged.truncated }
@@ -91,13 +87,9 @@ pub fn Block.bytes(self) -> List<u8> {
   bytes
 }
 
-pub fn read_block<E>(window: Window, read: fn(Size) -> List<u8> fails E) -> Block
-    fails E | Damaged {
-  finish_block(read(block_header_size), window, read)
-}
-
-// Reads the rest of the block that has this header.
-pub fn finish_block<E>(header: [u8], window: Window, read: fn(Size) -> List<u8> fails E) -> Block
+// Reads the rest of the block that has this header. `read(n)` returns the next n bytes, or fewer if
+// the input ends first.
+pub fn read_block<E>(header: [u8], window: Window, read: fn(Size) -> List<u8> fails E) -> Block
     fails E | Damaged {
   if header.size < block_header_size { fail Damaged.truncated }
   size = header.load_le16(1)

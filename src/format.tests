@@ -6,14 +6,11 @@ const sample = Settings {
   window: 300,
 }
 
-fn header_of(bytes: [u8]) -> Settings {
-  var source = Source { bytes }
-  read_header(size => source.read(size))
-}
+fn header_of(bytes: [u8]) -> Settings { parse_header(bytes.first_items(header_size)) }
 
 fn block_of(window: Window, bytes: [u8]) -> Block {
   var source = Source { bytes }
-  read_block(window, size => source.read(size))
+  read_block(source.read(block_header_size), window, size => source.read(size))
 }
 
 test "the layout, worked by hand" {

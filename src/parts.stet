@@ -1,28 +1,36 @@
 // Decompresses a file on all the cores. A reset makes the machine forget everything, so the file
-// can be cut at its resets, into parts that are restored separately.
+// can be cut at its resets and its segments, into parts that are restored separately.
 //
 // `read_at(position, n)` returns n bytes, or fewer if the file ends first.
 import cores
 import system { Threads }
 import ./bookmark { Bookmark }
 import ./codec { Decompressor }
-import ./format { Block, Damaged, Settings }
+import ./format { Block, Damaged }
 import ./machine
+import ./segments { Reader }
 
 // These count original bytes.
 pub data Sizes {
   // A part goes on past resets until it has this many, so that it's worth a machine of its own.
   part: Size = 1 << 20,
 
+  // It ends sooner at a segment, which needs a new machine anyway.
+  part_of_segments: Size = 1 << 16,
+
   // Parts are restored in batches of about this many, so that nothing is written much further than
   // this beyond what has been checked.
   batch: Size = 1 << 28,
 }
 
+// A batch of segments goes on until it has this many parts, so that long ones share the cores too.
+const min_parts_of_segments = 16
+
 type Part {
+  reader: Reader,  // as it was just before this part
   position: Size,  // in the compressed file
   original_position: Size,
-  joins_after: u32?,  // the checksum before it, if it isn't the first
+  joins_after: u32?,  // the checksum before it, unless it begins the file or a segment
   block_count: Size = 0,
   size: Size = 0,
   last_checksum: u32 = 0,
@@ -32,9 +40,15 @@ type Part {
 
 spec fn Part.end(self) -> Int { @original_position + @size }
 
-// A part begins just where the last one ends, and runs on from its checksum.
+// A part begins just where the last one ends. It runs on from that one's checksum, unless it begins
+// a segment.
 spec fn Part.follows(self, last: Part) -> Bool {
-  @original_position == last.end() and @joins_after == last.last_checksum and last.ends_in_reset
+  @original_position == last.end()
+    and if @joins_after is some(checksum) {
+      checksum == last.last_checksum and last.ends_in_reset
+    } else {
+      @reader.has_segments()
+    }
 }
 
 // Whether the parts cover a stretch of the output, from `start` on, with no gap or overlap.
@@ -54,34 +68,39 @@ pub fn decompress<E: Copy>(
   // The cores are limited before any machine is made.
   claim before Decompressor.new(_, _) { Threads.at_most called }
   claim before Threads.at_most(count) {
-    last format.read_header returned settings
+    last Reader.open returned reader
       and count <= 8
-      and machine.fit_together(count, settings.capacity)
+      and machine.fit_together(count, reader.settings.capacity)
   }
 
   var bookmark = Bookmark.new(0)
-  settings = format.read_header(size => bookmark.read(size, read_at))
-  cores.at_most(machine.most_at_once(settings.capacity))
-  var next: Part? = Part { position: bookmark.position, original_position: 0, joins_after: none }
+  reader = Reader.open(size => bookmark.read(size, read_at))
+  cores.at_most(machine.most_at_once(reader.settings.capacity))
+  var next: Part? = Part {
+    reader,
+    position: bookmark.position,
+    original_position: 0,
+    joins_after: none,
+  }
+
   spec var done = 0
   while next.take() is some(first) {
     invariant if next is some(part) { part.original_position == done }
 
     var batch: List<Part> = [first], damage: Damaged? = none
-    next = find_batch(sizes, settings, edit bookmark, edit batch, read_at) catch Damaged(found) {
+    next = find_batch(sizes, edit bookmark, edit batch, read_at) catch Damaged(found) {
       damage = found  // There may be earlier damage, inside a block.
       none
     }
 
     spec start = done
     spec done = batch[batch.size - 1].end()
-    restore_batch(settings, batch, proof_only(start), read_at, write_at)
+    restore_batch(batch, proof_only(start), read_at, write_at)
     if damage is some(found) { fail found }
   }
 }
 
 fn restore_batch<E: Copy>(
-  settings: Settings,
   take batch: List<Part>,
   start: ProofOnly<Int>,  // where the batches before this one end
   read_at: concurrent fn(Size, Size) -> List<u8> fails E,
@@ -91,19 +110,18 @@ fn restore_batch<E: Copy>(
 
   claim if succeeds {
     every part in old batch {
-      any restore(_, restored, _, _) returned _ { restored == part }
+      any restore(restored, _, _) returned _ { restored == part }
     }
   }
 
   // With the longest first, the cores finish at about the same time.
   batch.sort_by(part => -part.effort)
-  _ = cores.map(batch, part => restore(settings, part, read_at, write_at))
+  _ = cores.map(batch, part => restore(part, read_at, write_at))
 }
 
 // Adds blocks to the batch, and returns the part that begins the next one, if there is one.
 fn find_batch<E>(
   sizes: Sizes,
-  settings: Settings,
   edit bookmark: Bookmark,
   edit batch: List<Part>,
   read_at: fn(Size, Size) -> List<u8> fails E,
@@ -114,13 +132,16 @@ fn find_batch<E>(
   claim are_joined(batch, start)
   claim if succeeds and result is some(next) { next.follows(batch[batch.size - 1]) }
 
+  var reader = copy batch[0].reader
+  min_parts = if reader.has_segments() { min_parts_of_segments } else { 1 }
   loop {
-    position = bookmark.position
-    block = format.read_block(settings.window, size => bookmark.read(size, read_at))
+    (position, reader_before) = (bookmark.position, reader)
+    (block, is_cut) = reader.next(size => bookmark.read(size, read_at))
     edit last = batch[batch.size - 1]
-    if block.is_reset and last.size > sizes.part {
-      next = last.end_at(position)
-      if next.original_position - batch[0].original_position > sizes.batch {
+    if last.ends_before(block, is_cut, sizes) {
+      next = last.end_at(position, reader_before, is_cut)
+      if next.original_position - batch[0].original_position > sizes.batch
+          and batch.size >= min_parts {
         bookmark = Bookmark.new(position)
         return next
       }
@@ -129,7 +150,7 @@ fn find_batch<E>(
     }
 
     batch[batch.size - 1].add(block)
-    if block.size < settings.window { break }
+    if block.size < reader.settings.window { break }
   }
 
   if not bookmark.read(1, read_at).is_empty() { fail Damaged.trailing_bytes }
@@ -144,14 +165,18 @@ fn Part.add(edit self, block: Block) {
   @effort += Int(block.size) + block.payload.size * if block.is_stored() { 8 } else { 45 }
 }
 
-// Returns the part that follows, whose first block is at `position`.
-fn Part.end_at(edit self, position: Size) -> Part {
-  @ends_in_reset = true
-  Part { position, original_position: @original_position + @size, joins_after: @last_checksum }
+fn Part.ends_before(self, block: Block, is_cut: Bool, sizes: Sizes) -> Bool {
+  if is_cut { @size > sizes.part_of_segments } else { block.is_reset and @size > sizes.part }
+}
+
+// Returns the part that follows, which begins at `position` with a segment or else a reset.
+fn Part.end_at(edit self, position: Size, reader: Reader, is_cut: Bool) -> Part {
+  @ends_in_reset = not is_cut
+  joins_after = if is_cut { none } else { @last_checksum }
+  Part { reader, position, original_position: @original_position + @size, joins_after }
 }
 
 fn restore<E>(
-  settings: Settings,
   part: Part,
   read_at: fn(Size, Size) -> List<u8> fails E,
   write_at: fn(Size, [u8]) fails E,
@@ -165,7 +190,8 @@ fn restore<E>(
     last Decompressor.restore(_, block) returned _ and block.checksum == part.last_checksum
   }
 
-  var decompressor = Decompressor.new(settings, part.joins_after)
+  var reader = copy part.reader
+  var decompressor = Decompressor.new(reader.settings, part.joins_after)
   var bookmark = Bookmark.new(part.position), end = part.original_position
   for done in 0..part.block_count {
     invariant is_written_up_to(part, end)
@@ -173,7 +199,8 @@ fn restore<E>(
       or (last Decompressor.restore(_, block) returned _
         and block.checksum == decompressor.checksum)
 
-    block = format.read_block(settings.window, count => bookmark.read(count, read_at))
+    (block, is_cut) = reader.next(count => bookmark.read(count, read_at))
+    if is_cut { decompressor.start_segment() }
     end = write_window(end, decompressor.restore(block), write_at)
   }
 

@@ -1,4 +1,7 @@
-import ./helpers { blocks, compressed, decompressed, file_of, noise, read_at, shifting, tiny }
+import ./format { Settings }
+import ./helpers {
+  blocks, compressed, decompressed, file_of, noise, read_at, segmented, segments_of, shifting, tiny,
+}
 
 type Pieces { all: List<(Size, List<u8>)> = [] }
 
@@ -23,7 +26,7 @@ fn restored(sizes: Sizes, file: [u8]) -> List<u8> {
   }
 }
 
-const smallest = Sizes { part: 0, batch: 1000 }
+const smallest = Sizes { part: 0, part_of_segments: 0, batch: 1000 }
 
 test "any bytes come back" (original: List<u8>, window: u8) {
   expect restored(smallest, compressed(tiny(0, Int(window) + 1), original)) == original
@@ -58,6 +61,41 @@ test "damage is refused for the same reason as on one core" {
     damaged[position] ^= u8(flipped_bit)
     expected = refusal(() => decompressed(damaged))
     expect expected is not none and refusal(() => restored(smallest, damaged)) == expected
+  }
+}
+
+test "segments with resets come back, however they're cut into parts and batches" {
+  (part, part_of_segments) = each((0, 0), (0, 9000), (9000, 0), (300, 700))
+  original = shifting(10)
+  file = segmented(tiny(5, 64), each(1, 9), original)
+  expect restored(Sizes { part, part_of_segments, batch: 0 }, file) == original
+}
+
+test "segments that are longer than a batch are still parts of one, even with no reset" {
+  file = segmented(tiny(999, 4), 2, noise(8 * 20))
+  var bookmark = Bookmark.new(0)
+  reader = Reader.open(size => bookmark.read(size, (at, count) => read_at(file, at, count)))
+  var batch: List<Part> = [Part { reader, position: 40, original_position: 0, joins_after: none }]
+  next = find_batch(
+    Sizes { ..smallest, batch: 1 },
+    edit bookmark,
+    edit batch,
+    (at, count) => read_at(file, at, count),
+  )
+  expect batch.map(part => part.size) == List.filled(16, 8) and next?.original_position == 128
+}
+
+test "damaged segments are refused for the same reason as on one core" {
+  file = segmented(tiny(1, 16), 2, concat(["ab".repeat(16), noise(16), "ab".repeat(10)]))
+  [a, b, c] = segments_of(file) else panic("there are three segments")
+  var damaged: List<List<u8>> = [a + b, a + c, b + c, a + b + b + c, a + c + b, file + c]
+  for position in 0..file.size {
+    damaged.push(concat([file[..position], [file[position] ^ 1], file[position + 1..]]))
+  }
+
+  for bytes in damaged {
+    expected = refusal(() => decompressed(bytes))
+    expect expected is not none and refusal(() => restored(smallest, bytes)) == expected
   }
 }
 

@@ -1,8 +1,9 @@
 // Proofs that what's written reads back. Each function runs the real code on any input, and claims
 // how that ends. The program never calls them.
 import ./codec { Compressor, Decompressor }
-import ./format { Block, Damaged, Settings, Window }
+import ./format { Block, Damaged, Settings }
 import ./machine { restarted, starting_model }
+import ./segments { Reader }
 
 // Every window comes back bit for bit, through any number of resets. Wherever `joins` says so, a
 // block with a reset goes to a new decompressor, as it does at the start of a part.
@@ -28,7 +29,7 @@ pub fn windows_come_back(settings: Settings, windows: [List<u8>], joins: Set<Int
       decompressor = Decompressor.new(settings, decompressor.checksum)
     }
 
-    if not block_reads_back(block, settings.window, []) { return false }
+    if not block_reads_back(block, settings, []) { return false }
     if decompressor.restore(block) != window { return false }
   }
 
@@ -50,18 +51,20 @@ pub fn header_reads_back(settings: Settings, rest: [u8]) -> Bool fails Damaged {
 
   file = settings.header() + rest
   var tape = Tape { rest: file }
-  format.read_header(size => tape.read(size)) == settings and tape.rest == rest
+  reader = Reader.open(size => tape.read(size))
+  reader.settings == settings and not reader.has_segments() and tape.rest == rest
 }
 
 // And so is a block.
-pub fn block_reads_back(block: Block, window: Window, rest: [u8]) -> Bool fails Damaged {
-  require block.size <= window
+pub fn block_reads_back(block: Block, settings: Settings, rest: [u8]) -> Bool fails Damaged {
+  require block.size <= settings.window
 
   claim succeeds and result
 
-  file = block.bytes() + rest
+  file = settings.header() + block.bytes() + rest
   var tape = Tape { rest: file }
-  format.read_block(window, size => tape.read(size)) == block and tape.rest == rest
+  var reader = Reader.open(size => tape.read(size))
+  reader.next(size => tape.read(size)) == (block, false) and tape.rest == rest
 }
 
 // No file, however damaged, can crash the decompressor or keep it going forever.

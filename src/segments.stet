@@ -131,6 +131,8 @@ pub fn Reader.open<E>(read: fn(Size) -> List<u8> fails E) -> Reader fails E | Da
   Reader.after_header(place)
 }
 
+pub fn Reader.has_segments(self) -> Bool { @place is not none }
+
 // Returns a reader for what follows the header at this place.
 pub fn Reader.after_header(take place: Place) -> Reader fails Damaged {
   place.pass(place.header(), 0)
@@ -148,7 +150,7 @@ fn finish_header<E>(start: [u8], read: fn(Size) -> List<u8> fails E) -> Place fa
 pub fn Reader.next<E>(edit self, read: fn(Size) -> List<u8> fails E) -> (Block, Bool)
     fails E | Damaged {
   var start = read(format.block_header_size)
-  edit place = @place else return (format.finish_block(start, @settings.window, read), false)
+  edit place = @place else return (format.read_block(start, @settings.window, read), false)
   is_cut = start.starts_with(magic)
   if is_cut {
     if finish_header(start, read) != place { fail Damaged.misplaced_segment }
@@ -156,7 +158,7 @@ pub fn Reader.next<E>(edit self, read: fn(Size) -> List<u8> fails E) -> (Block, 
     start = read(format.block_header_size)
   }
 
-  found = format.finish_block(start, @settings.window, read)
+  found = format.read_block(start, @settings.window, read)
   checksum = found.checksum ^ u32.wrap(place.hash)
   block = Block { ..found, checksum, payload: undisguised(found.payload) }
   place.pass(block.bytes(), block.size)
