@@ -11,15 +11,6 @@ import ./segments { Length, Reader }
 import ./watch { Watch }
 import ./window { learned }
 
-pub fn compress<E>(
-  settings: Settings,
-  read: fn(Size) -> List<u8> fails E,
-  write: fn([u8]) fails E,
-) {
-  write(settings.header())
-  each_block(settings, read, (block, _) => write(block.bytes()))
-}
-
 // Compresses the input, and calls `visit` with each block and the number of states after it.
 pub fn each_block<E>(
   settings: Settings,

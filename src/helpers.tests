@@ -38,22 +38,15 @@ pub fn shifting(stretches: Size) -> List<u8> {
 }
 
 pub fn compressed(settings: Settings, original: [u8]) -> List<u8> {
-  var source = Source { bytes: original }, output = List<u8>()
-  codec.compress(settings, size => source.read(size), bytes => output.extend(bytes))
-  output
+  segmented(settings, none, original)
 }
 
-pub fn segmented(settings: Settings, length: Length, original: [u8]) -> List<u8> {
+pub fn segmented(settings: Settings, length: Length?, original: [u8]) -> List<u8> {
   var source = Source { bytes: original }, output = List<u8>()
   segments.write_file(
     settings,
     length,
-    visit => codec.each_block_of_segments(
-      settings,
-      length,
-      size => source.read(size),
-      (block, _) => visit(block),
-    ),
+    visit => codec.each_block_of_segments(settings, length, size => source.read(size), visit),
     bytes => output.extend(bytes),
   ) catch _ {
     panic("a list can always be written")

@@ -13,6 +13,7 @@ import ./parts
 import ./race { Race }
 import ./report
 import ./saving { Output }
+import ./segments { Length }
 
 // Compresses any kind of file with a state machine that grows by cloning its busy states.
 // An INPUT or OUTPUT of - is standard input or output.
@@ -29,15 +30,16 @@ data Tuning {
   route: Threshold = 2,          // clone only after a route has been used N times
   others: Threshold = 4,         // and its target has had N visits by other routes
   window: Window = 32_768,       // measure recent compression over N bytes
+  segment: ByteCount?,           // start afresh every N bytes, rounded up to whole windows
 }
 
 Tuning is cli.Cli
 
 data Rows {
-  every: RowSize?,  // print a row for every N bytes, rounded up to whole windows
+  every: ByteCount?,  // print a row for every N bytes, rounded up to whole windows
 }
 
-type RowSize = Int where it >= 1
+type ByteCount = Int where it >= 1
 
 Rows is cli.Cli
 
@@ -45,6 +47,8 @@ fn Tuning.settings(self) -> Settings {
   thresholds = Thresholds { route: @route, others: @others }
   Settings { capacity: @states, thresholds, window: @window }
 }
+
+fn Tuning.segment_length(self) -> Length? { @segment.map(size => size.ceil_div(@window)) }
 
 type OutputIsInput {}
 
@@ -184,32 +188,70 @@ fn run(command: Command) {
   claim never uses Console except [io.save_or_print, io.with_stdout]
 
   match command {
-    :compress(input, output, tuning) => compress(input.path(), output.path(), tuning.settings())
+    :compress(input, output, tuning) => compress(input.path(), output.path(), tuning)
     :decompress(input, output) => decompress(input.path(), output.path())
-    :report(input, tuning, rows) => print_report(input.path(), tuning.settings(), rows)
+    :report(input, tuning, rows) => print_report(input.path(), tuning, rows)
   }
 }
 
-fn compress(from: Path?, output: Path?, settings: Settings) {
+fn compress(from: Path?, output: Path?, tuning: Tuning) {
   var (input, reader) = open_input(from, output)
-  if input.at_random() is some(file) and file.course(settings) is some(course) {
+  make_blocks(input, edit reader, tuning, :file(output))
+}
+
+fn print_report(from: Path?, tuning: Tuning, rows: Rows) {
+  var (input, reader) = Input.open(from)
+
+  // A pipe's size isn't known, so it gets a row for each window.
+  row_size =
+    rows.every else reader.size().map(size => report.usual_row_size(size)) else tuning.window
+  make_blocks(input, edit reader, tuning, :trace(row_size))
+}
+
+// What the blocks are made for.
+type Product = file(output: Path?) | trace(row_size: Int)
+
+// Compresses the input, on as many cores as will help.
+fn make_blocks(input: Input, edit reader: io.Reader, tuning: Tuning, product: Product) {
+  (settings, segment) = (tuning.settings(), tuning.segment_length())
+  if segment is none and input.at_random() is some(file) and file.course(settings) is some(course) {
     with Race = race.new(course) {
       race.run(
         settings,
         course,
         (at, size) => input.explain_shrinking(() => file.read(at, size)),
-        () => {
-          write_output(
-            input,
-            output,
-            write => race.compress(settings, () => input.check_size(), write),
-          )
-        },
+        () => product.write(
+          input,
+          tuning,
+          visit => race.each_block(settings, () => input.check_size(), visit),
+        ),
       )
     }
   } else {
-    write_output(input, output, write => {
-      codec.compress(settings, size => input.read_window(edit reader, size), write)
+    product.write(input, tuning, visit => {
+      codec.each_block_of_segments(
+        settings,
+        segment,
+        size => input.read_window(edit reader, size),
+        visit,
+      )
+    })
+  }
+}
+
+fn Product.write<E>(
+  self,
+  input: Input,
+  tuning: Tuning,
+  each_block: fn(fn(Block, Capacity) fails io.Error) fails E | io.Error,
+) {
+  (settings, segment) = (tuning.settings(), tuning.segment_length())
+  match self {
+    :file(output) => write_output(input, output, write => {
+      segments.write_file(settings, segment, each_block, write)
+    })
+    :trace(row_size) => io.with_stdout(write => {
+      report.trace(settings, segment, row_size, each_block, line => write("{line}\n"))
     })
   }
 }
@@ -225,40 +267,6 @@ fn decompress(from: Path?, output: Path?) {
     output,
     write => codec.decompress(size => read_up_to(edit reader, size), write),
   )
-}
-
-fn print_report(from: Path?, settings: Settings, rows: Rows) {
-  var (input, reader) = Input.open(from)
-
-  // A pipe's size isn't known, so it gets a row for each window.
-  row_size =
-    rows.every else reader.size().map(size => report.usual_row_size(size)) else settings.window
-  if input.at_random() is some(file) and file.course(settings) is some(course) {
-    with Race = race.new(course) {
-      race.run(
-        settings,
-        course,
-        (at, size) => input.explain_shrinking(() => file.read(at, size)),
-        () => print_trace(
-          settings,
-          row_size,
-          visit => race.each_block(settings, () => input.check_size(), visit),
-        ),
-      )
-    }
-  } else {
-    print_trace(settings, row_size, visit => {
-      codec.each_block(settings, size => input.read_window(edit reader, size), visit)
-    })
-  }
-}
-
-fn print_trace<E>(
-  settings: Settings,
-  row_size: Int,
-  each_block: fn(fn(Block, Capacity) fails io.Error) fails E | io.Error,
-) {
-  io.with_stdout(write => report.trace(settings, row_size, each_block, line => write("{line}\n")))
 }
 
 type Failure { exit_code: u8, message: LogLine }

@@ -6,7 +6,7 @@ import server/scenarios {
 }
 import sim
 import system { FakeDisk }
-import ./helpers { decompressed, noise }
+import ./helpers { decompressed, noise, segments_of }
 
 const verse = "the cat sat on the mat, and the rat sat on the cat\n".repeat(4)
 
@@ -74,6 +74,33 @@ test "a file from an earlier build still comes back" with scenarios {
   })
 }
 
+const counting = "one two three four five six seven\n"
+
+test "segments are rounded up to whole windows, and come back with no option" with scenarios {
+  (size, count) = each((1, 9), (4, 9), (5, 5), (6, 5), (8, 5), (33, 1), (Int.max_value(), 1))
+  options = "--window 4 --segment {size}"
+  with_tool(() => {
+    write_file("a", counting)
+    expect run_command("compress a a.dmc {options}") == CommandResult {}
+    expect segments_of(bytes_of("a.dmc")).size == count
+    expect run_command("decompress a.dmc -") == CommandResult { stdout: counting }
+    expect run_command("decompress a.dmc b") == CommandResult {} and read_file("b") == counting
+
+    expect run_command("compress - piped {options}", input: counting) == CommandResult {}
+    expect bytes_of("piped") == bytes_of("a.dmc")
+    totals = run_command("report a {options}").stdout
+    expect totals.contains(" {bytes_of("a.dmc").size} bytes out")
+    expect totals.ends_with(", {count.with_noun("segment", "segments")}\n")
+  })
+}
+
+test "a segment of no bytes is refused by name" with scenarios {
+  with_tool(() => {
+    outcome = run_command("compress in b.dmc --segment 0")
+    expect outcome.exit_code == 2 and outcome.stdout == "" and outcome.stderr.contains("segment")
+  })
+}
+
 test "the options go in the header" with scenarios {
   with_tool(() => {
     expect run_command("compress in packed --states 65536 --route 3 --others 5 --window 7")
@@ -90,6 +117,8 @@ test "options out of range are refused" with scenarios {
     "--others 33",
     "--window 0",
     "--window 65536",
+    "--segment 0",
+    "--segment -1",
   )
   with_tool(() => {
     expect run_command("compress in packed {option}").exit_code == 2
@@ -161,12 +190,12 @@ fn each_resizing() -> (Text, Text) {
 
 test "whenever the input changes size, it's compressed whole or refused" with scenarios {
   (before, after) = each_resizing()
-  output = each("new", "kept")
+  (output, option) = each(("new", ""), ("kept", ""), ("new", " --segment 64"))
   with_tool(() => {
     write_file("in", before)
     had = read_file(output)
     outcome = run_interrupted(
-      "compress in {output} --states 65280 --window 64",
+      "compress in {output} --states 65280 --window 64{option}",
       () => write_file("in", after),
     )
     if outcome == CommandResult {} {

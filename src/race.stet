@@ -59,7 +59,7 @@ pub data Canceled {}
 
 type Retired {}
 
-// Runs the racers, and beside them `output`, which has to call `each_block` or `compress`.
+// Runs the racers, and beside them `output`, which has to call `each_block`.
 // `read_at(position, n)` returns n bytes, or fewer for the course's last block. If the file ends
 // before that, it has to fail.
 pub fn run<E: Copy>(
@@ -120,10 +120,4 @@ pub fn each_block<E>(
     visit(Block { ..entry.block, checksum }, entry.states)
     if is_last { return }
   }
-}
-
-pub fn compress<E>(settings: Settings, check_input: fn() fails E, write: fn([u8]) fails E)
-    fails E | Canceled {
-  write(settings.header())
-  each_block(settings, check_input, (block, _) => write(block.bytes()))
 }

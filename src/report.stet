@@ -2,6 +2,7 @@
 import io
 import ./format { Block, Settings }
 import ./machine { Capacity, starting_states }
+import ./segments { Length }
 
 const bar_width = 16
 const usual_rows = 32
@@ -15,9 +16,10 @@ type Trace {
   row: Row = Row {},
   states: Capacity = starting_states,
   input_size: Int = 0,
-  output_size: Int = format.header_size,
+  output_size: Int,
   clones: Int = 0,
   resets: Int = 0,
+  segments: Int?,  // how many have begun, if the file has any
   last_payload_size: Size = 0,
 }
 
@@ -25,16 +27,31 @@ type Trace {
 pub fn usual_row_size(input_size: Size) -> Int { input_size.ceil_div(usual_rows) }
 
 // Prints a table of the blocks that `each_block` passes on. A row ends with the window that
-// brings it to `row_size` bytes, or sooner where the machine fills or is reset.
+// brings it to `row_size` bytes, or sooner where the machine fills or is reset, or a segment ends.
 pub fn trace<E>(
   settings: Settings,
+  segment: Length?,
   row_size: Int,
   each_block: fn(fn(Block, Capacity) fails io.Error) fails E | io.Error,
   print: fn(Str) fails io.Error,
 ) {
   print(columns("up to byte", "states", "growth", "bits/byte", "cost", ""))
-  var trace = Trace { capacity: settings.capacity, row_size }
+  var trace = Trace {
+    capacity: settings.capacity,
+    row_size,
+    output_size: if segment is none { format.header_size } else { segments.header_size },
+    segments: segment.map(_ => 1),
+  }
+
   each_block((block, states) => {
+    index = trace.input_size / settings.window
+    if segment is some(length) and segments.is_cut(length, index, block.size) {
+      if trace.end_row() is some(line) { print(line) }
+      number = index / length + 1
+      trace.start_segment(number)
+      print("{"segment".pad_start(14)} {number.with_commas()}")
+    }
+
     if block.is_reset {
       if trace.end_row() is some(line) { print(line) }
       rate = bits_per_byte(trace.last_payload_size, settings.window)
@@ -47,6 +64,12 @@ pub fn trace<E>(
 
   if trace.end_row() is some(line) { print(line) }
   print(trace.summary())
+}
+
+fn Trace.start_segment(edit self, number: Int) {
+  @segments = number
+  @states = starting_states
+  @output_size += segments.header_size
 }
 
 fn Trace.add(edit self, block: Block, states: Capacity) {
@@ -91,7 +114,8 @@ fn Trace.summary(self) -> Text {
   }
 
   sizes = "{counted(@input_size, "byte")} in, {counted(@output_size, "byte")} out{rate}"
-  "{sizes}, {counted(@clones, "clone")}, {counted(@resets, "reset")}"
+  ending = if @segments is some(count) { ", {counted(count, "segment")}" } else { "" }
+  "{sizes}, {counted(@clones, "clone")}, {counted(@resets, "reset")}{ending}"
 }
 
 fn columns(end: Str, states: Str, growth: Str, rate: Str, cost: Str, note: Str) -> Text {

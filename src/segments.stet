@@ -23,6 +23,7 @@ import crc
 import io
 import xxh
 import ./format { Block, Damaged, Settings }
+import ./machine { Capacity }
 
 pub const magic = concat([format.magic, [2]])
 pub const header_size = 40
@@ -169,17 +170,17 @@ pub fn Reader.next<E>(edit self, read: fn(Size) -> List<u8> fails E) -> (Block, 
 pub fn write_file<E>(
   settings: Settings,
   length: Length?,
-  each_block: fn(fn(Block) fails io.Error) fails E | io.Error,
+  each_block: fn(fn(Block, Capacity) fails io.Error) fails E | io.Error,
   write: fn([u8]) fails io.Error,
 ) fails E | io.Error {
   windows = length else {
     write(settings.header())
-    return each_block(block => write(block.bytes()))
+    return each_block((block, _) => write(block.bytes()))
   }
 
   var place = Place { settings }, index = 0
   write(place.write_header())
-  each_block(block => {
+  each_block((block, _) => {
     if is_cut(windows, index, block.size) { write(place.write_header()) }
     write(place.write_block(block))
     index += 1

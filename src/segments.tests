@@ -11,7 +11,7 @@ fn file_of(window: format.Window, length: Length?, all: [Block]) -> List<u8> {
   write_file(
     tiny(9, window),
     length,
-    visit => for block in all { visit(block) },
+    visit => for block in all { visit(block, 65_280) },
     bytes => file.extend(bytes),
   )
   file
