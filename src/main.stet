@@ -11,6 +11,7 @@ import ./format { Block, Damaged, Settings, Window }
 import ./machine { Capacity, Threshold, Thresholds }
 import ./parts
 import ./race { Race }
+import ./relay { Relay }
 import ./report
 import ./saving { Output }
 import ./segments { Length }
@@ -148,8 +149,14 @@ fn RandomInput.read(self, at: Size, size: Size) -> List<u8> {
   @file.read_exact(at, min(size, @size - at)) else fail @file.error(:busy)
 }
 
-fn RandomInput.course(self, settings: Settings) -> Course? {
+// A race needs the whole file to be one segment.
+fn RandomInput.race_course(self, settings: Settings, segment: Length?) -> Course? {
+  if segment is some(length) and length < @size.ceil_div(settings.window) { return none }
   race.course_for(settings, @size, cores.count())
+}
+
+fn RandomInput.relay_course(self, settings: Settings, segment: Length?) -> relay.Course? {
+  relay.course_for(settings, try segment, @size, cores.count())
 }
 
 // Returns false, with nothing done, if the output can't be saved out of order, as a pipe can't.
@@ -214,7 +221,7 @@ type Product = file(output: Path?) | trace(row_size: Int)
 // Compresses the input, on as many cores as will help.
 fn make_blocks(input: Input, edit reader: io.Reader, tuning: Tuning, product: Product) {
   (settings, segment) = (tuning.settings(), tuning.segment_length())
-  if segment is none and input.at_random() is some(file) and file.course(settings) is some(course) {
+  if input.at_random() is some(file) and file.race_course(settings, segment) is some(course) {
     with Race = race.new(course) {
       race.run(
         settings,
@@ -224,6 +231,20 @@ fn make_blocks(input: Input, edit reader: io.Reader, tuning: Tuning, product: Pr
           input,
           tuning,
           visit => race.each_block(settings, () => input.check_size(), visit),
+        ),
+      )
+    }
+  } else if input.at_random() is some(file)
+      and file.relay_course(settings, segment) is some(course) {
+    with Relay = relay.new(course) {
+      relay.run(
+        settings,
+        course,
+        (at, size) => input.explain_shrinking(() => file.read(at, size)),
+        () => product.write(
+          input,
+          tuning,
+          visit => relay.each_block(settings, () => input.check_size(), visit),
         ),
       )
     }

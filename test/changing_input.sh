@@ -10,6 +10,7 @@ truncate -s 2000000 original
 
 # With these options several cores race, and a report is long.
 compress() { "$PROGRAM" compress "$1" - --states 70000 --window 512; }
+compress_segments() { "$PROGRAM" compress "$1" - --window 512 --segment 500000; }
 report() { "$PROGRAM" report "$1" --states 70000 --window 512 --every 1; }
 
 named() { $1 file; }
@@ -35,7 +36,7 @@ for cores in 1 4; do
   export STET_CORES=$cores
   for way in named redirected redirected_both_ways partly_read named_as_stream; do
     for change in grow shrink move_and_grow; do
-      for command in compress report; do
+      for command in compress compress_segments report; do
         case="$command, $way, $change, $cores cores"
         try $command $way $change
         [ "$(cat code)" -eq 2 ] && grep -q "changed size" err ||
@@ -61,6 +62,8 @@ for file in /proc/version /sys/devices/system/cpu/online; do
   [ -r $file ] || continue
   cat $file > expected
   compress $file | "$PROGRAM" decompress - - | cmp - expected || complain "$file didn't come back"
+  "$PROGRAM" compress $file - --window 1 --segment 1 | "$PROGRAM" decompress - - | cmp - expected ||
+    complain "$file didn't come back from segments"
   compress - < $file | "$PROGRAM" decompress - - | cmp - expected || complain "< $file didn't either"
 done
 

@@ -28,7 +28,7 @@ done
 
 # The disk is full. That has to stop the work, as the endless input shows.
 : > empty
-for input in empty numbers 'numbers --states 70000' /dev/zero; do
+for input in empty numbers 'numbers --states 70000' 'numbers --segment 99999' /dev/zero; do
   expect_lost 'standard output' "compress $input - > /dev/full"
   expect_lost 'standard output' "report $input > /dev/full"
 done

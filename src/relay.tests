@@ -1,0 +1,125 @@
+import ./codec
+import ./helpers { Source, noise, read_at, shifting, tiny }
+
+const settings = tiny(5, 64)
+
+fn course_of(original: [u8], segment: Length, runners: Size, room: Size) -> Course {
+  count = original.chunks(64 * segment).count()
+  Course { length: original.size / 64 + 1, segment, segments: count, runners, room }
+}
+
+fn expect_same_as_one_core(original: [u8], segment: Length, runners: Size, room: Size) {
+  var source = Source { bytes: original }, expected = List<(Block, Capacity)>()
+  codec.each_block_of_segments(
+    settings,
+    segment,
+    size => source.read(size),
+    (block, states) => expected.push((block, states)),
+  )
+
+  course = course_of(original, segment, runners, room)
+  with Relay = new(course) {
+    run(
+      settings,
+      course,
+      (at, size) => {
+        _ = tasks.sleep(1ms)  // This makes the runners take turns.
+        read_at(original, at, size)
+      },
+      () => {
+        var seen = List<(Block, Capacity)>()
+        each_block(settings, () => {}, (block, states) => seen.push((block, states)))
+        expect seen == expected
+      },
+    )
+  }
+}
+
+test "a relay gives one core's blocks, wherever the file ends and however little room there is" {
+  (runners, room) = each((2, 0), (4, 700), (3, 99_000))
+  expect_same_as_one_core(shifting(5)[..each(1088, 1151, 1152, 1153)], each(1, 9), runners, room)
+}
+
+test "the runners may go in any order" {
+  simulate(only: [], () => expect_same_as_one_core(shifting(2), 2, 3, 500))
+}
+
+type Fault = unreadable | unwritable | changed
+
+test "a relay ends with the failure of any one read or write, or of the check of its input" {
+  original = shifting(2)
+  course = course_of(original, 2, 3, 500)
+  (fault, faulty_block) = (each(Fault.all), each(0..9))
+  with Relay = new(course) {
+    expect run(
+      settings,
+      course,
+      (at, size) => {
+        _ = tasks.sleep(1ms)
+        if fault is :unreadable and at == 64 * faulty_block { fail fault }
+        read_at(original, at, size)
+      },
+      () => {
+        var written = 0
+        each_block(
+          settings,
+          () => if fault is :changed { fail fault },
+          (block, _) => {
+            if fault is :unwritable and written == faulty_block { fail fault }
+            expect block.size == 64  // The output is never finished.
+            written += 1
+          },
+        )
+      },
+    ) fails Fault(_)
+  }
+}
+
+type Tally { count: Int = 0 }
+
+locked port Reads = Tally { add, total }
+
+fn Tally.add(edit self) { @count += 1 }
+
+fn Tally.total(self) -> Int { @count }
+
+test "however slow the output is, the runners fill the backlog and then wait" {
+  original = noise(64 * 40)
+  course = course_of(original, each(1, 10), 4, 6 * (64 + entry_overhead))
+  with Relay = new(course), Reads = Tally {} {
+    run(
+      settings,
+      course,
+      (at, size) => {
+        Reads.add()
+        read_at(original, at, size)
+      },
+      () => {
+        var taken = 0
+        each_block(
+          settings,
+          () => { expect Reads.total() == course.length },
+          (_, _) => {
+            taken += 1
+            _ = tasks.sleep(1h)
+
+            // Besides those six, there's the next block, and one in each runner's hands.
+            expect min(taken + 6, course.length) <= Reads.total() <= taken + 6 + 1 + 4
+          },
+        )
+      },
+    )
+  }
+}
+
+test "there's no relay on one core, or with one segment, a tiny file or a huge machine" {
+  usual = Settings { ..tiny(0, 32_768), capacity: 1 << 22 }
+  course = course_for(usual, 128, 1 << 27, 4) else panic("there are 32 segments")
+  expect (course.length, course.segments, course.runners) == (4097, 32, 4)
+  expect course_for(usual, 128, (1 << 22) + 1, 4)?.runners == 2
+  expect course_for(usual, 1 << 30, 1 << 56, 64)?.room == 8 * max_room
+  expect course_for(usual, 128, 1 << 27, 1) is none
+  expect course_for(usual, each(128, Int.max_value()), 1 << 22, 4) is none
+  expect course_for(tiny(0, 4), 1, 4096, 4) is none
+  expect course_for(Settings { ..usual, capacity: 1 << 28 }, 128, 1 << 40, 4) is none
+}
