@@ -1,0 +1,144 @@
+// Restores what it can of a damaged file, in one pass. It follows the blocks as the decompressor
+// does, and after damage it searches for the next segment's header.
+//
+// `read(n)` returns the next n bytes, or fewer if the input ends first.
+import ./codec { Decompressor }
+import ./format { Damaged }
+import ./segments { Place, Reader }
+
+const chunk_size = 16_384
+const zeros: [u8; chunk_size] = [0; chunk_size]
+
+// A stretch of the original that was filled with zeros.
+pub data Loss { at: Size, size: Size }
+
+pub type Outcome =
+  | intact
+  | nothing_lost          // though there's damage
+  | holes                 // but the end was restored
+  | lost_from(end: Size)  // and there may be holes before that
+
+pub data NothingSalvaged {}
+
+// Writes the original in order, and passes each hole to `note` before it's filled. If it fails with
+// NothingSalvaged, it has called neither.
+pub fn restore<E>(
+  read: fn(Size) -> List<u8> fails E,
+  write: fn([u8]) fails E,
+  note: fn(Loss),
+) -> Outcome fails E | NothingSalvaged {
+  var tape = Tape {}, rescued = Rescued {}, may_have_segments = true
+  {
+    reader = Reader.open(size => tape.read(size, read))
+
+    // Any header in a file that has no segments belongs to a file that the original holds.
+    may_have_segments = reader.has_segments()
+    _ = follow(reader, 0, edit tape, edit rescued, read, write, note)
+    if tape.read(1, read).is_empty() { return :intact }
+    return rescued.outcome(rescued.size)
+  } catch Damaged(_) {}
+
+  while may_have_segments and tape.find_segment(rescued.size, read) is some(place) {
+    {
+      reader = Reader.after_header(place)
+      end = follow(reader, place.original_position, edit tape, edit rescued, read, write, note)
+      return rescued.outcome(end)
+    } catch Damaged(_) {}
+  }
+
+  rescued.outcome(none)
+}
+
+// Restores windows from the start of a segment on, and returns where the original ends. If it meets
+// damage, the tape's mark is just after the last good block or header.
+fn follow<E>(
+  opened: Reader,
+  start: Size,
+  edit tape: Tape,
+  edit rescued: Rescued,
+  read: fn(Size) -> List<u8> fails E,
+  write: fn([u8]) fails E,
+  note: fn(Loss),
+) -> Size fails E | Damaged {
+  var reader = copy opened, at = start
+  var decompressor = Decompressor.new(reader.settings, none)
+  loop {
+    tape.set_mark()
+    (block, is_cut) = reader.next(size => tape.read(size, read))
+    if is_cut { decompressor.start_segment() }
+    window = decompressor.restore(block)
+    if rescued.add(at, window.size) is some(loss) {
+      note(loss)
+      for done in 0..loss.size by chunk_size { write(zeros.first_items(loss.size - done)) }
+    }
+
+    write(window)
+    at += window.size
+    if window.size < reader.settings.window { return at }
+  }
+}
+
+// What has been written.
+type Rescued { size: Size = 0, has_holes: Bool = false }
+
+// Counts a window that belongs at `at`, and returns the hole that has to be filled first, if any.
+fn Rescued.add(edit self, at: Size, size: Size) -> Loss? {
+  require at >= @size
+
+  if size == 0 { return none }
+  loss = Loss { at: @size, size: at - @size }
+  @size = at + size
+  if loss.size == 0 { return none }
+  @has_holes = true
+  loss
+}
+
+// Sums up a damaged file, given the original's size if that's known.
+fn Rescued.outcome(self, end: Size?) -> Outcome fails NothingSalvaged {
+  if @size == 0 { fail NothingSalvaged {} }
+  if end != @size { :lost_from(@size) } else if @has_holes { :holes } else { :nothing_lost }
+}
+
+// The input, which can be read again from a mark, since a block whose size is damaged may take in
+// the segments that follow it.
+type Tape { buffer: List<u8> = [], buffer_start: Size = 0, mark: Size = 0, used: Size = 0 }
+
+fn Tape.set_mark(edit self) { @mark = @used }
+
+fn Tape.read<E>(edit self, size: Size, read: fn(Size) -> List<u8> fails E) -> List<u8> {
+  if @buffer.size - @used < size {
+    @buffer.remove_range(0, @mark)
+    @buffer_start += @mark
+    @used -= @mark
+    @mark = 0
+    @buffer.extend(read(max(size - (@buffer.size - @used), chunk_size)))
+  }
+
+  bytes = copy @buffer[@used..].first_items(size)
+  @used += bytes.size
+  bytes
+}
+
+// Searches from the mark for a segment that comes after what's been written, and reads its header.
+fn Tape.find_segment<E>(edit self, written: Size, read: fn(Size) -> List<u8> fails E) -> Place? {
+  loop {
+    @used = @mark
+    position = @buffer_start + @mark
+    header = @read(segments.header_size, read)
+    if header.size < segments.header_size { return none }
+    if segments.parse_header(header) is some(place) and can_resume(place, position, written) {
+      @set_mark()
+      return place
+    }
+
+    @mark += 1 + header[1..].find_or_end(segments.magic[0])
+  }
+}
+
+// A header that isn't where it says is a stray copy, or part of a file that the original holds. And
+// each window before it takes a block, which limits the zeros that a forged one can ask for.
+fn can_resume(place: Place, position: Size, written: Size) -> Bool {
+  place.position == position
+    and place.original_position >= written
+    and place.original_position / place.settings.window <= position / format.block_header_size
+}
