@@ -3,7 +3,7 @@ import cli
 import cores
 import io
 import sockets
-import system { Stat }
+import system { Overwrite, Stat }
 import tasks
 import ./board { Course }
 import ./codec
@@ -13,6 +13,7 @@ import ./parts
 import ./race { Race }
 import ./relay { Relay }
 import ./report
+import ./salvage { NothingSalvaged, Outcome }
 import ./saving { Output }
 import ./segments { Length }
 
@@ -20,7 +21,8 @@ import ./segments { Length }
 // An INPUT or OUTPUT of - is standard input or output.
 type Command =
   | compress(input: cli.FileOrDash, output: cli.FileOrDash, Tuning)  // compress a file
-  | decompress(input: cli.FileOrDash, output: cli.FileOrDash)        // restore the original
+  | decompress(input: cli.FileOrDash, output: cli.FileOrDash)  // restore the original
+  | salvage(input: cli.FileOrDash, output: cli.FileOrDash)  // restore what's left of a damaged file
   // show how compressing a file goes, and save nothing
   | report(input: cli.FileOrDash, Tuning, Rows)
 
@@ -161,7 +163,7 @@ fn RandomInput.relay_course(self, settings: Settings, segment: Length?) -> relay
 
 // Returns false, with nothing done, if the output can't be saved out of order, as a pipe can't.
 fn decompress_in_parts(input: RandomInput, output: Path) -> Bool {
-  saving.save(output, input.file, (edit draft) => {
+  saving.save(output, input.file, :writable, (edit draft) => {
     with Output = copy draft {
       parts.decompress(parts.Sizes {}, (at, size) => input.read(at, size), Output.write_at)
       draft = Output.give_back()
@@ -172,24 +174,30 @@ fn decompress_in_parts(input: RandomInput, output: Path) -> Bool {
 fn write_output<E>(
   input: Input,
   output: Path?,
+  overwrite: Overwrite,
   fill: fn(fn([u8]) fails io.Error) fails E | io.Error,
 ) {
   if output is some(path) {
-    is_saved =
-      saving.save(path, input.named_regular_file(), (edit draft) => fill(bytes => draft.add(bytes)))
+    is_saved = saving.save(
+      path,
+      input.named_regular_file(),
+      overwrite,
+      (edit draft) => fill(bytes => draft.add(bytes)),
+    )
     if is_saved { return }
   }
 
   io.save_or_print(output, fill)
 }
 
-fn run(command: Command) {
+// Returns how a salvage went. To the other commands, damage is a failure.
+fn run(command: Command) -> Outcome {
   // An output file only ever changes by a save that's all or nothing.
   claim never uses files except [files.read, io.save_or_print, saving.save, saving.Draft.write_at]
 
   // And it's never the input.
   claim before io.save_or_print(to, _) { is_same_file(output: to) returned false }
-  claim before saving.save(to, _, _) { is_same_file(output: to) returned false }
+  claim before saving.save(to, _, _, _) { is_same_file(output: to) returned false }
 
   // Nothing is printed by a call that would hide a failure to write it.
   claim never uses Console except [io.save_or_print, io.with_stdout]
@@ -197,8 +205,11 @@ fn run(command: Command) {
   match command {
     :compress(input, output, tuning) => compress(input.path(), output.path(), tuning)
     :decompress(input, output) => decompress(input.path(), output.path())
+    :salvage(input, output) => return rescue(input.path(), output.path())
     :report(input, tuning, rows) => print_report(input.path(), tuning, rows)
   }
+
+  :intact
 }
 
 fn compress(from: Path?, output: Path?, tuning: Tuning) {
@@ -268,7 +279,7 @@ fn Product.write<E>(
 ) {
   (settings, segment) = (tuning.settings(), tuning.segment_length())
   match self {
-    :file(output) => write_output(input, output, write => {
+    :file(output) => write_output(input, output, :writable, write => {
       segments.write_file(settings, segment, each_block, write)
     })
     :trace(row_size) => io.with_stdout(write => {
@@ -286,16 +297,31 @@ fn decompress(from: Path?, output: Path?) {
   write_output(
     input,
     output,
+    :writable,
     write => codec.decompress(size => read_up_to(edit reader, size), write),
   )
 }
 
-type Failure { exit_code: u8, message: LogLine }
+fn rescue(from: Path?, output: Path?) -> Outcome {
+  if output is some(path) { saving.check_is_not_a_file(path) }
+  var (input, reader) = open_input(from, output)
+  var outcome = Outcome.intact
+  write_output(input, output, :nothing, write => {
+    outcome = salvage.restore(size => read_up_to(edit reader, size), write, print_loss)
+  })
+
+  outcome
+}
+
+fn print_loss(loss: salvage.Loss) { Log.line("dmc: lost {loss.size} bytes at {loss.at}") }
+
+type Failure { exit_code: u8, message: LogLine? }
 
 fn try_to_run(command: Command) -> Failure? {
-  run(command) catch e {
+  outcome = run(command) catch e {
     return match e {
       Damaged(damage) => Failure { exit_code: 1, message: damage.message }
+      NothingSalvaged(_) => Failure { exit_code: 1, message: "nothing could be salvaged" }
       OutputIsInput(_) => Failure {
         exit_code: 2,
         message: "the output is the same file as the input",
@@ -309,12 +335,21 @@ fn try_to_run(command: Command) -> Failure? {
     }
   }
 
-  none
+  match outcome {
+    :intact => none
+    :nothing_lost => Failure { exit_code: 3, message: "damaged, but nothing was lost" }
+    :holes => Failure { exit_code: 3, message: none }  // They've been listed.
+    :lost_from(end) => Failure { exit_code: 3, message: "lost everything from {end}" }
+  }
 }
 
 fn main() -> u8 {
   // A run that fails says why, unless a signal ends it.
-  claim result == 0 or cli.report called or io.report called or Signals.exit_with_signal called
+  claim result == 0
+    or cli.report called
+    or io.report called
+    or print_loss called
+    or Signals.exit_with_signal called
 
   system.private_file_modes()  // `io.save_or_print` may make a file where `saving.save` couldn't.
   command = cli.read<Command>("dmc") catch e { return cli.report(e) }
@@ -324,5 +359,6 @@ fn main() -> u8 {
   if received is some(signal) { Signals.exit_with_signal(signal) }
   failure = outcome else return 0
   if received is not none { return failure.exit_code }  // The signal is the reason.
-  io.report(failure.exit_code, "dmc: {failure.message}")
+  message = failure.message else return failure.exit_code
+  io.report(failure.exit_code, "dmc: {message}")
 }

@@ -94,6 +94,103 @@ test "segments are rounded up to whole windows, and come back with no option" wi
   })
 }
 
+// "harefroggoatowl" in windows of four bytes, with no segments.
+const old_file = concat([
+  "DMC\u{1}\0\0@\0\u{3}\u{c}\u{4}\0\n/\u{1}G",
+  "\0\u{4}\0\u{4}\0E\u{7}tQhare",
+  "\0\u{4}\0\u{4}\0v#5Cfrog",
+  "\0\u{4}\0\u{4}\0\{u75goat",
+  "\0\u{3}\0\u{3}\0rx\u{5}nowl",
+])
+
+test "a file with no segments is salvaged as far as its damage" with scenarios {
+  input = each("old.dmc", "-")
+  with_tool(() => {
+    for (file, stdout, expected) in [
+      (old_file, "harefroggoatowl", CommandResult {}),
+      (old_file.replace("goat", "XXXX"), "harefrog", refusal(3, "lost everything from 8")),
+      (concat([old_file, "junk"]), "harefroggoatowl", refusal(3, "damaged, but nothing was lost")),
+      (old_file.replace("hare", "XXXX"), "", refusal(1, "nothing could be salvaged")),
+    ] {
+      write_file("old.dmc", file)
+      expect run_command("salvage {input} -", input: file) == CommandResult { ..expected, stdout }
+    }
+  })
+}
+
+// Runs the scene with the segments of `counting` in "a.dmc".
+fn with_segments(scene: fn()) {
+  with_tool(() => {
+    write_file("a", counting)
+    expect run_command("compress a a.dmc --window 4 --segment 6") == CommandResult {}
+    scene()
+  })
+}
+
+test "a salvage lists its losses in order, and fills them with zeros" with scenarios {
+  with_segments(() => {
+    expect run_command("salvage a.dmc -") == CommandResult { stdout: counting }
+    write_file(
+      "holes",
+      concat(["ruin", bytes_of("a.dmc")[4..]]).replace("e fo", "XXXX").replace("ur f", "XXXX"),
+    )
+    losses = "dmc: lost 8 bytes at 0\ndmc: lost 12 bytes at 12\n"
+    restored = "{"\0".repeat(8)}thre{"\0".repeat(12)}six seven\n"
+    expect run_command("salvage holes b") == CommandResult { exit_code: 3, stderr: losses }
+    expect read_file("b") == restored
+
+    expect run_command(
+      "salvage - -",
+      input: bytes_of("holes").replace("seve", "XXXX").replace("n\n", "XX"),
+    )
+      == CommandResult {
+        exit_code: 3,
+        stdout: restored[..28],
+        stderr: "{losses}dmc: lost everything from 28\n",
+      }
+  })
+}
+
+test "a salvage that restores no byte saves nothing, unless the original was empty" with scenarios {
+  with_tool(() => {
+    expect run_command("compress - empty.dmc --segment 9") == CommandResult {}
+    write_file("junk.dmc", concat([bytes_of("empty.dmc"), "junk"]))
+    had = all_names()
+    expect run_command("salvage {each("in", "junk.dmc", "-")} out")
+      == refusal(1, "nothing could be salvaged")
+    expect run_command("salvage x out") == refusal(2, "\"x\": no such file or folder")
+    expect all_names() == had
+    expect run_command("salvage empty.dmc out") == CommandResult {} and read_file("out") == ""
+  })
+}
+
+test "a salvage doesn't replace a file, by its name or by a link" with scenarios {
+  output = each("a", "a.dmc", "link")
+  with_segments(() => {
+    main_host().run_function(() => file_details.make_symlink("a", "link"))
+    had = (bytes_of("a"), bytes_of("a.dmc"))
+    outcome = run_command("salvage a.dmc {output}")
+    expect outcome.exit_code == 2 and outcome.stdout == "" and outcome.stderr.contains("exists")
+    expect (bytes_of("a"), bytes_of("a.dmc")) == had
+  })
+}
+
+test "nor one that appears at any moment of the run" with scenarios {
+  with_segments(() => {
+    outcome = run_interrupted("salvage a.dmc new", () => write_file("new", "precious"))
+    if outcome == CommandResult {} { return }
+    expect outcome.exit_code == 2 and outcome.stderr.contains("exists")
+    expect read_file("new") == "precious"
+  })
+}
+
+test "of two salvages with one output, just one is saved" with scenarios {
+  with_segments(() => {
+    write_file("old.dmc", old_file)
+    check_concurrent("salvage a.dmc new", "salvage old.dmc new", busy: ["busy"])
+  })
+}
+
 test "a segment of no bytes is refused by name" with scenarios {
   with_tool(() => {
     outcome = run_command("compress in b.dmc --segment 0")
@@ -143,7 +240,7 @@ test "a run that fails leaves the output as it was" with scenarios {
 }
 
 test "whatever fails, the output is the old one or the new one" with scenarios {
-  command = each("compress in kept --states 65280", "decompress packed kept")
+  command = each("compress in kept --states 65280", "decompress packed kept", "salvage packed new")
   with_tool(() => {
     _ = run_command("compress in packed --states 65280")
     check_all_or_nothing(command)
@@ -251,7 +348,12 @@ fn all_names() -> List<Text> { main_host().run_function(() => io.list_names(".")
 
 // Runs the scene with each command that makes "new" from "in", which has this mode and is staff's.
 fn with_each_command(mode: Int, scene: fn(Str)) {
-  command = each("compress in new --states 65280", "decompress in new")
+  with_command(each(replacing_commands + ["salvage in new"]), mode, scene)
+}
+
+const replacing_commands: List<Text> = ["compress in new --states 65280", "decompress in new"]
+
+fn with_command(command: Str, mode: Int, scene: fn(Str)) {
   with_tool(() => {
     write_file("in", version1)
     main_host().run_function(() => {
@@ -267,13 +369,13 @@ test "at every moment, all that a run has made is private, or complete with its 
     with scenarios {
   copied = Access { mode: each(0o600, 0o640, 0o604), group: staff }
   with_each_command(copied.mode, command => {
-    _ = run_command(command.replace("new", "kept"))
+    _ = run_command(command.replace("new", "twin"))
     had = all_names()
     outcome = run_interrupted(command, () => {
       for name in all_names() {
         if had.has(name) or access_to(name)?.mode == private { continue }
         expect (name, access_to(name)) == ("new", copied)
-        expect bytes_of(name) == bytes_of("kept")
+        expect bytes_of(name) == bytes_of("twin")
       }
     })
 
@@ -300,7 +402,7 @@ test "whichever call of the disk fails, a new output is private or has its input
 }
 
 test "a run never opens up a private file that's saved under its output's name" with scenarios {
-  with_each_command(0o644, command => {
+  with_command(each(replacing_commands), 0o644, command => {
     outcome = run_interrupted(
       command,
       () => main_host().run_function(() => io.save_private("new", "secret")),
@@ -322,7 +424,7 @@ test "if the group can't be kept, an output is private where that would let some
 }
 
 test "an existing output keeps its permissions" with scenarios {
-  with_each_command(each(private, 0o755), command => {
+  with_command(each(replacing_commands), each(private, 0o755), command => {
     write_file("new", "old")
     had = access_to("new")
     expect run_command(command) == CommandResult {}
@@ -331,7 +433,7 @@ test "an existing output keeps its permissions" with scenarios {
 }
 
 test "the copy of a read-only input isn't replaced" with scenarios {
-  with_each_command(0o444, command => {
+  with_command(each(replacing_commands), 0o444, command => {
     expect run_command(command) == CommandResult {}
     expect run_command(command) == refusal(2, "\"new\": access is denied")
   })

@@ -1,7 +1,7 @@
 // Saves an output file, all or nothing, and gives a new one its permissions.
 import file_details
 import io
-import system { Disk, FileId, OpenFile }
+import system { Disk, FileId, OpenFile, Overwrite }
 import unix { FileControl, FileInfo }
 import ./permissions
 
@@ -38,17 +38,26 @@ fn Draft.flush(edit self) fails io.Error {
 // `io.save_or_print` then either writes there in order, as to a pipe, or says what's wrong.
 //
 // An existing file keeps its permissions. A new one is private until it has its name, and then gets
-// those of `like`.
-pub fn save<E>(path: Path, like: read io.File?, fill: fn(edit Draft) fails E | io.Error) -> Bool
-    fails E | io.Error {
+// those of `like`. With `overwrite: :nothing`, it fails if the name is taken, however late that is.
+pub fn save<E>(
+  path: Path,
+  like: read io.File?,
+  overwrite: Overwrite,
+  fill: fn(edit Draft) fails E | io.Error,
+) -> Bool fails E | io.Error {
   claim before publish(_) { io.File.sync returned _ }
   claim before set_permissions(_, _) { Disk.publish returned :done }
 
   // These are the steps of `io.save`, which doesn't give out its handle. By name, the permissions
   // might go to another file, and `with_uncommitted_file_in` needs a folder that can be listed.
   place = (find_place(path) catch _ { none }) else return false
-  :ok(handle) =
-    Disk.draft(place.folder, place.name.bytes, :writable, permissions.private) else return false
+  handle = match Disk.draft(place.folder, place.name.bytes, overwrite, permissions.private) {
+    :ok(opened) => opened
+    // `io.save_or_print` mustn't have a try, since it would replace a file.
+    :failed(reason) if overwrite is :nothing => fail io.error(place.path, reason)
+    :failed(_) => return false
+  }
+
   file = io.File.of(handle, place.path.display())
   {
     var draft = Draft { file: file.handle.id(), path: place.path }
@@ -74,6 +83,12 @@ fn publish(file: io.File) {
     :timed_out => fail file.error(:busy)
     :malformed => fail file.error(:other)
   }
+}
+
+// Fails if a save to this path would replace a file. /dev/stdout is a stream, wherever it leads.
+pub fn check_is_not_a_file(path: Path) {
+  found = io.stat_no_follow(file_details.resolve_link(path))
+  if found?.kind is some(:file) { fail io.error(path, :exists) }
 }
 
 // Where a file is to be saved, after any link has been followed.

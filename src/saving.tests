@@ -5,7 +5,7 @@ import ./helpers { noise }
 with Fs, Disk, FileInfo, FileControl = FakeDisk.new()
 
 test "pieces of an output may come in any order" {
-  expect save("out", none, (edit draft) => {
+  expect save("out", none, :writable, (edit draft) => {
     for (at, text) in [(9000, "yz"), (1, "b"), (9002, "!"), (0, "a"), (9003, "")] {
       draft.write_at(at, text)
     }
@@ -23,7 +23,7 @@ test "an output that's cut anywhere and written in any order is whole" (
     List.filled_by(6, index => (sizes[..index].sum(size => Int(size)), Int(sizes[index])))
   var rng = random.new(seed)
   rng.shuffle(edit pieces)
-  expect save("out", none, (edit draft) => {
+  expect save("out", none, :writable, (edit draft) => {
     for (at, size) in pieces { draft.write_at(at, whole[at..at + size]) }
   })
 
@@ -33,8 +33,18 @@ test "an output that's cut anywhere and written in any order is whole" (
 test "a file isn't saved in place of a device, even one that's missing" {
   for path in ["/dev/sda", "/sys/setting", "/dev/shm/old", "/devices/old"] { Fs.files[path] = [] }
   for path in ["/dev/null", "/dev/sda", "/dev/sdb", "/sys/setting"] {
-    expect not save(system.any_path(path), none, _ => {})
+    expect not save(system.any_path(path), none, :writable, _ => {})
   }
 
-  expect save("/dev/shm/new", none, _ => {}) and save("/devices/new", none, _ => {})
+  expect save("/dev/shm/new", none, :writable, _ => {})
+    and save("/devices/new", none, :writable, _ => {})
+}
+
+test "a save that may replace nothing spares a file that appears while it's writing" {
+  expect save("out", none, :nothing, (edit draft) => {
+    draft.add("holes")
+    Fs.files["out"] = copy "precious".bytes
+  }) fails io.Error { reason: :exists, .. }
+
+  expect io.read("out") == "precious".bytes and io.list_names(".") == ["out"]
 }

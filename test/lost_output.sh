@@ -20,7 +20,8 @@ seq 300000 > numbers
 
 # A named pipe's reader leaves early. With so few states, several cores race.
 mkfifo pipe
-for command in 'compress numbers' 'compress --states 70000 numbers' 'decompress packed'; do
+for command in 'compress numbers' 'compress --states 70000 numbers' 'decompress packed' \
+    'salvage packed'; do
   head -c 1 pipe > /dev/null &
   expect_lost pipe "$command" pipe
   wait
@@ -33,5 +34,6 @@ for input in empty numbers 'numbers --states 70000' 'numbers --segment 99999' /d
   expect_lost 'standard output' "report $input > /dev/full"
 done
 expect_lost 'standard output' 'decompress packed - > /dev/full'
+expect_lost 'standard output' 'salvage packed - > /dev/full'
 
 exit $status
