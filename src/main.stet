@@ -307,7 +307,15 @@ fn rescue(from: Path?, output: Path?) -> Outcome {
   var (input, reader) = open_input(from, output)
   var outcome = Outcome.intact
   write_output(input, output, :nothing, write => {
-    outcome = salvage.restore(size => read_up_to(edit reader, size), write, print_loss)
+    outcome = salvage.restore(
+      size => read_up_to(edit reader, size),
+      bytes => {
+        _ = tasks.yield_now()  // This lets a signal cancel the filling of a long hole.
+        if tasks.is_canceled() { fail race.Canceled {} }
+        write(bytes)
+      },
+      print_loss,
+    )
   })
 
   outcome

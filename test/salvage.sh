@@ -63,3 +63,11 @@ mkdir stopped
 code=0
 timeout --preserve-status 1 "$PROGRAM" salvage /dev/zero stopped/out || code=$?
 [ "$code" -eq 143 ] && [ -z "$(ls -A stopped)" ] || fail "a signal left $(ls -A stopped), with code $code"
+
+# A signal stops the filling of a hole too. This file's first segment is 64 MiB of zeros.
+truncate -s 65M zeros
+"$PROGRAM" compress zeros zeros.dmc --segment 67108864
+ruin zeros.dmc 0 1
+"$PROGRAM" salvage zeros.dmc pipe 2> /dev/null &
+written=$({ head -c 1 > /dev/null; kill $!; wc -c; } < pipe)
+wait $! || [ $? -eq 143 ] && [ "$written" -lt 60000000 ] || fail "$written bytes came after a signal"
