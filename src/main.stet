@@ -303,6 +303,14 @@ fn decompress(from: Path?, output: Path?) {
 }
 
 fn rescue(from: Path?, output: Path?) -> Outcome {
+  // A copy with holes never replaces a file.
+  claim before saving.save(_, _, overwrite, _) { overwrite is :nothing }
+  claim before io.save_or_print(to, _) {
+    if to is some(path) { saving.check_is_not_a_file(path) returned _ }
+  }
+
+  claim if succeeds and result is :holes { salvage.list_loss called }
+
   if output is some(path) { saving.check_is_not_a_file(path) }
   var (input, reader) = open_input(from, output)
   var outcome = Outcome.intact
@@ -314,14 +322,11 @@ fn rescue(from: Path?, output: Path?) -> Outcome {
         if tasks.is_canceled() { fail race.Canceled {} }
         write(bytes)
       },
-      print_loss,
     )
   })
 
   outcome
 }
-
-fn print_loss(loss: salvage.Loss) { Log.line("dmc: lost {loss.size} bytes at {loss.at}") }
 
 type Failure { exit_code: u8, message: LogLine? }
 
@@ -356,7 +361,7 @@ fn main() -> u8 {
   claim result == 0
     or cli.report called
     or io.report called
-    or print_loss called
+    or salvage.list_loss called
     or Signals.exit_with_signal called
 
   system.private_file_modes()  // `io.save_or_print` may make a file where `saving.save` couldn't.

@@ -7,10 +7,6 @@ import ./format { Damaged }
 import ./segments { Place, Reader }
 
 const chunk_size = 16_384
-const zeros: [u8; chunk_size] = [0; chunk_size]
-
-// A stretch of the original that was filled with zeros.
-pub data Loss { at: Size, size: Size }
 
 pub type Outcome =
   | intact
@@ -20,28 +16,30 @@ pub type Outcome =
 
 pub data NothingSalvaged {}
 
-// Writes the original in order, and passes each hole to `note` before it's filled. If it fails with
-// NothingSalvaged, it has called neither.
-pub fn restore<E>(
-  read: fn(Size) -> List<u8> fails E,
-  write: fn([u8]) fails E,
-  note: fn(Loss),
-) -> Outcome fails E | NothingSalvaged {
+// Writes the original in order, and lists each hole before it's filled. If it fails with
+// NothingSalvaged, it has done neither.
+pub fn restore<E>(read: fn(Size) -> List<u8> fails E, write: fn([u8]) fails E) -> Outcome
+    fails E | NothingSalvaged {
+  claim if succeeds and result is :holes { list_loss called }
+  claim if succeeds and result is :intact | :nothing_lost { list_loss never called }
+
   var tape = Tape {}, rescued = Rescued {}, may_have_segments = true
   {
     reader = Reader.open(size => tape.read(size, read))
 
     // Any header in a file that has no segments belongs to a file that the original holds.
     may_have_segments = reader.has_segments()
-    _ = follow(reader, 0, edit tape, edit rescued, read, write, note)
+    _ = follow(reader, 0, edit tape, edit rescued, read, write)
     if tape.read(1, read).is_empty() { return :intact }
     return rescued.outcome(rescued.size)
   } catch Damaged(_) {}
 
   while may_have_segments and tape.find_segment(rescued.size, read) is some(place) {
+    invariant rescued.has_holes == (list_loss called)
+
     {
       reader = Reader.after_header(place)
-      end = follow(reader, place.original_position, edit tape, edit rescued, read, write, note)
+      end = follow(reader, place.original_position, edit tape, edit rescued, read, write)
       return rescued.outcome(end)
     } catch Damaged(_) {}
   }
@@ -58,40 +56,80 @@ fn follow<E>(
   edit rescued: Rescued,
   read: fn(Size) -> List<u8> fails E,
   write: fn([u8]) fails E,
-  note: fn(Loss),
 ) -> Size fails E | Damaged {
+  proved require start >= rescued.size
+
+  // Every window that's written has just passed its checksum.
+  claim before Rescued.add(_, _, window, _) {
+    last Decompressor.restore returned checked and checked == window
+  }
+
+  claim rescued.has_holes == (old rescued.has_holes or list_loss called)
+  claim if start == old rescued.size { list_loss never called }
+
   var reader = copy opened, at = start
   var decompressor = Decompressor.new(reader.settings, none)
   loop {
+    invariant at >= rescued.size
+    invariant rescued.has_holes == (old rescued.has_holes or list_loss called)
+    invariant if start == old rescued.size { at == rescued.size and list_loss never called }
+
     tape.set_mark()
     (block, is_cut) = reader.next(size => tape.read(size, read))
     if is_cut { decompressor.start_segment() }
     window = decompressor.restore(block)
-    if rescued.add(at, window.size) is some(loss) {
-      note(loss)
-      for done in 0..loss.size by chunk_size { write(zeros.first_items(loss.size - done)) }
-    }
-
-    write(window)
+    rescued.add(at, window, write)
     at += window.size
     if window.size < reader.settings.window { return at }
   }
 }
 
 // What has been written.
-type Rescued { size: Size = 0, has_holes: Bool = false }
-
-// Counts a window that belongs at `at`, and returns the hole that has to be filled first, if any.
-fn Rescued.add(edit self, at: Size, size: Size) -> Loss? {
-  require at >= @size
-
-  if size == 0 { return none }
-  loss = Loss { at: @size, size: at - @size }
-  @size = at + size
-  if loss.size == 0 { return none }
-  @has_holes = true
-  loss
+type Rescued {
+  size: Size = 0,
+  has_holes: Bool = false,
+  bytes: ProofOnly<List<u8>> = proof_only([]),
 }
+  claim @bytes.size == @size
+
+// Writes a window that belongs at `at`, after any hole that's before it.
+fn Rescued.add<E>(edit self, at: Size, window: [u8], write: fn([u8]) fails E) {
+  proved require at >= @size
+
+  spec start = old @size
+  claim if succeeds and window.size > 0 {
+    @bytes == old @bytes + repeated_byte(0, at - start) + window
+  }
+
+  claim if window.size == 0 { @bytes == old @bytes }
+  claim (list_loss called) == (window.size > 0 and at > start)
+  claim before list_loss(from, size) { from == start and from + size == at }
+  claim @has_holes == (old @has_holes or list_loss called)
+
+  if window.is_empty() { return }
+  if at > @size {
+    list_loss(@size, at - @size)
+    @has_holes = true
+  }
+
+  spec had_holes = @has_holes
+  while @size < at {
+    invariant start <= @size <= at and @has_holes == had_holes
+    invariant @bytes == old @bytes + repeated_byte(0, @size - start)
+
+    @append(List.filled(min(at - @size, chunk_size), u8(0)), write)
+  }
+
+  @append(window, write)
+}
+
+fn Rescued.append<E>(edit self, bytes: [u8], write: fn([u8]) fails E) {
+  write(bytes)
+  @size += bytes.size
+  @bytes = proof_only(@bytes + bytes)
+}
+
+pub fn list_loss(at: Size, size: Size) { Log.line("dmc: lost {size} bytes at {at}") }
 
 // Sums up a damaged file, given the original's size if that's known.
 fn Rescued.outcome(self, end: Size?) -> Outcome fails NothingSalvaged {
@@ -121,6 +159,8 @@ fn Tape.read<E>(edit self, size: Size, read: fn(Size) -> List<u8> fails E) -> Li
 
 // Searches from the mark for a segment that comes after what's been written, and reads its header.
 fn Tape.find_segment<E>(edit self, written: Size, read: fn(Size) -> List<u8> fails E) -> Place? {
+  claim if succeeds and result is some(place) { place.original_position >= written }
+
   loop {
     @used = @mark
     position = @buffer_start + @mark

@@ -1,17 +1,15 @@
 import ./helpers { Source, compressed, decompressed, noise, segmented, segments_of, shifting, tiny }
 
-data Result { bytes: List<u8> = [], losses: List<Loss> = [], outcome: Outcome? = none }
+data Result { bytes: List<u8> = [], losses: List<Text> = [], outcome: Outcome? = none }
 
 fn salvaged(file: [u8]) -> Result {
-  var source = Source { bytes: file }, bytes = List<u8>(), losses = List<Loss>()
-  outcome: Outcome? = restore(
-    size => source.read(size),
-    piece => bytes.extend(piece),
-    loss => losses.push(loss),
-  ) catch _ {
+  var source = Source { bytes: file }, bytes = List<u8>()
+  listed_before = Log.line.calls.size
+  outcome: Outcome? = restore(size => source.read(size), piece => bytes.extend(piece)) catch _ {
     none
   }
 
+  losses = Log.line.calls[listed_before..].map(call => "{call.args.s}")
   Result { bytes, losses, outcome }
 }
 
@@ -37,9 +35,9 @@ fn expected(original: [u8], file: [u8], damaged: [u8]) -> Result {
   }
 
   end = 1 + (kept.find_last_where(is_kept => is_kept) else return Result {})
-  var losses = List<Loss>(), at = 0
+  var losses = List<Text>(), at = 0
   for stretch in kept[..end].chunks_by(is_kept => is_kept) {
-    if not stretch[0] { losses.push(Loss { at, size: stretch.size }) }
+    if not stretch[0] { losses.push("dmc: lost {stretch.size} bytes at {at}") }
     at += stretch.size
   }
 
@@ -69,7 +67,7 @@ test "a rescue, worked by hand" {
   hit = file.replace("lynx", "XXXX").replace("newt", "XXXX")
   expect salvaged(hit) == Result {
     bytes: concat(["harefroggoat", List.filled(12, u8(0)), "molecrab"]),
-    losses: [Loss { at: 12, size: 12 }],
+    losses: ["dmc: lost 12 bytes at 12"],
     outcome: :holes,
   }
 
