@@ -3,12 +3,17 @@
 import ./codec { Compressor, Decompressor }
 import ./format { Block, Damaged, Settings }
 import ./machine { restarted, starting_model }
-import ./segments { Reader }
+import ./segments { Place, Reader }
 
 // Every window comes back bit for bit, through any number of resets. Wherever `joins` says so, a
-// block with a reset goes to a new decompressor, as it does at the start of a part.
-pub fn windows_come_back(settings: Settings, windows: [List<u8>], joins: Set<Int>) -> Bool
-    fails Damaged {
+// block with a reset goes to a new decompressor, as it does at the start of a part. A segment
+// begins at each of the `cuts`, and may go to a new decompressor too.
+pub fn windows_come_back(
+  settings: Settings,
+  windows: [List<u8>],
+  joins: Set<Int>,
+  cuts: Set<Int>,
+) -> Bool fails Damaged {
   require every window in windows { window.size <= settings.window }
 
   claim never panics
@@ -23,6 +28,12 @@ pub fn windows_come_back(settings: Settings, windows: [List<u8>], joins: Set<Int
     // This is why a new decompressor can take over at a reset.
     invariant restarted(compressor.machine.model())
       == starting_model(settings.capacity, settings.thresholds)
+
+    if cuts.has(index) {
+      compressor = Compressor.new(settings)
+      if joins.has(index) { decompressor = Decompressor.new(settings, none) }
+      decompressor.start_segment()
+    }
 
     block = compressor.pack(window)
     if block.is_reset and joins.has(index) {
@@ -65,6 +76,25 @@ pub fn block_reads_back(block: Block, settings: Settings, rest: [u8]) -> Bool fa
   var tape = Tape { rest: file }
   var reader = Reader.open(size => tape.read(size))
   reader.next(size => tape.read(size)) == (block, false) and tape.rest == rest
+}
+
+// A segment's header is read as the place that it was written for, wherever it's found.
+pub fn segment_header_reads_back(place: Place) -> Bool {
+  claim result
+
+  segments.parse_header(place.header()) == place
+}
+
+// A block that's sealed is unsealed as it was. The reader is then at the same place as the writer,
+// so that goes for the next block too.
+pub fn seal_comes_off(start: Place, block: Block) -> Bool fails Damaged {
+  claim succeeds and result
+
+  var writing = copy start, reading = copy start
+  sealed = writing.seal(block)
+  spec key = u32.wrap(start.hash)
+  prove (block.checksum ^ key) ^ key == block.checksum by bits
+  reading.unseal(sealed) == block and reading == writing
 }
 
 // No file, however damaged, can crash the decompressor or keep it going forever.

@@ -200,6 +200,6 @@ test "a forged header can't go back, or ask for more zeros than the file could h
   checksum = format.next_checksum(0, false, "x")
   block = format.Block { is_reset: false, size: 1, checksum, payload: ['x'] }
   header = place.write_header()
-  expect salvaged(concat([start, header, place.write_block(block)]))
+  expect salvaged(concat([start, header, place.seal(block).bytes()]))
     == Result { bytes: copy "hare".bytes, outcome: :lost_from(4) }
 }

@@ -46,6 +46,8 @@ pub data Place {
 }
 
 pub fn Place.header(self) -> List<u8> {
+  claim result.size == header_size
+
   var header = concat([magic, @settings.bytes()])
   header.put_le64(u64(@position))
   header.put_le64(u64(@original_position))
@@ -81,11 +83,21 @@ pub fn Place.write_header(edit self) -> List<u8> {
   header
 }
 
-// Returns a block's bytes as they're written here, and moves past them.
-pub fn Place.write_block(edit self, block: Block) -> List<u8> {
+// Returns a block as it's written here, and moves past it.
+pub fn Place.seal(edit self, block: Block) -> Block {
+  claim result.bytes().size == block.bytes().size
+
   checksum = block.checksum ^ u32.wrap(@hash)
   @pass(block.bytes(), block.size) catch _ { panic("no file has 64 PiB") }
-  Block { ..block, checksum, payload: disguised(block.payload) }.bytes()
+  Block { ..block, checksum, payload: disguised(block.payload) }
+}
+
+// Undoes `seal`. A block that was sealed somewhere else comes back with the wrong checksum.
+pub fn Place.unseal(edit self, sealed: Block) -> Block fails Damaged {
+  checksum = sealed.checksum ^ u32.wrap(@hash)
+  block = Block { ..sealed, checksum, payload: undisguised(sealed.payload) }
+  @pass(block.bytes(), block.size)
+  block
 }
 
 fn follows_magic(bytes: [u8], index: Size) -> Bool {
@@ -95,9 +107,28 @@ fn follows_magic(bytes: [u8], index: Size) -> Bool {
 }
 
 // Both directions look for "DMC" in the disguised bytes, so they find the same ones.
+spec fn is_disguised_at(bytes: [u8], payload: [u8], index: Int) -> Bool {
+  require 0 <= index < bytes.size and bytes.size == payload.size
+
+  is_changed =
+    index >= 3 and bytes[index - 3] == 'D' and bytes[index - 2] == 'M' and bytes[index - 1] == 'C'
+  bytes[index] == if is_changed { payload[index] +% disguise } else { payload[index] }
+}
+
+spec fn is_disguise_of(bytes: [u8], payload: [u8]) -> Bool {
+  bytes.size == payload.size
+    and every index in 0..bytes.size { is_disguised_at(bytes, payload, index) }
+}
+
 fn disguised(payload: [u8]) -> List<u8> {
+  claim is_disguise_of(result, payload)
+
   var bytes = copy payload
   for index in 0..bytes.size {
+    invariant bytes.size == payload.size
+    invariant every done in 0..index { is_disguised_at(bytes, payload, done) }
+    invariant every later in index..bytes.size { bytes[later] == payload[later] }
+
     if follows_magic(bytes, index) { bytes[index] +%= disguise }
   }
 
@@ -105,8 +136,17 @@ fn disguised(payload: [u8]) -> List<u8> {
 }
 
 fn undisguised(bytes: [u8]) -> List<u8> {
+  claim result.size == bytes.size
+  claim every meant: List<u8> {
+    if is_disguise_of(bytes, meant) { result == meant }
+  }
+
   var payload = copy bytes
   for index in 0..bytes.size {
+    invariant payload.size == bytes.size
+    invariant every done in 0..index { is_disguised_at(bytes, payload, done) }
+    invariant every later in index..bytes.size { payload[later] == bytes[later] }
+
     if follows_magic(bytes, index) { payload[index] -%= disguise }
   }
 
@@ -146,8 +186,7 @@ fn finish_header<E>(start: [u8], read: fn(Size) -> List<u8> fails E) -> Place fa
   parse_header(concat([start, rest])) else fail Damaged.bad_header
 }
 
-// Returns the next block, and whether a new segment begins with it. A block that isn't in its place
-// comes back with the wrong checksum.
+// Returns the next block, and whether a new segment begins with it.
 pub fn Reader.next<E>(edit self, read: fn(Size) -> List<u8> fails E) -> (Block, Bool)
     fails E | Damaged {
   var start = read(format.block_header_size)
@@ -159,11 +198,7 @@ pub fn Reader.next<E>(edit self, read: fn(Size) -> List<u8> fails E) -> (Block, 
     start = read(format.block_header_size)
   }
 
-  found = format.read_block(start, @settings.window, read)
-  checksum = found.checksum ^ u32.wrap(place.hash)
-  block = Block { ..found, checksum, payload: undisguised(found.payload) }
-  place.pass(block.bytes(), block.size)
-  (block, is_cut)
+  (place.unseal(format.read_block(start, @settings.window, read)), is_cut)
 }
 
 // Writes a file of the blocks that `each_block` passes on. It has no segments if `length` is none.
@@ -182,7 +217,7 @@ pub fn write_file<E>(
   write(place.write_header())
   each_block((block, _) => {
     if is_cut(windows, index, block.size) { write(place.write_header()) }
-    write(place.write_block(block))
+    write(place.seal(block).bytes())
     index += 1
   })
 }
