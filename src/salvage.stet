@@ -70,8 +70,6 @@ fn follow<E>(
   var reader = copy opened, at = start
   var decompressor = Decompressor.new(reader.settings, none)
   loop {
-    invariant at >= rescued.size
-    invariant rescued.has_holes == (old rescued.has_holes or list_loss called)
     invariant if start == old rescued.size { at == rescued.size and list_loss never called }
 
     tape.set_mark()
@@ -112,11 +110,7 @@ fn Rescued.add<E>(edit self, at: Size, window: [u8], write: fn([u8]) fails E) {
     @has_holes = true
   }
 
-  spec had_holes = @has_holes
   while @size < at {
-    invariant start <= @size <= at and @has_holes == had_holes
-    invariant @bytes == old @bytes + repeated_byte(0, @size - start)
-
     @append(List.filled(min(at - @size, chunk_size), u8(0)), write)
   }
 

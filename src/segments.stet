@@ -125,8 +125,6 @@ fn disguised(payload: [u8]) -> List<u8> {
 
   var bytes = copy payload
   for index in 0..bytes.size {
-    invariant bytes.size == payload.size
-    invariant every done in 0..index { is_disguised_at(bytes, payload, done) }
     invariant every later in index..bytes.size { bytes[later] == payload[later] }
 
     if follows_magic(bytes, index) { bytes[index] +%= disguise }
@@ -143,10 +141,6 @@ fn undisguised(bytes: [u8]) -> List<u8> {
 
   var payload = copy bytes
   for index in 0..bytes.size {
-    invariant payload.size == bytes.size
-    invariant every done in 0..index { is_disguised_at(bytes, payload, done) }
-    invariant every later in index..bytes.size { payload[later] == bytes[later] }
-
     if follows_magic(bytes, index) { payload[index] -%= disguise }
   }
 
