@@ -44,3 +44,19 @@ busy >> "$work/image"
 cat "$work/image" | "$PROGRAM" compress - - | cmp - "$work/image.dmc"
 "$PROGRAM" decompress "$work/image.dmc" "$work/back"
 cmp "$work/image" "$work/back"
+rm "$work/back"
+
+echo "the same in segments, and a salvage with a hole of 4 GiB"
+"$PROGRAM" compress "$work/image" "$work/image.dmc" --segment 300000000
+cat "$work/image" | "$PROGRAM" compress - - --segment 300000000 | cmp - "$work/image.dmc"
+"$PROGRAM" decompress "$work/image.dmc" "$work/back"
+cmp "$work/image" "$work/back"
+rm "$work/back"
+
+"$PROGRAM" compress "$work/image" "$work/image.dmc" --segment 4294967296
+printf ruin | dd of="$work/image.dmc" conv=notrunc 2> /dev/null
+code=0
+"$PROGRAM" salvage "$work/image.dmc" "$work/back" 2> "$work/losses" || code=$?
+[ $code -eq 3 ] && [ "$(cat "$work/losses")" = "dmc: lost 4294967296 bytes at 0" ] ||
+  { echo "code $code: $(cat "$work/losses")"; exit 1; }
+cmp -i 4294967296 "$work/image" "$work/back"

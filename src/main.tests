@@ -74,6 +74,23 @@ test "a file from an earlier build still comes back" with scenarios {
   })
 }
 
+// This has segments, a reset and a disguised byte. Never make it again either.
+const version2: [u8] = embed "golden/version2.dmc"
+
+test "segments from an earlier build still come back" with scenarios {
+  command = each("decompress packed back", "decompress - back", "salvage packed back")
+  with_tool(() => {
+    write_file("packed", version2)
+    expect run_command(command, input: version2) == CommandResult {}
+    expect bytes_of("back") == concat([
+      "ab".repeat(16),
+      "Quick, vex a dog",
+      List.filled(32, u8(0)),
+      "DMC\u{2} and the end",
+    ])
+  })
+}
+
 const counting = "one two three four five six seven\n"
 
 test "segments are rounded up to whole windows, and come back with no option" with scenarios {
