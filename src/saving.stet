@@ -87,8 +87,9 @@ fn publish(file: io.File) {
 
 // Fails if a save to this path would replace a file. /dev/stdout is a stream, wherever it leads.
 pub fn check_is_not_a_file(path: Path) {
-  found = io.stat_no_follow(file_details.resolve_link(path))
-  if found?.kind is some(:file) { fail io.error(path, :exists) }
+  // A link that can't be followed here isn't followed by a save either, as /proc/self/fd/1 isn't.
+  target = file_details.resolve_link(path) catch io.Error { reason: :denied, .. } { path }
+  if io.stat_no_follow(target)?.kind is some(:file) { fail io.error(path, :exists) }
 }
 
 // Where a file is to be saved, after any link has been followed.

@@ -40,6 +40,10 @@ for way in 'bad.dmc out' '- out < bad.dmc' 'bad.dmc - > out' 'bad.dmc /dev/stdou
   expect "$way" 3 "$losses"
   cmp out rest
 done
+if [ -e /proc/self/fd/1 ]; then
+  expect 'bad.dmc /proc/self/fd/1 > out' 3 "$losses"
+  cmp out rest
+fi
 expect 'bad.dmc /dev/null' 3 "$losses"
 expect 'bad.dmc link' 3 "$losses"
 [ -L link ] && cmp target rest && [ "$(stat -c %a target)" = 640 ] || fail "a link wasn't followed"
