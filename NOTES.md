@@ -66,3 +66,4 @@ None.
 - An empty original with any damage gives "nothing could be salvaged", since no byte was restored.
 - `salvage` also refuses a link to a regular file, and a file that takes OUTPUT's name during the
   run. It writes to /dev/stdout as it does to `-`, even if that's redirected to a file.
+- While a salvage is saving its OUTPUT, another run to that name fails with "busy".
