@@ -1,7 +1,10 @@
 # Notes
 
 ## Open questions about the spec
-None.
+- Should a range be given from a file that's damaged somewhere else? Rule 6 says no, so a range
+  still checks the whole file. With segments, that means reading all of it, which outweighs
+  restoring two or three of them if there are hundreds. Without segments, or from a pipe, it means
+  restoring all of it, however short the range.
 
 ## Rules that must always hold
 1. I get my file back bit for bit, however many times the model was reset.
@@ -10,7 +13,8 @@ None.
 4. The machine never outgrows its array, and goes on predicting and learning when it's full.
 5. The machine is reset only when it's full and recent compression has worsened.
 6. `decompress` refuses a damaged file, even if a whole segment is missing, repeated, moved or from
-   another file. A failed run never spoils a file that I already had.
+   another file, and even if I ask for a range that the damage isn't in. A failed run never spoils a
+   file that I already had.
 7. The report tells me what compressing really does, down to the byte.
 8. The compressed file and the report are the same on any number of cores.
 9. If `compress` succeeds on a regular file, its size didn't change while it was read, and I get all
@@ -22,6 +26,10 @@ None.
 13. Without `--segment`, compressed files and reports stay byte for byte the same, and my old files
     still open.
 14. `salvage` never replaces a file.
+15. A range is exactly my original's bytes at those offsets, from a file or a pipe, on any number of
+    cores.
+16. Without `--from` and `--length`, `decompress` gives the whole original, and ranges cost it no
+    time.
 
 ## Other rules that a user would notice
 - The "usage thresholds" are Cormack and Horspool's: how often the route being followed has been
@@ -51,6 +59,8 @@ None.
   run is no error.
 - When damage is found while writing to a pipe, some of the good windows before it may have been
   written already.
+- A damaged file is refused as damaged, with code 1, even if `--from` also seems to be beyond its
+  end, or `--length` is 0.
 - A run that's killed outright, or runs out of memory, may leave a hidden temporary file beside the
   OUTPUT.
 - Two compressed files that are joined together are refused.
