@@ -1,7 +1,8 @@
 import random
 import ./codec
-import ./format { Block, Settings, Window }
+import ./format { Block, Damaged, Settings, Window }
 import ./machine { Thresholds, starting_states }
+import ./ranges { BeyondTheEnd, Range }
 import ./segments { Length }
 
 // Stands in for a file that's being read.
@@ -72,6 +73,21 @@ pub fn decompressed(file: [u8]) -> List<u8> {
   var source = Source { bytes: file }, output = List<u8>()
   codec.decompress(size => source.read(size), bytes => output.extend(bytes))
   output
+}
+
+pub fn refusal(run: fn() -> List<u8> fails Damaged | BeyondTheEnd) -> Damaged? {
+  _ = run() catch Damaged(damage) { return damage }
+  none
+}
+
+// What a range should give, in the plainest way.
+pub fn plain_range(original: [u8], range: Range) -> List<u8> {
+  var bytes = List<u8>()
+  for offset, byte in original {
+    if offset >= range.from and bytes.size != range.length { bytes.push(byte) }
+  }
+
+  bytes
 }
 
 pub fn blocks(settings: Settings, original: [u8]) -> List<Block> {

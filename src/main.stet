@@ -11,6 +11,7 @@ import ./format { Block, Damaged, Settings, Window }
 import ./machine { Capacity, Threshold, Thresholds }
 import ./parts
 import ./race { Race }
+import ./ranges { BeyondTheEnd, Range }
 import ./relay { Relay }
 import ./report
 import ./salvage { NothingSalvaged, Outcome }
@@ -21,7 +22,7 @@ import ./segments { Length }
 // An INPUT or OUTPUT of - is standard input or output.
 type Command =
   | compress(input: cli.FileOrDash, output: cli.FileOrDash, Tuning)  // compress a file
-  | decompress(input: cli.FileOrDash, output: cli.FileOrDash)  // restore the original
+  | decompress(input: cli.FileOrDash, output: cli.FileOrDash, Range)  // restore the original
   | salvage(input: cli.FileOrDash, output: cli.FileOrDash)  // restore what's left of a damaged file
   // show how compressing a file goes, and save nothing
   | report(input: cli.FileOrDash, Tuning, Rows)
@@ -162,10 +163,10 @@ fn RandomInput.relay_course(self, settings: Settings, segment: Length?) -> relay
 }
 
 // Returns false, with nothing done, if the output can't be saved out of order, as a pipe can't.
-fn decompress_in_parts(input: RandomInput, output: Path) -> Bool {
+fn decompress_in_parts(input: RandomInput, output: Path, range: Range) -> Bool {
   saving.save(output, input.file, :writable, (edit draft) => {
     with Output = copy draft {
-      parts.decompress(parts.Sizes {}, (at, size) => input.read(at, size), Output.write_at)
+      parts.decompress(parts.Sizes {}, range, (at, size) => input.read(at, size), Output.write_at)
       draft = Output.give_back()
     }
   })
@@ -204,7 +205,7 @@ fn run(command: Command) -> Outcome {
 
   match command {
     :compress(input, output, tuning) => compress(input.path(), output.path(), tuning)
-    :decompress(input, output) => decompress(input.path(), output.path())
+    :decompress(input, output, range) => decompress(input.path(), output.path(), range)
     :salvage(input, output) => return rescue(input.path(), output.path())
     :report(input, tuning, rows) => print_report(input.path(), tuning, rows)
   }
@@ -288,17 +289,17 @@ fn Product.write<E>(
   }
 }
 
-fn decompress(from: Path?, output: Path?) {
+fn decompress(from: Path?, output: Path?, range: Range) {
   var (input, reader) = open_input(from, output)
   if input.at_random() is some(file) and output is some(path) {
-    if decompress_in_parts(file, path) { return }
+    if decompress_in_parts(file, path, range) { return }
   }
 
   write_output(
     input,
     output,
     :writable,
-    write => codec.decompress(size => read_up_to(edit reader, size), write),
+    write => ranges.decompress(range, size => read_up_to(edit reader, size), write),
   )
 }
 
@@ -335,6 +336,10 @@ fn try_to_run(command: Command) -> Failure? {
     return match e {
       Damaged(damage) => Failure { exit_code: 1, message: damage.message }
       NothingSalvaged(_) => Failure { exit_code: 1, message: "nothing could be salvaged" }
+      BeyondTheEnd(end) => Failure {
+        exit_code: 2,
+        message: "--from is beyond the end of the original, whose size is {end.size}",
+      }
       OutputIsInput(_) => Failure {
         exit_code: 2,
         message: "the output is the same file as the input",

@@ -111,6 +111,87 @@ test "segments are rounded up to whole windows, and come back with no option" wi
   })
 }
 
+const pangram = "the quick brown fox jumps over the lazy dog\n"
+
+// Runs the scene with `pangram` in "a.dmc", and with each way to begin a command that restores it.
+fn with_pangram(scene: fn(Str)) {
+  (options, input) = (each("", " --window 4", " --window 4 --segment 8"), each("a.dmc", "-"))
+  with_tool(() => {
+    expect run_command("compress - a.dmc --states 65280{options}", input: pangram)
+      == CommandResult {}
+    scene("decompress {input}")
+  })
+}
+
+test "a range comes back, with or without segments, through files or streams" with scenarios {
+  most = Int.max_value()
+  with_pangram(command => {
+    for (options, stdout) in [
+      ("--from 10 --length 9", "brown fox"),
+      ("--from 35", "lazy dog\n"),
+      ("--length 9", "the quick"),
+      ("--from 40 --length 100", "dog\n"),
+      ("--from 40 --length {most}", "dog\n"),
+      ("--from 0", pangram),
+      ("--from 44", ""),
+      ("--from 10 --length 0", ""),
+    ] {
+      input = bytes_of("a.dmc")
+      expect run_command("{command} - {options}", input) == CommandResult { stdout }
+      expect run_command("{command} kept {options}", input) == CommandResult {}
+      expect read_file("kept") == stdout
+    }
+  })
+}
+
+test "a range that begins beyond the end is refused, whatever its length" with scenarios {
+  with_pangram(command => {
+    had = all_names()
+    for options in ["--from 45", "--from 45 --length 0", "--from {Int.max_value()} --length 9"] {
+      for output in ["-", "new", "kept"] {
+        expect run_command("{command} {output} {options}", input: bytes_of("a.dmc"))
+          == refusal(2, "--from is beyond the end of the original, whose size is 44")
+      }
+    }
+
+    expect all_names() == had and read_file("kept") == "precious"
+  })
+}
+
+test "a range can't be negative, and only decompress takes one" with scenarios {
+  option = each("--from", "--length")
+  with_segments(() => {
+    for command in [
+      "decompress a.dmc new {option} -1",
+      "compress a new {option} 1",
+      "salvage a.dmc new {option} 1",
+      "report a {option} 1",
+    ] {
+      outcome = run_command(command)
+      expect outcome.exit_code == 2 and outcome.stdout == "" and outcome.stderr.contains(option)
+      expect read_file("new") is none
+    }
+  })
+}
+
+test "a damaged file is refused, wherever the range is" with scenarios {
+  files = each("bad -", "bad kept", "- -", "- kept")
+  with_segments(() => {
+    for input in [
+      old_file.replace("goat", "XXXX"),
+      bytes_of("a.dmc").replace("ur f", "XXXX"),
+      bytes_of("a.dmc").replace("n\n", "XX"),
+    ] {
+      write_file("bad", input)
+      for options in ["--length 4", "--length 0", "--from 28 --length 2", "--from 99"] {
+        outcome = run_command("decompress {files} {options}", input)
+        expect CommandResult { ..outcome, stdout: "" } == refusal(1, "a block is damaged")
+        expect read_file("kept") == "precious"
+      }
+    }
+  })
+}
+
 // "harefroggoatowl" in windows of four bytes, with no segments.
 const old_file = concat([
   "DMC\u{1}\0\0@\0\u{3}\u{c}\u{4}\0\n/\u{1}G",
@@ -257,7 +338,12 @@ test "a run that fails leaves the output as it was" with scenarios {
 }
 
 test "whatever fails, the output is the old one or the new one" with scenarios {
-  command = each("compress in kept --states 65280", "decompress packed kept", "salvage packed new")
+  command = each(
+    "compress in kept --states 65280",
+    "decompress packed kept",
+    "decompress packed kept --from 60 --length 9",
+    "salvage packed new",
+  )
   with_tool(() => {
     _ = run_command("compress in packed --states 65280")
     check_all_or_nothing(command)

@@ -8,6 +8,7 @@ import ./bookmark { Bookmark }
 import ./codec { Decompressor }
 import ./format { Block, Damaged }
 import ./machine
+import ./ranges { BeyondTheEnd, Range }
 import ./segments { Reader }
 
 // These count original bytes.
@@ -38,7 +39,7 @@ type Part {
   ends_in_reset: Bool = false,
 }
 
-spec fn Part.end(self) -> Int { @original_position + @size }
+fn Part.end(self) -> Int { @original_position + @size }
 
 // A part begins just where the last one ends. It runs on from that one's checksum, unless it begins
 // a segment.
@@ -58,13 +59,15 @@ spec fn are_joined(batch: [Part], start: Int) -> Bool {
     and every index in 1..batch.size { batch[index].follows(batch[index - 1]) }
 }
 
-// Refuses the same files as `codec.decompress`, for the same reasons. No window is written until
-// its checksum has passed, but windows after a damaged one may have been.
+// Writes a range of the original. Refuses the same files as `codec.decompress`, for the same
+// reasons. No window is written until its checksum has passed, but windows after a damaged one may
+// have been.
 pub fn decompress<E: Copy>(
   sizes: Sizes,
+  range: Range,
   read_at: concurrent fn(Size, Size) -> List<u8> fails E,
   write_at: concurrent fn(Size, [u8]) fails E,
-) fails E | Damaged {
+) fails E | Damaged | BeyondTheEnd {
   // The cores are limited before any machine is made.
   claim before Decompressor.new(_, _) { Threads.at_most called }
   claim before Threads.at_most(count) {
@@ -83,7 +86,7 @@ pub fn decompress<E: Copy>(
     joins_after: none,
   }
 
-  spec var done = 0
+  var done = 0
   while next.take() is some(first) {
     invariant if next is some(part) { part.original_position == done }
 
@@ -94,10 +97,15 @@ pub fn decompress<E: Copy>(
     }
 
     spec start = done
-    spec done = batch[batch.size - 1].end()
-    restore_batch(batch, proof_only(start), read_at, write_at)
+    done = batch[batch.size - 1].end()
+    restore_batch(batch, proof_only(start), read_at, (at, window) => {
+      if range.piece_of(at, window) is some(piece) { write_at(piece.at, piece.bytes) }
+    })
+
     if damage is some(found) { fail found }
   }
+
+  range.check_start(done)
 }
 
 fn restore_batch<E: Copy>(

@@ -1,6 +1,7 @@
 import ./format { Settings }
 import ./helpers {
-  blocks, compressed, decompressed, file_of, noise, read_at, segmented, segments_of, shifting, tiny,
+  blocks, compressed, decompressed, file_of, noise, plain_range, read_at, refusal, segmented,
+  segments_of, shifting, tiny,
 }
 
 type Pieces { all: List<(Size, List<u8>)> = [] }
@@ -19,9 +20,9 @@ fn Pieces.joined(self) -> List<u8> {
   whole
 }
 
-fn restored(sizes: Sizes, file: [u8]) -> List<u8> {
+fn restored(sizes: Sizes, file: [u8], range: Range = ranges.whole) -> List<u8> {
   with Written = Pieces {} {
-    decompress(sizes, (at, size) => read_at(file, at, size), Written.add)
+    decompress(sizes, range, (at, size) => read_at(file, at, size), Written.add)
     Written.joined()
   }
 }
@@ -45,9 +46,18 @@ test "the cores may finish in any order" {
   simulate(only: [], () => { expect restored(smallest, file) == shifting(3) })
 }
 
-fn refusal(run: fn() -> List<u8> fails Damaged) -> Damaged? {
-  _ = run() catch damage { return damage }
-  none
+test "a range comes back, across parts and batches" (from: u16, length: u16?) {
+  original = shifting(4)
+  range = Range { from: from % 1025, length: length.map(size => Int(size) % 1100) }
+  file = segmented(tiny(5, 64), each(none, 3), original)
+  expect restored(Sizes { ..smallest, batch: 300 }, file, range) == plain_range(original, range)
+}
+
+test "a range may begin at the original's end, but not beyond it" {
+  file = segmented(tiny(5, 64), each(none, 3), shifting(4))
+  length: Int? = each(none, 0, 1)
+  expect restored(smallest, file, Range { from: 1024, length }) == []
+  expect restored(smallest, file, Range { from: 1025, length }) fails BeyondTheEnd { size: 1024 }
 }
 
 test "damage is refused for the same reason as on one core" {
@@ -121,6 +131,7 @@ fn restored_while_changing(first: Block, later: Block) -> List<u8> {
   with Written = Pieces {} {
     decompress(
       smallest,
+      ranges.whole,
       (at, size) => read_at(if at == 0 { found } else { read }, at, size),
       Written.add,
     )
@@ -153,6 +164,7 @@ test "no more cores are used than there's memory for their machines" {
   // The second read fails, so that no machine of this size is really made.
   expect decompress(
     smallest,
+    ranges.whole,
     (at, _) => if at == 0 { header } else { fail Unplugged {} },
     (_, _) => {},
   ) fails Unplugged {}
