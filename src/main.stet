@@ -17,6 +17,7 @@ import ./report
 import ./salvage { NothingSalvaged, Outcome }
 import ./saving { Output }
 import ./segments { Length }
+import ./stretches
 
 // Compresses any kind of file with a state machine that grows by cloning its busy states.
 // An INPUT or OUTPUT of - is standard input or output.
@@ -295,12 +296,13 @@ fn decompress(from: Path?, output: Path?, range: Range) {
     if decompress_in_parts(file, path, range) { return }
   }
 
-  write_output(
-    input,
-    output,
-    :writable,
-    write => ranges.decompress(range, size => read_up_to(edit reader, size), write),
-  )
+  write_output(input, output, :writable, write => {
+    if range != ranges.whole and input.at_random() is some(file) {
+      stretches.decompress(range, (at, size) => file.read(at, size), write)
+    } else {
+      ranges.decompress(range, size => read_up_to(edit reader, size), write)
+    }
+  })
 }
 
 fn rescue(from: Path?, output: Path?) -> Outcome {

@@ -1,0 +1,113 @@
+// Finds the stretches of a file that have to be restored to give a range, and yet refuse any
+// damage.
+//
+// A segment's header has the hash of all that's before it, so reading the file through is enough to
+// check every segment but the last. That one has to be restored, and so do those of the range.
+//
+// `read_at(position, n)` returns n bytes, or fewer if the file ends first.
+import ./bookmark { Bookmark }
+import ./codec { Decompressor }
+import ./format { Damaged }
+import ./ranges { BeyondTheEnd, Range }
+import ./segments { Reader }
+
+// Blocks that follow each other, from the start of a segment on.
+pub data Stretch {
+  reader: Reader,  // as it was just before them
+  position: Size,  // in the compressed file
+  original_position: Size,
+  until: Size? = none,  // where in the original it may stop, unless it runs to the file's end
+}
+
+// Reads the file's first header, and returns all that follows it.
+pub fn open<E>(read_at: fn(Size, Size) -> List<u8> fails E) -> Stretch fails E | Damaged {
+  var bookmark = Bookmark.new(0)
+  reader = Reader.open(size => bookmark.read(size, read_at))
+  Stretch { reader, position: bookmark.position, original_position: 0 }
+}
+
+pub fn Stretch.stops_at(self, end: Size) -> Bool { @until is some(until) and end >= until }
+
+// Returns the stretches to restore, in order. The last one runs to the file's end.
+pub fn needed<E>(
+  range: Range,
+  file: Stretch,
+  read_at: fn(Size, Size) -> List<u8> fails E,
+) -> List<Stretch> fails E | Damaged {
+  if range == ranges.whole or not file.reader.has_segments() { return [file] }
+
+  var first = copy file, last = copy file
+  each_later_segment(file, read_at, segment => {
+    if segment.original_position <= range.from { first = segment }
+    last = segment
+  }) catch Damaged(found) {
+    _ = last.restore(read_at, (_, _) => {})  // There may be earlier damage, inside a block.
+    fail found
+  }
+
+  if range.length is some(length) and length < last.original_position - range.from {
+    return [Stretch { ..first, until: range.from + length }, last]
+  }
+
+  [first]
+}
+
+// Passes on the rest of the file from each segment after the first, once its header has matched all
+// that's before it.
+fn each_later_segment<E>(
+  file: Stretch,
+  read_at: fn(Size, Size) -> List<u8> fails E,
+  visit: fn(Stretch),
+) fails E | Damaged {
+  var reader = copy file.reader, bookmark = Bookmark.new(file.position), original_position = 0
+  loop {
+    (position, reader_before) = (bookmark.position, reader)
+    (block, is_cut) = reader.next(size => bookmark.read(size, read_at))
+    if is_cut {
+      visit(Stretch { reader: reader_before, position, original_position })
+    }
+
+    if block.size < reader.settings.window { break }
+    original_position += block.size
+  }
+
+  if not bookmark.read(1, read_at).is_empty() { fail Damaged.trailing_bytes }
+}
+
+// Passes on each window and its offset, in order, and returns where the last one ends.
+fn Stretch.restore<E>(
+  self,
+  read_at: fn(Size, Size) -> List<u8> fails E,
+  visit: fn(Size, [u8]) fails E,
+) -> Size fails E | Damaged {
+  var reader = copy @reader, bookmark = Bookmark.new(@position), end = @original_position
+  var decompressor = Decompressor.new(reader.settings, none)
+  while not @stops_at(end) {
+    (block, is_cut) = reader.next(size => bookmark.read(size, read_at))
+    if is_cut { decompressor.start_segment() }
+    visit(end, decompressor.restore(block))
+    end += block.size
+    if block.size < reader.settings.window {
+      if not bookmark.read(1, read_at).is_empty() { fail Damaged.trailing_bytes }
+      break
+    }
+  }
+
+  end
+}
+
+// Writes a range of the original in order, on one core.
+pub fn decompress<E>(
+  range: Range,
+  read_at: fn(Size, Size) -> List<u8> fails E,
+  write: fn([u8]) fails E,
+) fails E | Damaged | BeyondTheEnd {
+  var end = 0
+  for stretch in needed(range, open(read_at), read_at) {
+    end = stretch.restore(read_at, (at, window) => {
+      if range.piece_of(at, window) is some(piece) { write(piece.bytes) }
+    })
+  }
+
+  range.check_start(end)
+}
