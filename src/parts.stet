@@ -10,6 +10,7 @@ import ./format { Block, Damaged }
 import ./machine
 import ./ranges { BeyondTheEnd, Range }
 import ./segments { Reader }
+import ./stretches { Stretch }
 
 // These count original bytes.
 pub data Sizes {
@@ -76,36 +77,55 @@ pub fn decompress<E: Copy>(
       and machine.fit_together(count, reader.settings.capacity)
   }
 
-  var bookmark = Bookmark.new(0)
-  reader = Reader.open(size => bookmark.read(size, read_at))
-  cores.at_most(machine.most_at_once(reader.settings.capacity))
+  file = stretches.open(read_at)
+  cores.at_most(machine.most_at_once(file.reader.settings.capacity))
+  var end = 0
+  for stretch in stretches.needed(range, file, read_at) {
+    end = restore_stretch(sizes, stretch, read_at, (at, window) => {
+      if range.piece_of(at, window) is some(piece) { write_at(piece.at, piece.bytes) }
+    })
+  }
+
+  range.check_start(end)
+}
+
+// Returns where the stretch ends in the original.
+fn restore_stretch<E: Copy>(
+  sizes: Sizes,
+  stretch: Stretch,
+  read_at: concurrent fn(Size, Size) -> List<u8> fails E,
+  write_at: concurrent fn(Size, [u8]) fails E,
+) -> Size fails E | Damaged {
+  var bookmark = copy stretch.bookmark, done = stretch.original_position
   var next: Part? = Part {
-    reader,
+    reader: stretch.reader,
     position: bookmark.position,
-    original_position: 0,
+    original_position: stretch.original_position,
     joins_after: none,
   }
 
-  var done = 0
   while next.take() is some(first) {
     invariant if next is some(part) { part.original_position == done }
 
     var batch: List<Part> = [first], damage: Damaged? = none
-    next = find_batch(sizes, edit bookmark, edit batch, read_at) catch Damaged(found) {
+    next = find_batch(
+      sizes,
+      stretch.until,
+      edit bookmark,
+      edit batch,
+      read_at,
+    ) catch Damaged(found) {
       damage = found  // There may be earlier damage, inside a block.
       none
     }
 
     spec start = done
     done = batch[batch.size - 1].end()
-    restore_batch(batch, proof_only(start), read_at, (at, window) => {
-      if range.piece_of(at, window) is some(piece) { write_at(piece.at, piece.bytes) }
-    })
-
+    restore_batch(batch, proof_only(start), read_at, write_at)
     if damage is some(found) { fail found }
   }
 
-  range.check_start(done)
+  done
 }
 
 fn restore_batch<E: Copy>(
@@ -130,6 +150,7 @@ fn restore_batch<E: Copy>(
 // Adds blocks to the batch, and returns the part that begins the next one, if there is one.
 fn find_batch<E>(
   sizes: Sizes,
+  until: Size?,  // where in the original the last batch may stop, unless that's the file's end
   edit bookmark: Bookmark,
   edit batch: List<Part>,
   read_at: fn(Size, Size) -> List<u8> fails E,
@@ -159,6 +180,7 @@ fn find_batch<E>(
 
     batch[batch.size - 1].add(block)
     if block.size < reader.settings.window { break }
+    if until is some(end) and batch[batch.size - 1].end() >= end { return none }
   }
 
   if not bookmark.read(1, read_at).is_empty() { fail Damaged.trailing_bytes }

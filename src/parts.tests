@@ -53,6 +53,26 @@ test "a range comes back, across parts and batches" (from: u16, length: u16?) {
   expect restored(Sizes { ..smallest, batch: 300 }, file, range) == plain_range(original, range)
 }
 
+test "the cores may finish a range in any order" {
+  file = segmented(tiny(5, 64), 2, shifting(3))
+  range = Range { from: 130, length: 400 }
+  simulate(only: [], () => {
+    expect restored(smallest, file, range) == shifting(3)[130..530]
+  })
+}
+
+test "a stretch stops with the window that reaches its end, in whichever batch that is" {
+  file = segmented(tiny(9, 5), 1, noise(200))
+  (until, end) = each((1, 5), (15, 15), (80, 80), (81, 85), (163, 165))
+  stretch = Stretch { ..stretches.open((at, size) => read_at(file, at, size)), until }
+  sizes = Sizes { ..smallest, batch: 0 }
+  with Written = Pieces {} {
+    expect restore_stretch(sizes, stretch, (at, size) => read_at(file, at, size), Written.add)
+      == end
+    expect Written.joined() == noise(200)[..end]
+  }
+}
+
 test "a range may begin at the original's end, but not beyond it" {
   file = segmented(tiny(5, 64), each(none, 3), shifting(4))
   length: Int? = each(none, 0, 1)
@@ -88,6 +108,7 @@ test "segments that are longer than a batch are still parts of one, even with no
   var batch: List<Part> = [Part { reader, position: 40, original_position: 0, joins_after: none }]
   next = find_batch(
     Sizes { ..smallest, batch: 1 },
+    none,
     edit bookmark,
     edit batch,
     (at, count) => read_at(file, at, count),
@@ -103,9 +124,10 @@ test "damaged segments are refused for the same reason as on one core" {
     damaged.push(concat([file[..position], [file[position] ^ 1], file[position + 1..]]))
   }
 
+  range = each(ranges.whole, Range { from: 0, length: 1 }, Range { from: 99, length: none })
   for bytes in damaged {
     expected = refusal(() => decompressed(bytes))
-    expect expected is not none and refusal(() => restored(smallest, bytes)) == expected
+    expect expected is not none and refusal(() => restored(smallest, bytes, range)) == expected
   }
 }
 

@@ -1,5 +1,4 @@
-// Finds the stretches of a file that have to be restored to give a range, and yet refuse any
-// damage.
+// Finds what has to be restored to give a range of the original, and still refuse any damage.
 //
 // A segment's header has the hash of all that's before it, so reading the file through is enough to
 // check every segment but the last. That one has to be restored, and so do those of the range.
@@ -14,7 +13,7 @@ import ./segments { Reader }
 // Blocks that follow each other, from the start of a segment on.
 pub data Stretch {
   reader: Reader,  // as it was just before them
-  position: Size,  // in the compressed file
+  bookmark: Bookmark,
   original_position: Size,
   until: Size? = none,  // where in the original it may stop, unless it runs to the file's end
 }
@@ -23,10 +22,8 @@ pub data Stretch {
 pub fn open<E>(read_at: fn(Size, Size) -> List<u8> fails E) -> Stretch fails E | Damaged {
   var bookmark = Bookmark.new(0)
   reader = Reader.open(size => bookmark.read(size, read_at))
-  Stretch { reader, position: bookmark.position, original_position: 0 }
+  Stretch { reader, bookmark, original_position: 0 }
 }
-
-pub fn Stretch.stops_at(self, end: Size) -> Bool { @until is some(until) and end >= until }
 
 // Returns the stretches to restore, in order. The last one runs to the file's end.
 pub fn needed<E>(
@@ -59,12 +56,12 @@ fn each_later_segment<E>(
   read_at: fn(Size, Size) -> List<u8> fails E,
   visit: fn(Stretch),
 ) fails E | Damaged {
-  var reader = copy file.reader, bookmark = Bookmark.new(file.position), original_position = 0
+  var reader = copy file.reader, bookmark = copy file.bookmark, original_position = 0
   loop {
     (position, reader_before) = (bookmark.position, reader)
     (block, is_cut) = reader.next(size => bookmark.read(size, read_at))
     if is_cut {
-      visit(Stretch { reader: reader_before, position, original_position })
+      visit(Stretch { reader: reader_before, bookmark: Bookmark.new(position), original_position })
     }
 
     if block.size < reader.settings.window { break }
@@ -80,19 +77,18 @@ fn Stretch.restore<E>(
   read_at: fn(Size, Size) -> List<u8> fails E,
   visit: fn(Size, [u8]) fails E,
 ) -> Size fails E | Damaged {
-  var reader = copy @reader, bookmark = Bookmark.new(@position), end = @original_position
+  var reader = copy @reader, bookmark = copy @bookmark, end = @original_position
   var decompressor = Decompressor.new(reader.settings, none)
-  while not @stops_at(end) {
+  loop {
     (block, is_cut) = reader.next(size => bookmark.read(size, read_at))
     if is_cut { decompressor.start_segment() }
     visit(end, decompressor.restore(block))
     end += block.size
-    if block.size < reader.settings.window {
-      if not bookmark.read(1, read_at).is_empty() { fail Damaged.trailing_bytes }
-      break
-    }
+    if block.size < reader.settings.window { break }
+    if @until is some(until) and end >= until { return end }
   }
 
+  if not bookmark.read(1, read_at).is_empty() { fail Damaged.trailing_bytes }
   end
 }
 
