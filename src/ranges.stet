@@ -14,6 +14,11 @@ pub Range is cli.Cli
 
 pub const whole = Range { from: 0, length: none }
 
+// Whether the byte at this offset of the original was asked for.
+pub spec fn Range.has(self, offset: Int) -> Bool {
+  offset >= @from and if @length is some(length) { offset < @from + length } else { true }
+}
+
 pub data BeyondTheEnd { size: Size }
 
 // Some bytes of the output, and where they go in it.
@@ -21,6 +26,21 @@ pub data Piece { at: Size, bytes: [u8] }
 
 // Returns what's in the range of the window that begins `at` this offset of the original.
 pub fn Range.piece_of(self, at: Size, window: [u8]) -> Piece? {
+  // Each byte of the output is the original's at that distance from the range's start.
+  claim if result is some(piece) {
+    every index in 0..piece.bytes.size {
+      offset = @from + piece.at + index
+      @has(offset) and window.get(offset - at) == piece.bytes[index]
+    }
+  }
+
+  // And none that was asked for is left out.
+  claim every offset in at..at + window.size {
+    if @has(offset) {
+      result is some(piece) and piece.at <= offset - @from < piece.at + piece.bytes.size
+    }
+  }
+
   if @from - at >= window.size { return none }
   rest = window[max(@from - at, 0)..]
   passed = max(at - @from, 0)
@@ -31,6 +51,8 @@ pub fn Range.piece_of(self, at: Size, window: [u8]) -> Piece? {
 
 // Fails unless the range begins in an original of this size, or just at its end.
 pub fn Range.check_start(self, size: Size) fails BeyondTheEnd {
+  claim fails == (@from > size)
+
   if @from > size { fail BeyondTheEnd { size } }
 }
 

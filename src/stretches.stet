@@ -31,6 +31,26 @@ pub fn needed<E>(
   file: Stretch,
   read_at: fn(Size, Size) -> List<u8> fails E,
 ) -> List<Stretch> fails E | Damaged {
+  proved require file.original_position == 0 and file.until is none
+
+  // The first takes in all of the range, and any other lies after it.
+  claim if succeeds {
+    match result {
+      [only] => only.original_position <= range.from and only.until is none
+      [wanted, rest] => wanted.original_position <= range.from
+        and wanted.until is some(until)
+        and (every offset: Int {
+          if range.has(offset) { offset < until }
+        })
+        and until <= rest.original_position
+        and rest.until is none
+      else => false
+    }
+  }
+
+  // Nothing is left out unless the whole file has been read through, and no damage was found.
+  claim if succeeds { result == [file] or each_later_segment returned _ }
+
   if range == ranges.whole or not file.reader.has_segments() { return [file] }
 
   var first = copy file, last = copy file
