@@ -53,6 +53,13 @@ cat "$work/image" | "$PROGRAM" compress - - --segment 300000000 | cmp - "$work/i
 cmp "$work/image" "$work/back"
 rm "$work/back"
 
+echo "ranges that begin beyond 4 GiB, and that are longer"
+"$PROGRAM" decompress "$work/image.dmc" - --from 4300000001 --length 1000000 > "$work/back"
+tail -c +4300000002 "$work/image" | head -c 1000000 | cmp - "$work/back"
+"$PROGRAM" decompress "$work/image.dmc" "$work/back" --from 1 --length 4400000000
+tail -c +2 "$work/image" | head -c 4400000000 | cmp - "$work/back"
+rm "$work/back"
+
 "$PROGRAM" compress "$work/image" "$work/image.dmc" --segment 4294967296
 printf ruin | dd of="$work/image.dmc" conv=notrunc 2> /dev/null
 code=0
