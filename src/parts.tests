@@ -61,6 +61,12 @@ test "the cores may finish a range in any order" {
   })
 }
 
+test "and so may the two halves of a short one, which leaves time for more orders" {
+  file = segmented(tiny(5, 2), 1, "abcdefg")
+  range = Range { from: 1, length: 2 }
+  simulate(only: [], () => { expect restored(smallest, file, range) == "bc".bytes })
+}
+
 test "a stretch stops with the window that reaches its end, in whichever batch that is" {
   file = segmented(tiny(9, 5), 1, noise(200))
   (until, end) = each((1, 5), (15, 15), (80, 80), (81, 85), (163, 165))
