@@ -67,3 +67,62 @@ README.md or NOTES.md names each of these, and each could hurt.
    was neither the old file nor the new. A disk image that's in use is such a file.
 6. **A machine that filled on noise isn't reset.** 6 MB of repeats took 0.3 MB alone, and 2.2 MB
    after 4 MB of noise. The owner has accepted this already.
+
+## 2027-01-08, second review, at aab4f98
+Two more bugs were found, and both need an unusual case. No command gave a wrong byte. The code is
+the same as at 0039c14, so the two bugs above are still open, and these are numbered after them.
+
+### What was tried
+- A 5.1 GB file that compresses to 4.9 GB, with and without segments, and ranges beyond 4 GiB. With
+  segments, it was also restored whole, and salvaged with a hole of 4.2 GB. All the bytes were right.
+- 1,500 generated files, on up to 16 cores. Each report's rows, resets and totals matched the
+  compressed file and the rule for resets. Each file had up to five damaged copies, with up to 30
+  zeroed or misplaced sectors, blocks or headers. `decompress` refused them all, and `salvage`
+  matched an independent model.
+- 505 runs with one system call failing, by strace, then reads that go on failing, and limits on
+  file size, open files and memory. OUTPUT was always as it had been, or complete.
+- Several runs to one OUTPUT at once, an OUTPUT that changes during a run, and what a kill leaves.
+- Files of another owner or group, a setgid folder, an existing OUTPUT with an access list, names
+  in /dev/fd and /proc, non-blocking pipes, ignored signals, and tiny windows and segments.
+- Not tried: running as anyone but root, and a block device.
+
+### Bug 3: a run deletes its INPUT if that's what a killed run left of the same OUTPUT
+A killed `compress` leaves a hidden file, which may be the only copy of what was piped in. Here the
+user tries to get the data back from it, under the name that it was meant to have.
+
+    { seq 1000000; sleep 2; } | timeout -s KILL 1 dmc compress - backup --segment 100000
+    dmc salvage .backup.*.saving~ - | wc -c       # 6,815,744 bytes can be restored
+    dmc decompress .backup.*.saving~ backup; echo $?; ls -A
+
+- **Right:** code 1, with the hidden file still there to be salvaged. NOTES.md says "The INPUT is
+  never removed", and rule 6 that "A failed run never spoils a file that I already had."
+- **Seen:** "the file is cut short" and code 1, and the folder is then empty. Nothing says that the
+  INPUT was deleted.
+- `salvage` and `compress` with those two names delete it too, though they save an OUTPUT. A salvage
+  to another name keeps it.
+
+### Bug 4: with `--segment` and a tiny window, four cores take ten times as long as one
+    seq 10000000 > a      # 79 MB
+    time STET_CORES=1 dmc compress a a.dmc --window 1 --segment 1048576
+    time dmc compress a a.dmc --window 1 --segment 1048576
+
+- **Right:** about the time of one core, or less. The options are allowed, and README.md says that
+  data in segments gains from more cores.
+- **Seen:** 11 s on one core, and 116 s with all four busy. The bytes are the same. Without
+  `--segment` it takes 15 s. `report` is as slow: 134 s against 12 s, on 90 MB.
+- With `--window 16`, 100 MB of zeros took 8.9 s against 1.7 s. At 64, little is lost.
+
+Such windows compress badly or not at all, so only someone who's trying out the options will see it.
+
+### For the owner to decide
+These follow on from the six above. README.md allows each, or can be read to.
+
+7. **One unreadable stretch of INPUT costs the whole salvage.** With reads failing from partway
+   through a file of seven segments, `salvage` exited with 2 and saved nothing, not even the
+   segments before that. A failing disk is a likely reason to want a salvage.
+8. **An existing OUTPUT gets the permissions that it had when the run began.** With an INPUT of mode
+   600 and an OUTPUT of 644, a `chmod 600` of OUTPUT during the run was undone at its end. Removing
+   OUTPUT during the run also gave a file of 644, which is against rule 10 if that counts as new.
+9. **Code 2 doesn't always mean that the old OUTPUT is still there.** When the folder's sync failed,
+   the complete new file had already replaced it. The message is the same as for a failure that
+   leaves the old one.
