@@ -216,6 +216,22 @@ test "a file with no segments is salvaged as far as its damage" with scenarios {
   })
 }
 
+test "what a killed run left is salvaged elsewhere, and never removed by a run that reads it"
+    with scenarios {
+  (leftover, start) = (".backup.8f75c61dfd19093f.saving~", old_file[..47])
+  with_tool(() => {
+    write_file(leftover, start)
+    if each(false, true) { write_file("backup", "older") }
+    had = all_names()
+    outcome = run_command("{each("decompress", "salvage", "compress")} {leftover} backup")
+    expect all_names() == had and bytes_of(leftover) == start
+    expect outcome.exit_code == 2 and outcome.stdout == ""
+    expect outcome.stderr.contains("another name")
+    expect run_command("salvage {leftover} -")
+      == CommandResult { ..refusal(3, "lost everything from 8"), stdout: "harefrog" }
+  })
+}
+
 // Runs the scene with the segments of `counting` in "a.dmc".
 fn with_segments(scene: fn()) {
   with_tool(() => {
