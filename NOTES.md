@@ -30,6 +30,7 @@
     cores.
 16. Without `--from` and `--length`, `decompress` gives the whole original, and ranges cost it no
     time.
+17. No command removes its INPUT, or writes its output there, however either is named or redirected.
 
 ## Other rules that a user would notice
 - The "usage thresholds" are Cormack and Horspool's: how often the route being followed has been
@@ -45,9 +46,8 @@
 - A window that coding wouldn't shrink is stored, and counts as 8 bits per byte. So a file grows by
   at most 25 bytes, plus 9 for each whole window. With `--segment`, 40 for each segment take the
   place of 16 of those 25.
-- `compress` and `decompress` replace an existing OUTPUT without asking. No command writes to its
-  INPUT, even by a `-` that's redirected to or from the file. The INPUT is never removed, and its
-  owner and times aren't copied.
+- `compress` and `decompress` replace an existing OUTPUT without asking. The INPUT's owner and times
+  aren't copied.
 - A new OUTPUT gets the permissions that the INPUT has at the end of the run. That includes its
   POSIX access list, or its lack of one, whatever the folder's default list says.
 - A new OUTPUT stays private if the INPUT is someone else's and gives its owner fewer rights than
@@ -61,8 +61,8 @@
   written already.
 - A damaged file is refused as damaged, with code 1, even if `--from` also seems to be beyond its
   end, or `--length` is 0.
-- A run that's killed outright, or runs out of memory, may leave a hidden temporary file beside the
-  OUTPUT.
+- A hard link to OUTPUT's hidden file is refused as INPUT too, though it would keep the data. So is
+  a numbered hidden file that this run would only remove if others were saving that OUTPUT as well.
 - Two compressed files that are joined together are refused.
 - A report's rows leave out the headers, and its last line includes them. Without `--every`, a file
   gets about 32 rows, and a pipe gets one for each window. A row is never finer than a window, and

@@ -57,6 +57,8 @@ fn Tuning.segment_length(self) -> Length? { @segment.map(size => size.ceil_div(@
 
 type OutputIsInput {}
 
+type InputIsLeftover {}
+
 type ChangedSize {}
 
 // Returns the next bytes, and fewer than `size` only if the input ends first.
@@ -127,6 +129,14 @@ fn is_same_file(input: Path?, output: Path?) -> Bool {
   from = file_behind(input, "/dev/stdin") else return false
   to = file_behind(output, "/dev/stdout") else return false
   from.is_same_file(to)
+}
+
+// Saving an output clears away what a killed run left of it, which may be the only copy of its
+// data.
+fn check_is_not_leftover(input: Path?, output: Path?) {
+  path = output else return
+  file = file_behind(input, "/dev/stdin") else return
+  if saving.may_clear_away(path, file) { fail InputIsLeftover {} }
 }
 
 // Describes the file that's named, or else the one that a standard stream is redirected to. A
@@ -201,6 +211,10 @@ fn run(command: Command) -> Outcome {
   claim before io.save_or_print(to, _) { is_same_file(output: to) returned false }
   claim before saving.save(to, _, _, _) { is_same_file(output: to) returned false }
 
+  // Nor does saving it clear the input away.
+  claim before io.save_or_print(to, _) { check_is_not_leftover(output: to) returned _ }
+  claim before saving.save(to, _, _, _) { check_is_not_leftover(output: to) returned _ }
+
   // Nothing is printed by a call that would hide a failure to write it.
   claim never uses Console except [io.save_or_print, io.with_stdout]
 
@@ -215,6 +229,7 @@ fn run(command: Command) -> Outcome {
 }
 
 fn compress(from: Path?, output: Path?, tuning: Tuning) {
+  check_is_not_leftover(from, output)
   var (input, reader) = open_input(from, output)
   make_blocks(input, edit reader, tuning, :file(output))
 }
@@ -291,6 +306,7 @@ fn Product.write<E>(
 }
 
 fn decompress(from: Path?, output: Path?, range: Range) {
+  check_is_not_leftover(from, output)
   var (input, reader) = open_input(from, output)
   if input.at_random() is some(file) and output is some(path) {
     if decompress_in_parts(file, path, range) { return }
@@ -314,6 +330,7 @@ fn rescue(from: Path?, output: Path?) -> Outcome {
 
   claim if succeeds and result is :holes { salvage.list_loss called }
 
+  check_is_not_leftover(from, output)
   if output is some(path) { saving.check_is_not_a_file(path) }
   var (input, reader) = open_input(from, output)
   var outcome = Outcome.intact
@@ -345,6 +362,10 @@ fn try_to_run(command: Command) -> Failure? {
       OutputIsInput(_) => Failure {
         exit_code: 2,
         message: "the output is the same file as the input",
+      }
+      InputIsLeftover(_) => Failure {
+        exit_code: 2,
+        message: "saving this output would remove the input, so give the output another name",
       }
       ChangedSize(_) => Failure {
         exit_code: 2,

@@ -1,7 +1,8 @@
 // Saves an output file, all or nothing, and gives a new one its permissions.
 import file_details
+import fnv
 import io
-import system { Disk, FileId, OpenFile, Overwrite }
+import system { Disk, FileId, OpenFile, Overwrite, Stat }
 import unix { FileControl, FileInfo }
 import ./permissions
 
@@ -87,24 +88,68 @@ fn publish(file: io.File) {
 
 // Fails if a save to this path would replace a file. /dev/stdout is a stream, wherever it leads.
 pub fn check_is_not_a_file(path: Path) {
-  // A link that can't be followed here isn't followed by a save either, as /proc/self/fd/1 isn't.
-  target = file_details.resolve_link(path) catch io.Error { reason: :denied, .. } { path }
-  if io.stat_no_follow(target)?.kind is some(:file) { fail io.error(path, :exists) }
+  if io.stat_no_follow(follow_link(path))?.kind is some(:file) { fail io.error(path, :exists) }
 }
+
+// A link that can't be followed here isn't followed by a save either, as /proc/self/fd/1 isn't.
+fn follow_link(path: Path) -> Path {
+  file_details.resolve_link(path) catch io.Error { reason: :denied, .. } { path }
+}
+
+// Whether a save to this path might remove that file. A save tries each name for its draft in turn,
+// until it finds one that no other run is using, and removes whatever a killed run left there.
+pub fn may_clear_away(given: Path, file: Stat) -> Bool {
+  (path, name) = find_target(given) else return false
+  folder = match FileInfo.open_parent(path, :read) {
+    :ok(opened) => opened
+    :failed(reason) => fail io.error(given, reason)
+  }
+
+  var number = 1, free_names = 0
+  while free_names < free_names_checked {
+    match FileInfo.stat(:below(folder.id(), draft_name(name.bytes, number)), false) {
+      :ok(found) => if (found.device, found.inode) == (file.device, file.inode) { return true }
+      :failed(:missing) => free_names += 1
+      :failed(reason) => fail io.error(given, reason)
+    }
+
+    number += 1
+  }
+
+  false
+}
+
+// The first free name isn't enough, since runs that start just after the check may take some.
+const free_names_checked = 4
+
+// `Disk.draft` chooses these names, and only tells them after it has cleared one. It cuts a long
+// name short, but not inside a character.
+fn draft_name(name: [u8], number: Int) -> List<u8> {
+  var cut = min(name.size, max_stem_size)
+  while cut > max_stem_size - 3 and name.get(cut) is some(0x80..=0xbf) { cut -= 1 }
+  suffix = if number > 1 { "-{number}" } else { "" }
+  concat([".", name[..cut], ".{fnv.hash_64(name.lower_ascii()).hex(16)}{suffix}.saving~"])
+}
+
+const max_stem_size = 222
 
 // Where a file is to be saved, after any link has been followed.
 type Place { path: Path, folder: OpenFile, name: system.FileName, is_free: Bool }
 
-// Returns none unless the path is that of a regular file, or free for one. A mistyped device's
-// isn't.
-fn find_place(given: Path) -> Place? {
-  path = file_details.resolve_link(given)
+// Follows any link, and returns none unless that leads to a regular file, or a name that's free.
+fn find_target(given: Path) -> (Path, system.FileName)? {
+  path = follow_link(given)
   if path.display().ends_with("/") { return none }
-  found = io.stat_no_follow(path)
-  if found is some(stat) and stat.kind is not :file { return none }
+  if io.stat_no_follow(path) is some(stat) and stat.kind is not :file { return none }
+  (path, try path.name())
+}
+
+// A mistyped device's name isn't a place for a file.
+fn find_place(given: Path) -> Place? {
+  (path, name) = try find_target(given)
   :ok(folder) = Disk.open_to_change(:path(path)) else return none
   if FileInfo.real_path_of(folder) is :ok(real) and is_for_devices("{real}/") { return none }
-  Place { path, folder, name: try path.name(), is_free: found is none }
+  Place { path, folder, name, is_free: io.stat_no_follow(path) is none }
 }
 
 fn is_for_devices(path: Str) -> Bool {
