@@ -34,6 +34,12 @@ for command in compress decompress; do
   done
 done
 
+seq 1000 > report.in
+for redirection in 'file >> file' '- < file 1<> file'; do
+  try report "$redirection"
+  [ $code -eq 2 ] && cmp -s file report.in || complain "wasn't refused: report $redirection"
+done
+
 # The two streams may be one device, as on a terminal, and may be files that have no name.
 "$PROGRAM" compress - - < /dev/null > /dev/null || complain "one device for both was refused"
 { rm file other; "$PROGRAM" compress - -; } < file > other || complain "unnamed files were refused"
