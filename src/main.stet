@@ -210,6 +210,7 @@ fn run(command: Command) -> Outcome {
   // And it's never the input.
   claim before io.save_or_print(to, _) { is_same_file(output: to) returned false }
   claim before saving.save(to, _, _, _) { is_same_file(output: to) returned false }
+  claim before io.with_stdout(_) { is_same_file(output: none) returned false }
 
   // Nor does saving it clear the input away.
   claim before io.save_or_print(to, _) { check_is_not_leftover(output: to) returned _ }

@@ -7,6 +7,9 @@ complain() { echo "$1"; status=1; }
 
 seq 100000 > compress.in
 "$PROGRAM" compress compress.in decompress.in
+cp decompress.in salvage.in
+seq 1000 > report.in
+"$PROGRAM" report report.in > rows
 ln -s file link
 
 # Runs a command on `file`, however the rest of the line names it, and sets `code`.
@@ -18,10 +21,17 @@ try() {
   eval "\"\$PROGRAM\" $*" 2> err || code=$?
 }
 
-for command in compress decompress; do
-  if [ $command = compress ]; then expected=decompress.in; else expected=compress.in; fi
+for command in compress decompress salvage report; do
+  # These are the ways to send the command's output to a file. A salvage refuses any that's named.
+  case $command in
+    compress) expected=decompress.in; set -- '' '- >>' '- 1<>' '/dev/stdout >>' '/dev/fd/4 4>>' ;;
+    decompress) expected=compress.in; set -- '' '- >>' '- 1<>' '/dev/stdout >>' '/dev/fd/4 4>>' ;;
+    salvage) expected=compress.in; set -- '- >>' '- 1<>' '/dev/stdout >>' '/dev/fd/4 4>>' ;;
+    report) expected=rows; set -- '>>' '1<>' ;;
+  esac
+
   for input in file link twin '- < file' '- <> file' '/dev/stdin < file' '/dev/fd/3 3< file'; do
-    for output in '' '- >>' '- 1<>' '/dev/stdout >>' '/dev/fd/4 4>>'; do
+    for output in "$@"; do
       try $command "$input" "$output" file
       [ $code -eq 2 ] && cmp -s file $command.in &&
         [ "$(cat err)" = "dmc: the output is the same file as the input" ] ||
@@ -32,12 +42,6 @@ for command in compress decompress; do
         complain "didn't work: $command $input $output other: $(cat err)"
     done
   done
-done
-
-seq 1000 > report.in
-for redirection in 'file >> file' '- < file 1<> file'; do
-  try report "$redirection"
-  [ $code -eq 2 ] && cmp -s file report.in || complain "wasn't refused: report $redirection"
 done
 
 # The two streams may be one device, as on a terminal, and may be files that have no name.
