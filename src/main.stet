@@ -210,14 +210,16 @@ fn run(command: Command) -> Outcome {
   // And it's never the input.
   claim before io.save_or_print(to, _) { is_same_file(output: to) returned false }
   claim before saving.save(to, _, _, _) { is_same_file(output: to) returned false }
-  claim before io.with_stdout(_) { is_same_file(output: none) returned false }
 
   // Nor does saving it clear the input away.
-  claim before io.save_or_print(to, _) { check_is_not_leftover(output: to) returned _ }
+  claim before io.save_or_print(to, _) {
+    to is none or check_is_not_leftover(output: to) returned _
+  }
+
   claim before saving.save(to, _, _, _) { check_is_not_leftover(output: to) returned _ }
 
   // Nothing is printed by a call that would hide a failure to write it.
-  claim never uses Console except [io.save_or_print, io.with_stdout]
+  claim never uses Console except [io.save_or_print]
 
   match command {
     :compress(input, output, tuning) => compress(input.path(), output.path(), tuning)
@@ -236,7 +238,7 @@ fn compress(from: Path?, output: Path?, tuning: Tuning) {
 }
 
 fn print_report(from: Path?, tuning: Tuning, rows: Rows) {
-  var (input, reader) = Input.open(from)
+  var (input, reader) = open_input(from, none)
 
   // A pipe's size isn't known, so it gets a row for each window.
   row_size =
@@ -300,7 +302,7 @@ fn Product.write<E>(
     :file(output) => write_output(input, output, :writable, write => {
       segments.write_file(settings, segment, each_block, write)
     })
-    :trace(row_size) => io.with_stdout(write => {
+    :trace(row_size) => io.save_or_print(none, write => {
       report.trace(settings, segment, row_size, each_block, line => write("{line}\n"))
     })
   }
