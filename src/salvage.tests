@@ -1,4 +1,8 @@
-import ./helpers { Source, compressed, decompressed, noise, segmented, segments_of, shifting, tiny }
+import ./helpers {
+  Source, compressed, decompressed, noise, read_at, segmented, segments_of, shifting, tiny,
+}
+import ./ranges { Range }
+import ./stretches
 
 data Result { bytes: List<u8> = [], losses: List<Text> = [], outcome: Outcome? = none }
 
@@ -115,6 +119,63 @@ test "blots cost just the segments that they touch, even if they're copied from 
   }
 
   expect_as_the_ticket_says(original, file, damaged)
+}
+
+// Nothing may pass: not the whole file, not a range, and no damaged window in a salvage.
+fn expect_noticed(original: [u8], file: [u8], damaged: [u8]) {
+  expect decompressed(damaged) fails _
+  range = Range { from: 0, length: 1 }
+  expect stretches.decompress(range, (at, size) => read_at(damaged, at, size), _ => {}) fails _
+  expect_as_the_ticket_says(original, file, damaged)
+}
+
+// Returns a mask that picks some of 40 numbers whose XOR is 0. They have 32 bits, so there is one.
+fn canceling(numbers: [u32]) -> u64 {
+  var basis = List<(u32, u64)>()
+  for index, number in numbers {
+    var rest = number, mask = u64(1) << index
+    for (other, its_mask) in basis {
+      if (rest ^ other) < rest { (rest, mask) = (rest ^ other, mask ^ its_mask) }
+    }
+
+    if rest == 0 { return mask }
+    basis.push((rest, mask))
+  }
+
+  panic("at most 32 are independent")
+}
+
+// A linear checksum, as any CRC is, misses some changes whatever the bytes are, and an original may
+// well have two pieces that differ by one. This finds such a change from the files alone.
+test "damage is noticed even if its bits' effects on the checksum add up to nothing" (
+  original: [u8; 23],
+) {
+  (length, window) = (each(none, 1, 2), each(0..4))
+  flipped = List.filled_by(40, bit => file_with_flips(original, length, window, u64(1) << bit))
+  file = file_with_flips(original, length, window, 0)
+  headers_size = if length is some(windows) { 40 * (window / windows + 1) } else { 16 }
+  payload = headers_size + 14 * window + 9
+  effects = flipped.map(other => other.load_le32(payload - 4) ^ file.load_le32(payload - 4))
+  twin = file_with_flips(original, length, window, canceling(effects))
+
+  expect_noticed(original, file, overwritten(file, payload, twin[payload..payload + 5]))
+  expect decompressed(concat([twin[..payload + 5], file[payload + 5..]])) fails _
+}
+
+// The windows have five bytes, so they're stored.
+fn file_with_flips(original: [u8], length: Int?, window: Int, flips: u64) -> List<u8> {
+  var changed = copy original
+  for index in 0..5 { changed[5 * window + index] ^= flips.le_bytes()[index] }
+  segmented(tiny(999, 5), length, changed)
+}
+
+test "a change to the last window's size is noticed, even where zeros leave a CRC as it was" {
+  start = noise(196)
+  ending = ~format.next_checksum(0, false, start)
+  original = concat([start, ending.le_bytes(), List.filled(100, u8(0))])
+  file = segmented(tiny(999, 200), each(none, 2), original)
+  size_at = file.find_bytes([0, 100, 0]) else panic("that's the last block")
+  expect_noticed(original, file, overwritten(file, size_at + 1, [each(99, 101)]))
 }
 
 test "one segment, or just its blocks, written over another isn't taken for it" {
