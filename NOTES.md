@@ -23,14 +23,16 @@
 11. Within README.md's limits, every byte that `salvage` gives and doesn't list as lost is my
     original's, in its place, even if my original itself holds compressed files.
 12. Overwritten bytes cost me only the segments that they touch.
-13. Without `--segment`, compressed files and reports stay byte for byte the same, and my old files
-    still open.
+13. Reports, and the sizes of compressed files, stay exactly the same. My old files, with or without
+    segments, still decompress, give ranges and salvage. Earlier builds needn't open new files.
 14. `salvage` never replaces a file.
 15. A range is exactly my original's bytes at those offsets, from a file or a pipe, on any number of
     cores.
 16. Without `--from` and `--length`, `decompress` gives the whole original, and ranges cost it no
     time.
 17. No command removes its INPUT, or writes its output there, however either is named or redirected.
+18. In a newly compressed file, accidental damage passes only by a chance of about one in four
+    billion, whatever my original holds. For old files, rules 6 and 11 have the limit in README.md.
 
 ## Other rules that a user would notice
 - The "usage thresholds" are Cormack and Horspool's: how often the route being followed has been

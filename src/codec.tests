@@ -1,5 +1,6 @@
 import ./helpers {
-  Source, blocks, compressed, decompressed, file_of, noise, segmented, segments_of, shifting, tiny,
+  Source, blocks, compressed, decompressed, file_of, new_or_old, noise, segmented, segments_of,
+  shifting, tiny,
 }
 import ./plain
 
@@ -100,7 +101,7 @@ test "a change to any byte is refused, and nothing wrong is written first" {
   expect all.any(block => block.is_reset) and all.any(block => block.is_stored())
   expect not all.all(block => block.is_stored())
 
-  file = file_of(tiny(1, 16), all)
+  file = new_or_old(file_of(tiny(1, 16), all))
   flipped_bit: u8 = each(0x01, 0x80)
   for position in 0..file.size {
     var damaged = copy file
@@ -164,7 +165,7 @@ test "each segment has the blocks that its piece would have alone, and costs at 
 }
 
 test "segments that are changed anywhere, are cut short or run on are refused" {
-  file = segmented(tiny(1, 16), 3, sample())
+  file = new_or_old(segmented(tiny(1, 16), 3, sample()))
   flipped_bit: u8 = each(0x01, 0x80)
   for position in 0..file.size {
     var damaged = copy file
@@ -181,7 +182,7 @@ test "segments that are changed anywhere, are cut short or run on are refused" {
 
 test "a segment that's missing, repeated or moved is refused, even if they all hold the same" {
   original = each("harefroggoat", "harefrogox", "hareharehare")
-  all = segments_of(segmented(tiny(0, 2), 2, original))
+  all = segments_of(new_or_old(segmented(tiny(0, 2), 2, original)))
   order = each("12", "02", "01", "0012", "0112", "0122", "102", "021", "210")
   expect decompressed(order.bytes.flat_map(digit => all[digit - '0'])) fails _
 }

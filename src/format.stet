@@ -1,6 +1,6 @@
 // The layout of a compressed file. Numbers are little-endian. It begins with a header:
 //
-//   4 bytes   "DMC", and the format's version, 1
+//   4 bytes   "DMC", and the format's version, 3
 //   4 bytes   how many states the machine has room for
 //   2 bytes   the route threshold, and then the threshold for other routes
 //   2 bytes   the size of a window
@@ -11,17 +11,36 @@
 //   1 byte    1 if the machine is reset before this block, or else 0
 //   2 bytes   the size of the original bytes
 //   2 bytes   the size of the payload, which is no greater
-//   4 bytes   the CRC-32 of the reset byte and the original bytes of each block so far
+//   4 bytes   the CRC-32 of the reset byte and the original bytes of each block so far, XOR a key
 //   the rest  the payload: the original bytes if the sizes are equal, or else their coded form
 //
-// A file that's made with --segment has version 2, which is described in segments.stet.
+// segments.stet describes the key, and version 4, which is for a file that's made with --segment.
 import crc
 import ./machine { Capacity, Threshold, Thresholds }
 
 pub const magic = "DMC"
-const version = 1
 pub const header_size = 16
 pub const block_header_size = 9
+
+// The old versions are only read. They're laid out as the new ones are, but have weaker keys.
+pub table Version | number: u8 | has_segments: Bool {
+  old_whole       | 1          | false
+  old_segmented   | 2          | true
+  whole           | 3          | false
+  segmented       | 4          | true
+}
+
+// Returns none unless the bytes begin as a header does.
+pub fn version_of(bytes: [u8]) -> Version? {
+  if not bytes.starts_with(magic) { return none }
+  match try bytes.get(3) {
+    1 => :old_whole
+    2 => :old_segmented
+    3 => :whole
+    4 => :segmented
+    else => none
+  }
+}
 
 pub type Window = Int where 1 <= it <= 65_535
 
@@ -48,19 +67,20 @@ pub fn Settings.bytes(self) -> List<u8> {
   bytes
 }
 
-pub fn Settings.header(self) -> List<u8> {
-  var header = concat([magic, [version], @bytes()])
+pub fn Settings.header(self, version: Version) -> List<u8> {
+  var header = concat([magic, [version.number], @bytes()])
   header.put_le32(crc.crc32(0, header))
   header
 }
 
 // Here and below, a header is short if the input ended first.
-pub fn parse_header(header: [u8]) -> Settings fails Damaged {
+pub fn parse_header(header: [u8]) -> (Version, Settings) fails Damaged {
   if not header.starts_with(magic) { fail Damaged.wrong_format }
   if header.size < header_size { fail Damaged.truncated }
-  if header[3] != version { fail Damaged.unknown_version }
+  version = version_of(header) else fail Damaged.unknown_version
+  if version.has_segments { fail Damaged.unknown_version }
   if header.load_le32(12) != crc.crc32(0, header[..12]) { fail Damaged.bad_header }
-  parse_settings(header) else fail Damaged.bad_header
+  (version, parse_settings(header) else fail Damaged.bad_header)
 }
 
 pub fn parse_settings(header: [u8]) -> Settings? {

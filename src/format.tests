@@ -6,7 +6,7 @@ const sample = Settings {
   window: 300,
 }
 
-fn header_of(bytes: [u8]) -> Settings { parse_header(bytes.first_items(header_size)) }
+fn header_of(bytes: [u8]) -> (Version, Settings) { parse_header(bytes.first_items(header_size)) }
 
 fn block_of(window: Window, bytes: [u8]) -> Block {
   var source = Source { bytes }
@@ -14,27 +14,30 @@ fn block_of(window: Window, bytes: [u8]) -> Block {
 }
 
 test "the layout, worked by hand" {
-  expect sample.header()[..12] == ['D', 'M', 'C', 1, 0x45, 0x23, 1, 0, 2, 4, 44, 1]
+  expect sample.header(:whole)[..12] == ['D', 'M', 'C', 3, 0x45, 0x23, 1, 0, 2, 4, 44, 1]
   expect Block { is_reset: true, size: 258, checksum: 0x0a0b0c0d, payload: [7] }.bytes()
     == [1, 2, 1, 1, 0, 0x0d, 0x0c, 0x0b, 0x0a, 7]
 }
 
-test "a header reads back" (settings: Settings) { expect header_of(settings.header()) == settings }
+test "a header reads back" (settings: Settings) {
+  version: Version = each(:old_whole, :whole)
+  expect header_of(settings.header(version)) == (version, settings)
+}
 
 test "a block reads back" (block: Block) { expect block_of(65_535, block.bytes()) == block }
 
 test "a header that's foreign, newer, short or changed is refused" {
-  header = sample.header()
+  header = sample.header(:whole)
   expect header_of("") fails :wrong_format
   expect header_of("some other kind of file") fails :wrong_format
   expect header_of(header[..15]) fails :truncated
-  expect header_of(concat(["DMC", [2], header[4..]])) fails :unknown_version
+  expect header_of(concat(["DMC", [each(0, 2, 4, 5)], header[4..]])) fails :unknown_version
   expect header_of(concat([header[..8], [3], header[9..]])) fails :bad_header
 }
 
 test "settings out of range are refused, even with a good checksum" {
   (position, byte) = each((6, 0), (7, 16), (8, 0), (8, 33), (9, 0), (9, 33), (10, 0))
-  var header = Settings { ..sample, window: 1 }.header()
+  var header = Settings { ..sample, window: 1 }.header(:whole)
   header[position] = u8(byte)
   header.store_le32(12, crc.crc32(0, header[..12]))
   expect header_of(header) fails :bad_header

@@ -3,7 +3,7 @@ import ./codec
 import ./format { Block, Damaged, Settings, Window }
 import ./machine { Thresholds, starting_states }
 import ./ranges { BeyondTheEnd, Range }
-import ./segments { Length }
+import ./segments { Length, Place, Reader }
 
 // Stands in for a file that's being read.
 pub data Source { bytes: [u8] }
@@ -97,5 +97,26 @@ pub fn blocks(settings: Settings, original: [u8]) -> List<Block> {
 }
 
 pub fn file_of(settings: Settings, all: [Block]) -> List<u8> {
-  settings.header() + all.flat_map(block => block.bytes())
+  var place = Place { version: :whole, settings }, file = place.write_header()
+  for block in all { file.extend(place.seal(block).bytes()) }
+  file
+}
+
+// Returns the file as it is, and in another run of the test, as an earlier build would have made
+// it.
+pub fn new_or_old(file: [u8]) -> List<u8> {
+  if each(true, false) { copy file } else { as_old(file) }
+}
+
+pub fn as_old(file: [u8]) -> List<u8> {
+  var source = Source { bytes: file }, reader = Reader.open(size => source.read(size))
+  version: format.Version = if reader.has_segments() { :old_segmented } else { :old_whole }
+  var place = Place { version, settings: reader.settings }, older = place.write_header()
+  while not source.bytes.is_empty() {
+    (block, is_cut) = reader.next(size => source.read(size))
+    if is_cut { older.extend(place.write_header()) }
+    older.extend(place.seal(block).bytes())
+  }
+
+  older
 }

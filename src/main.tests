@@ -7,7 +7,7 @@ import server/scenarios {
 }
 import sim
 import system { FakeDisk }
-import ./helpers { decompressed, noise, segments_of }
+import ./helpers { as_old, decompressed, noise, segments_of }
 
 const verse = "the cat sat on the mat, and the rat sat on the cat\n".repeat(4)
 
@@ -89,6 +89,34 @@ test "segments from an earlier build still come back" with scenarios {
       List.filled(32, u8(0)),
       "DMC\u{2} and the end",
     ])
+  })
+}
+
+test "the old files that other tests make are just what earlier builds made" {
+  (golden, length) = each<([u8], Length?)>((version1, none), (version2, 4))
+  (settings, original) =
+    (format.parse_settings(golden) else panic("it has them"), decompressed(golden))
+  expect as_old(helpers.segmented(settings, length, original)) == golden
+}
+
+// "lionbee" in two segments of one window, from an earlier build.
+const old_segments = concat([
+  "DMC\u{2}\u{1}\0\u{10}\0\u{14}\u{f}\u{4}\0{"\0".repeat(24)}\\3\u{1e}8",
+  "\0\u{4}\0\u{4}\0\rKD\u{11}lion",
+  "DMC\u{2}\u{1}\0\u{10}\0\u{14}\u{f}\u{4}\05\0\0\0\0\0\0\0\u{4}\0\0\0\0\0\0\0Mbi`aEtI@<Q,",
+  "\0\u{3}\0\u{3}\0\u{6}~Bfbee",
+])
+
+test "old files still give ranges, and are salvaged past their damage" with scenarios {
+  with_tool(() => {
+    write_file("old.dmc", old_file)
+    expect run_command("decompress old.dmc -") == CommandResult { stdout: "harefroggoatowl" }
+    write_file("old.dmc", old_segments)
+    expect run_command("decompress old.dmc - --from 2 --length 4")
+      == CommandResult { stdout: "onbe" }
+    write_file("old.dmc", concat(["XXXX", old_segments[4..]]))
+    expect run_command("salvage old.dmc -")
+      == CommandResult { ..refusal(3, "lost 4 bytes at 0"), stdout: "\0\0\0\0bee" }
   })
 }
 

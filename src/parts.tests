@@ -1,7 +1,7 @@
 import ./format { Settings }
 import ./helpers {
-  blocks, compressed, decompressed, file_of, noise, plain_range, read_at, refusal, segmented,
-  segments_of, shifting, tiny,
+  blocks, compressed, decompressed, file_of, new_or_old, noise, plain_range, read_at, refusal,
+  segmented, segments_of, shifting, tiny,
 }
 
 type Pieces { all: List<(Size, List<u8>)> = [] }
@@ -38,7 +38,7 @@ test "a file with many resets comes back, however it's cut into parts and batche
   original = shifting(10)
   all = blocks(tiny(5, 64), original)
   expect all.count(block => block.is_reset) >= 6
-  expect restored(Sizes { part, batch }, file_of(tiny(5, 64), all)) == original
+  expect restored(Sizes { part, batch }, new_or_old(file_of(tiny(5, 64), all))) == original
 }
 
 test "the cores may finish in any order" {
@@ -103,7 +103,7 @@ test "damage is refused for the same reason as on one core" {
 test "segments with resets come back, however they're cut into parts and batches" {
   (part, part_of_segments) = each((0, 0), (0, 9000), (9000, 0), (300, 700))
   original = shifting(10)
-  file = segmented(tiny(5, 64), each(1, 9), original)
+  file = new_or_old(segmented(tiny(5, 64), each(1, 9), original))
   expect restored(Sizes { part, part_of_segments, batch: 0 }, file) == original
 }
 
@@ -187,7 +187,7 @@ type Unplugged {}
 test "no more cores are used than there's memory for their machines" {
   (capacity, most) =
     each((1 << 22, 8), (1 << 24, 4), (1 << 25, 2), ((1 << 25) + 1, 1), (1 << 28, 1))
-  header = Settings { ..tiny(0, 16), capacity }.header()
+  header = Settings { ..tiny(0, 16), capacity }.header(:whole)
 
   // The second read fails, so that no machine of this size is really made.
   expect decompress(

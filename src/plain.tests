@@ -1,6 +1,7 @@
 // A slow and obvious compressor, for the real one to be compared with. It shares no code with it,
 // and numbers its states differently.
 import crc
+import xxh
 
 pub data Options { states: Int, route: Int, others: Int, window: Int }
 
@@ -81,13 +82,14 @@ fn digits(number: Int, count: Int) -> List<u8> {
 pub fn compress(options: Options, original: [u8]) -> List<u8> {
   var file = concat([
     "DMC",
-    [1],
+    [3],
     digits(options.states, 4),
     [u8(options.route), u8(options.others)],
     digits(options.window, 2),
   ])
   file += digits(crc.crc32(0, file), 4)
 
+  var hash = xxh.xxh64(file, 0)
   var model = Model {}, costs_when_full = List<Int>(), checked = List<u8>()
   for start in 0..=original.size by options.window {
     bytes = original[start..].first_items(options.window)
@@ -102,11 +104,14 @@ pub fn compress(options: Options, original: [u8]) -> List<u8> {
     payload = if coded.size < bytes.size { coded } else { copy bytes }
     if model.is_full(options) { costs_when_full.push(payload.size) }
     checked += concat([[u8(is_reset)], bytes])
+    checksum = crc.crc32(0, checked)
+    key = xxh.xxh64(payload, xxh.xxh64(concat([[u8(is_reset)], digits(bytes.size, 2)]), hash))
+    hash = xxh.xxh64(digits(checksum, 4), key)
     file += concat([
       [u8(is_reset)],
       digits(bytes.size, 2),
       digits(payload.size, 2),
-      digits(crc.crc32(0, checked), 4),
+      digits(checksum ^ u32(key % (1 << 32)), 4),
       payload,
     ])
   }

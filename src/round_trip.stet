@@ -1,7 +1,7 @@
 // Proofs that what's written reads back. Each function runs the real code on any input, and claims
 // how that ends. The program never calls them.
 import ./codec { Compressor, Decompressor }
-import ./format { Block, Damaged, Settings }
+import ./format { Block, Damaged, Settings, Version }
 import ./machine { restarted, starting_model }
 import ./segments { Place, Reader }
 
@@ -40,7 +40,8 @@ pub fn windows_come_back(
       decompressor = Decompressor.new(settings, decompressor.checksum)
     }
 
-    if not block_reads_back(block, settings, []) { return false }
+    reader = Reader.after_header(Place { version: :whole, settings })
+    if not block_reads_back(reader, block, []) { return false }
     if decompressor.restore(block) != window { return false }
   }
 
@@ -57,29 +58,57 @@ fn Tape.read(edit self, size: Size) -> List<u8> {
 }
 
 // A header is read as the settings that it was written for, whatever follows it.
-pub fn header_reads_back(settings: Settings, rest: [u8]) -> Bool fails Damaged {
+pub fn header_reads_back(version: Version, settings: Settings, rest: [u8]) -> Bool fails Damaged {
+  require not version.has_segments
+
   claim succeeds and result
 
-  file = settings.header() + rest
+  place = Place { version, settings }
+  file = place.header() + rest
   var tape = Tape { rest: file }
   reader = Reader.open(size => tape.read(size))
-  reader.settings == settings and not reader.has_segments() and tape.rest == rest
+  reader == Reader.after_header(place)
+    and reader.settings == settings
+    and not reader.has_segments()
+    and tape.rest == rest
 }
 
-// And so is a block.
-pub fn block_reads_back(block: Block, settings: Settings, rest: [u8]) -> Bool fails Damaged {
-  require block.size <= settings.window
+// And so is a block, anywhere in the first 32 PiB. The reader is then at the same place as the
+// writer.
+pub fn block_reads_back(start: Reader, block: Block, rest: [u8]) -> Bool fails Damaged {
+  require not start.has_segments() and block.size <= start.settings.window
+  require max(start.place.position, start.place.original_position) < 1 << 55
 
+  claim never panics
   claim succeeds and result
 
-  file = settings.header() + block.bytes() + rest
+  var place = copy start.place, reader = copy start
+  spec key = u32.wrap(place.key_for(block.is_reset, block.size, block.payload))
+  sealed = place.seal(block)
+  prove sealed.checksum == block.checksum ^ key
+  prove sealed.payload == block.payload
+    and sealed.size == block.size
+    and sealed.is_reset == block.is_reset
+  file = sealed.bytes() + rest
+  prove file.load_le32(5) == sealed.checksum
+  prove file.load_le16(1) == block.size
+    and file.load_le16(3) == block.payload.size
+    and file[0] == u8(block.is_reset)
+  prove file[9..][..block.payload.size] == block.payload
   var tape = Tape { rest: file }
-  var reader = Reader.open(size => tape.read(size))
-  reader.next(size => tape.read(size)) == (block, false) and tape.rest == rest
+  prove (block.checksum ^ key) ^ key == block.checksum by bits
+  (found, is_cut) = reader.next(size => tape.read(size))
+  prove not is_cut and tape.rest == rest
+  prove found.size == block.size and found.is_reset == block.is_reset
+  prove found.payload == block.payload
+  prove found.checksum == sealed.checksum ^ key
+  (found, is_cut) == (block, false) and tape.rest == rest and reader.place == place
 }
 
 // A segment's header is read as the place that it was written for, wherever it's found.
 pub fn segment_header_reads_back(place: Place) -> Bool {
+  require place.version.has_segments
+
   claim result
 
   segments.parse_header(place.header()) == place
@@ -92,8 +121,7 @@ pub fn seal_comes_off(start: Place, block: Block) -> Bool fails Damaged {
 
   var writing = copy start, reading = copy start
   sealed = writing.seal(block)
-  spec key = u32.wrap(start.hash)
-  prove (block.checksum ^ key) ^ key == block.checksum by bits
+  prove every key: u32 { (block.checksum ^ key) ^ key == block.checksum } by bits
   reading.unseal(sealed) == block and reading == writing
 }
 

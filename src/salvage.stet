@@ -165,7 +165,7 @@ fn Tape.find_segment<E>(edit self, written: Size, read: fn(Size) -> List<u8> fai
       return place
     }
 
-    @mark += 1 + header[1..].find_or_end(segments.magic[0])
+    @mark += 1 + header[1..].find_or_end(format.magic[0])
   }
 }
 

@@ -1,5 +1,6 @@
 import ./helpers {
-  Source, compressed, decompressed, noise, read_at, segmented, segments_of, shifting, tiny,
+  Source, compressed, decompressed, new_or_old, noise, read_at, segmented, segments_of, shifting,
+  tiny,
 }
 import ./ranges { Range }
 import ./stretches
@@ -26,7 +27,7 @@ fn expected(original: [u8], file: [u8], damaged: [u8]) -> Result {
     is_header = position == 0 or file[position] == 'D'
     size = if not is_header {
       9 + Int(file.load_le16(position + 3))
-    } else if file[3] == 1 {
+    } else if file[3] is 1 | 3 {
       16
     } else {
       40
@@ -85,7 +86,7 @@ const sample = concat(["ab".repeat(16), noise(16), "ab".repeat(24), noise(16)])
 test "a flipped bit or a cut anywhere costs just the rest of its segment, or of the file" {
   (length, size) = each((none, 100), (4, 112), (2, 96), (2, 100), (1, 0))
   original = sample[..size]
-  file = segmented(tiny(1, 16), length, original)
+  file = new_or_old(segmented(tiny(1, 16), length, original))
   flipped_bit: u8 = each(0x01, 0x80)
   for at in 0..file.size {
     expect_as_the_ticket_says(original, file, overwritten(file, at, [file[at] ^ flipped_bit]))
@@ -106,7 +107,7 @@ test "blots cost just the segments that they touch, even if they're copied from 
   is_stored: Bool,
 ) {
   original = if is_stored { noise(200) } else { shifting(4) }
-  file = segmented(tiny(5, if is_stored { 16 } else { 64 }), 3, original)
+  file = new_or_old(segmented(tiny(5, if is_stored { 16 } else { 64 }), 3, original))
   var damaged = copy file
   for blot in blots {
     ink = match blot.ink {
@@ -180,7 +181,7 @@ test "a change to the last window's size is noticed, even where zeros leave a CR
 
 test "one segment, or just its blocks, written over another isn't taken for it" {
   original = noise(32)
-  file = segmented(tiny(0, 4), 2, original)
+  file = new_or_old(segmented(tiny(0, 4), 2, original))
   (from, to, skipped) = (each(0..4), each(0..4), each(0, 40))
   copied = file[66 * from + skipped..66 * (from + 1)]
   expect_as_the_ticket_says(original, file, overwritten(file, 66 * to + skipped, copied))
@@ -199,7 +200,7 @@ test "a block whose size is damaged doesn't hide the segments that it takes in" 
 test "a segment is found after a long ruin, wherever a read ends" {
   original = noise(each(16_280, 16_334, 16_335, 40_000) + 9)
   file = segmented(tiny(0, original.size - 9), 1, original)
-  expect_as_the_ticket_says(original, file, overwritten(file, 0, "DMC\u{2}".repeat(999)))
+  expect_as_the_ticket_says(original, file, overwritten(file, 0, "DMC\u{2}DMC\u{4}".repeat(500)))
 }
 
 // Segments of noise, which are stored again in any file that holds them.
@@ -253,6 +254,7 @@ test "another file's segment costs no others, and the file doesn't pass for inta
 test "a forged header can't go back, or ask for more zeros than the file could hold" {
   start = segments_of(segmented(tiny(0, 4), 1, "harefrog"))[0]
   var place = Place {
+    version: :segmented,
     settings: tiny(0, 4),
     position: start.size,
     original_position: each(3, 24, 1 << 55),

@@ -27,18 +27,19 @@ fn read_all(file: [u8]) -> List<(Block, Bool)> {
 test "the layout, worked by hand" {
   file = file_of(4, 1, [stored("DMC!"), stored("z")])
   expect file.size == 40 + 13 + 40 + 10
-  expect file[..36] == concat(["DMC", [2, 9, 255, 0, 0, 1, 1, 4, 0], List.filled(24, u8(0))])
+  expect file[..36] == concat(["DMC", [4, 9, 255, 0, 0, 1, 1, 4, 0], List.filled(24, u8(0))])
   expect file.load_le32(36) == crc.crc32(0, file[..36])
 
-  hash = xxh.xxh64(file[..40], 0)
-  expect file[40..45] == [0, 4, 0, 4, 0] and file.load_le32(45) == 7 ^ u32.wrap(hash)
+  key = xxh.xxh64("DMC!", xxh.xxh64([0, 4, 0], xxh.xxh64(file[..40], 0)))
+  expect file[40..45] == [0, 4, 0, 4, 0] and file.load_le32(45) == 7 ^ u32.wrap(key)
   expect file[49..53] == "DMCv".bytes
 
   expect file[53..65] == file[..12] and file.load_le64(65) == 53 and file.load_le64(73) == 4
-  expect file.load_le64(81) == xxh.xxh64(stored("DMC!").bytes(), hash)
+  expect file.load_le64(81) == xxh.xxh64([7, 0, 0, 0], key)
 }
 
-test "a header reads back, unless any bit of it has changed" (place: Place, index: u8, bit: u8) {
+test "a header reads back, unless any bit of it has changed" (drawn: Place, index: u8, bit: u8) {
+  place = Place { ..drawn, version: each(:old_segmented, :segmented) }
   var header = place.header()
   expect parse_header(header) == place
   header[index % 40] ^= 1 << (bit % 8)
@@ -66,8 +67,8 @@ test "a payload reads back, however its magic overlaps" (letters: List<Letter>) 
   expect undisguised(disguised(payload)) == payload
 }
 
-test "no header of either version shows through a payload, even several files deep" {
-  var file = if each(false, true) { settings.header() } else { Place { settings }.header() }
+test "no header of any version shows through a payload, even several files deep" {
+  var file = Place { version: each(Version.all), settings }.header()
   for _ in 0..10 {
     file = file_of(999, 1, [Block { ..stored(""), size: u16(file.size), payload: file }])
     for start in 1..file.size {
@@ -89,7 +90,7 @@ test "a header that's short, changed or out of place is refused" {
 }
 
 test "a header can't lead beyond the largest size" {
-  place = Place { settings, original_position: 1 << 56 }
+  place = Place { version: :segmented, settings, original_position: 1 << 56 }
   var reader = Reader.after_header(place), source = Source { bytes: stored("a").bytes() }
   expect reader.next(size => source.read(size)) fails :bad_header
 }

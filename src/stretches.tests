@@ -1,5 +1,6 @@
 import ./helpers {
-  decompressed, noise, plain_range, read_at, refusal, segmented, segments_of, shifting, tiny,
+  decompressed, new_or_old, noise, plain_range, read_at, refusal, segmented, segments_of, shifting,
+  tiny,
 }
 
 fn restore_into(edit output: List<u8>, range: Range, file: [u8]) {
@@ -14,7 +15,7 @@ fn restored(range: Range, file: [u8]) -> List<u8> {
 
 test "every range of a short original comes back, and one beyond its end is refused" {
   original = "abcdefghijklm".bytes[..each(0, 3, 12, 13)]
-  file = segmented(tiny(9, 2), each(none, 1, 2), original)
+  file = new_or_old(segmented(tiny(9, 2), each(none, 1, 2), original))
   lengths: List<Int?> = [none, 0, 1, 2, 3, 4, 8, 12, 14, Int.max_value()]
   for length in lengths {
     for from in 0..=original.size {
@@ -56,7 +57,7 @@ test "only the range's segments are restored, as far as its end, and the last on
 
 test "damage anywhere is refused for the same reason as without a range" {
   original = concat(["ab".repeat(16), noise(16), "ab".repeat(26)])
-  file = segmented(tiny(1, 16), 2, original)
+  file = new_or_old(segmented(tiny(1, 16), 2, original))
   [a, b, c, d] = segments_of(file) else panic("there are four segments")
   var damaged: List<List<u8>> = [a + b, a + c + d, b + c + d, a + b + b + c + d, a + c + b + d]
   damaged.push(file + d)
