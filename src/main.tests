@@ -61,28 +61,31 @@ test "a piped input comes back, and so does an empty one that replaces it" with 
   })
 }
 
-// This has coded and stored windows, a reset, and windows of zeros. Users keep such files, so never
-// make it again.
+// These have coded and stored windows, a reset, and windows of zeros. Users keep such files, so
+// never make them again.
 const version1: [u8] = embed "golden/version1.dmc"
+const version3: [u8] = embed "golden/version3.dmc"
 
 test "a file from an earlier build still comes back" with scenarios {
-  input = each("packed", "-")
+  (input, file) = (each("packed", "-"), each(version1, version3))
   with_tool(() => {
-    write_file("packed", version1)
-    expect run_command("decompress {input} back", input: version1) == CommandResult {}
+    write_file("packed", file)
+    expect run_command("decompress {input} back", input: file) == CommandResult {}
     expect bytes_of("back")
       == concat(["ab".repeat(16), "Quick, vex a dog", List.filled(32, u8(0)), "end"])
   })
 }
 
-// This has segments, a reset and a disguised byte. Never make it again either.
+// These have segments, a reset and a disguised byte. Never make them again either.
 const version2: [u8] = embed "golden/version2.dmc"
+const version4: [u8] = embed "golden/version4.dmc"
 
 test "segments from an earlier build still come back" with scenarios {
   command = each("decompress packed back", "decompress - back", "salvage packed back")
+  file = each(version2, version4)
   with_tool(() => {
-    write_file("packed", version2)
-    expect run_command(command, input: version2) == CommandResult {}
+    write_file("packed", file)
+    expect run_command(command, input: file) == CommandResult {}
     expect bytes_of("back") == concat([
       "ab".repeat(16),
       "Quick, vex a dog",
@@ -93,10 +96,7 @@ test "segments from an earlier build still come back" with scenarios {
 }
 
 test "the old files that other tests make are just what earlier builds made" {
-  (golden, length) = each<([u8], Length?)>((version1, none), (version2, 4))
-  (settings, original) =
-    (format.parse_settings(golden) else panic("it has them"), decompressed(golden))
-  expect as_old(helpers.segmented(settings, length, original)) == golden
+  expect as_old(version3) == version1 and as_old(version4) == version2
 }
 
 // "lionbee" in two segments of one window, from an earlier build.
