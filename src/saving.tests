@@ -73,3 +73,18 @@ test "a draft has the name that's expected, alone or beside others" (
     drafts.push(draft)
   }
 }
+
+fn mode_of(name: Str) -> Int? { file_details.metadata("./{name}", false)?.mode }
+
+test "a chmod or a removal of the old file during a save isn't undone, and the draft is private" {
+  io.save_private("in", "secret")
+  io.save("out", "old")
+  expect mode_of("out") == 0o644
+  expect save("out", io.open("in"), :writable, (edit draft) => {
+    draft.add("secret")
+    if each(true, false) { file_details.chmod("out", 0o600) } else { io.remove("out") }
+    for name in io.list_names(".") { expect mode_of(name) == 0o600 }
+  })
+
+  expect mode_of("out") == 0o600
+}
