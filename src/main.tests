@@ -621,6 +621,50 @@ test "an existing output keeps its permissions" with scenarios {
   })
 }
 
+type Meddling = leave_alone | chmod | chgrp | remove | put_file | put_link
+
+// Does something to "new". Returns the access that a run should then give it, unless it's new.
+fn meddle(meddling: Meddling) -> Access? {
+  main_host().run_function(() => {
+    if meddling is :remove | :put_file | :put_link { io.remove("new") }
+    match meddling {
+      :leave_alone | :remove => {}
+      :chmod => file_details.chmod("new", 0o700)
+      :chgrp => file_details.chown("new", none, 77)
+      :put_file => io.save("new", "another")
+      :put_link => file_details.make_symlink("kept", "new")
+    }
+  })
+
+  if meddling is :put_link { none } else { access_to("new") }
+}
+
+test "whatever becomes of OUTPUT during a run, what's unfinished is private, and the end decides"
+    with scenarios {
+  (is_there, meddling) = each(Meddling.all.map(meddling => (true, meddling)) + [(false, :put_file)])
+  with_command(each(replacing_commands), 0o640, command => {
+    _ = run_command(command.replace("new", "twin"))
+    if is_there { write_file("new", "old") }
+    had = all_names()
+    operation = each(1..=most_file_operations)
+    (outcome, expected) = sim.pause_at_file_operation(
+      operation,
+      1m,
+      () => run_command(command),
+      _ => {
+        draft = try all_names().first_where(name => name != "new" and not had.has(name))
+        if bytes_of(draft) == bytes_of("twin") { return none }  // This is the last instant.
+        expect access_to(draft)?.mode == private
+        some(meddle(meddling) else Access { mode: 0o640, group: staff })
+      },
+    )
+
+    expect outcome == CommandResult {} and bytes_of("new") == bytes_of("twin")
+    if operation == most_file_operations { expect expected is none }  // So none was left out.
+    if expected is some(some(access)) { expect access_to("new") == access }
+  })
+}
+
 test "the copy of a read-only input isn't replaced" with scenarios {
   with_command(each(replacing_commands), 0o444, command => {
     expect run_command(command) == CommandResult {}

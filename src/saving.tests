@@ -88,3 +88,22 @@ test "a chmod or a removal of the old file during a save isn't undone, and the d
 
   expect mode_of("out") == 0o600
 }
+
+test "whichever call of the disk fails, a file is saved by a draft or not at all, and nobody gets in" {
+  io.save("out", "old")
+  file_details.chmod("out", 0o604)
+  io.save("in", "new")
+  Fs.failing_calls = [each(0..=40)]
+  is_saved: Bool? = save(
+    "out",
+    io.open("in"),
+    :writable,
+    (edit draft) => draft.add("new"),
+  ) catch _ {
+    none
+  }
+
+  Fs.failing_calls = []
+  expect is_saved != false
+  expect mode_of("out") is some(0o604 | 0o600)
+}

@@ -1,5 +1,7 @@
 #!/usr/bin/env python3
-"""Checks that a new output of $PROGRAM has its input's POSIX access list, and not its folder's."""
+"""Checks that an output of $PROGRAM has the POSIX access list of its input, or of the file that it
+replaces, and not its folder's."""
+import glob
 import os
 import struct
 import subprocess
@@ -40,3 +42,39 @@ for name in ["plain", "listed"]:
         for command, source, output in [("compress", name, packed), ("decompress", packed, back)]:
             subprocess.run([os.environ["PROGRAM"], command, source, output], check=True)
             assert permissions(output) == permissions(name), (output, permissions(output))
+
+
+def details(path):
+    found = os.stat(path)
+    attributes = {name: os.getxattr(path, name) for name in os.listxattr(path)}
+    return found.st_mode, found.st_uid, found.st_gid, attributes
+
+
+def give_away(path):
+    if os.getuid() == 0:
+        os.chown(path, 1234, 4321)
+
+
+# A file that's replaced passes on all that it has at the end, whatever it had at the start.
+for folder in [".", "shared"]:
+    for change in [
+        lambda path: None,
+        lambda path: os.chmod(path, 0o604),
+        lambda path: os.removexattr(path, ACCESS),
+        lambda path: os.setxattr(path, ACCESS, letting_in(99)),
+        lambda path: os.setxattr(path, "user.note", b"mine"),
+        give_away,
+    ]:
+        output = f"{folder}/replaced"
+        open(output, "w").close()
+        os.setxattr(output, ACCESS, letting_in(1234))
+        run = subprocess.Popen([os.environ["PROGRAM"], "compress", "-", output], stdin=subprocess.PIPE)
+        run.stdin.write(bytes(1 << 21))  # This is more than a pipe holds, so the run has begun.
+        [draft] = glob.glob(f"{folder}/.replaced.*")
+        assert os.stat(draft).st_mode & 0o777 == 0o600, draft
+        change(output)
+        expected = details(output)
+        run.communicate()
+        assert run.returncode == 0 and os.path.getsize(output) > 0
+        assert details(output) == expected, (details(output), expected)
+        os.remove(output)
