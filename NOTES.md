@@ -33,6 +33,8 @@
 17. No command removes its INPUT, or writes its output there, however either is named or redirected.
 18. In a newly compressed file, accidental damage passes only by a chance of about one in four
     billion, whatever my original holds. For old files, rules 6 and 11 have the limit in README.md.
+19. What's being written is private until it's complete. It then gets the permissions of the file
+    that has OUTPUT's name at that time, or is new if there's none.
 
 ## Other rules that a user would notice
 - The "usage thresholds" are Cormack and Horspool's: how often the route being followed has been
@@ -54,8 +56,11 @@
   POSIX access list, or its lack of one, whatever the folder's default list says.
 - A new OUTPUT stays private if the INPUT is someone else's and gives its owner fewer rights than
   others, as mode 044 does, or if it has an access list and its group can't be kept.
-- An OUTPUT that I may not write isn't replaced, even if it's an earlier run's copy of a read-only
-  INPUT.
+- A file that's replaced also passes on its owner, where I may give a file away, and its extended
+  attributes, except those that vouch for its old bytes, such as capabilities.
+- If a link or a pipe takes OUTPUT's name during a run, it's replaced, and OUTPUT counts as new.
+- An OUTPUT that I may not write, at the start of a run or at its end, isn't replaced, even if it's
+  an earlier run's copy of a read-only INPUT.
 - A kill or a power cut at the very end of a run may leave a complete OUTPUT that's still private.
 - It's the file that was opened whose size counts. Renaming, removing or replacing INPUT during a
   run is no error.

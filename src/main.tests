@@ -454,7 +454,7 @@ test "a report has rows by the file's size, by --every, or for each window of a 
   })
 }
 
-const most_file_operations = 40
+const most_file_operations = 50
 
 // Runs a command, and calls `act` just before one of its file operations. The test is run for each.
 fn run_interrupted(command: Str, act: concurrent fn()) -> CommandResult {

@@ -1,4 +1,4 @@
-// Saves an output file, all or nothing, and gives a new one its permissions.
+// Saves an output file, all or nothing, and gives it its permissions.
 import file_details
 import fnv
 import io
@@ -38,8 +38,9 @@ fn Draft.flush(edit self) fails io.Error {
 // Saves what `fill` writes. Returns false, with nothing done, if `path` can't have a draft.
 // `io.save_or_print` then either writes there in order, as to a pipe, or says what's wrong.
 //
-// An existing file keeps its permissions. A new one is private until it has its name, and then gets
-// those of `like`. With `overwrite: :nothing`, it fails if the name is taken, however late that is.
+// The draft is private until it's complete. It then gets the permissions of the file that it
+// replaces, or if there's none by then, those of `like`. With `overwrite: :nothing`, it fails if
+// the name is taken, however late that is, and otherwise if this user may not write the file there.
 pub fn save<E>(
   path: Path,
   like: read io.File?,
@@ -48,30 +49,43 @@ pub fn save<E>(
 ) -> Bool fails E | io.Error {
   claim before publish(_) { io.File.sync returned _ }
   claim before set_permissions(_, _) { Disk.publish returned :done }
+  claim before inherit_permissions(_, _) { io.File.sync returned _ }
+
+  // No draft is open to others from the start.
+  claim before Disk.draft(_, _, inherits, mode) {
+    inherits is :any_file | :nothing and mode == permissions.private
+  }
 
   // These are the steps of `io.save`, which doesn't give out its handle. By name, the permissions
   // might go to another file, and `with_uncommitted_file_in` needs a folder that can be listed.
-  place = (find_place(path) catch _ { none }) else return false
-  handle = match Disk.draft(place.folder, place.name.bytes, overwrite, permissions.private) {
-    :ok(opened) => opened
-    // `io.save_or_print` mustn't have a try, since it would replace a file.
-    :failed(reason) if overwrite is :nothing => fail io.error(place.path, reason)
-    :failed(_) => return false
+  place = find_place(path) else return false
+  may_replace = overwrite is not :nothing
+  if may_replace and place.has_file() { place.check_is_writable() }
+  kind: Overwrite = if may_replace { :any_file } else { :nothing }
+  file = match Disk.draft(place.folder, place.name.bytes, kind, permissions.private) {
+    :ok(handle) => io.File.of(handle, place.path.display())
+    :failed(reason) => fail io.error(place.path, reason)
   }
 
-  file = io.File.of(handle, place.path.display())
+  var is_new = true
   {
     var draft = Draft { file: file.handle.id(), path: place.path }
     fill(edit draft)
     draft.flush()
     file.sync()
+    if may_replace and place.has_file() {
+      place.check_is_writable()
+      inherit_permissions(file.handle, place)
+      is_new = false
+    }
+
     publish(file)
   } catch error {
     _ = Disk.unlink(file.handle)
     fail error
   }
 
-  if place.is_free { set_permissions(file.handle, like) }
+  if is_new { set_permissions(file.handle, like) }
   io.sync_parent(place.path)
   true
 }
@@ -134,7 +148,28 @@ fn draft_name(name: [u8], number: Int) -> List<u8> {
 const max_stem_size = 222
 
 // Where a file is to be saved, after any link has been followed.
-type Place { path: Path, folder: OpenFile, name: system.FileName, is_free: Bool }
+type Place { path: Path, folder: OpenFile, name: system.FileName }
+
+fn Place.at(self) -> system.At { :below(@folder.id(), @name.bytes) }
+
+// Whether a regular file has the name now.
+fn Place.has_file(self) -> Bool {
+  match FileInfo.stat(@at(), false) {
+    :ok(found) => found.kind is :file
+    :failed(:missing) => false
+    :failed(reason) => fail io.error(@path, reason)
+  }
+}
+
+fn Place.check_is_writable(self) {
+  match FileControl.check_write_access_in(@folder, @name.bytes, true) {
+    :done | :failed(:missing) => {}
+    :failed(reason) => fail io.error(@path, reason)
+    :unsupported => if Disk.open(@at(), :write, :private) is :failed(:denied) {
+      fail io.error(@path, :denied)
+    }
+  }
+}
 
 // Follows any link, and returns none unless that leads to a regular file, or a name that's free.
 fn find_target(given: Path) -> (Path, system.FileName)? {
@@ -147,9 +182,13 @@ fn find_target(given: Path) -> (Path, system.FileName)? {
 // A mistyped device's name isn't a place for a file.
 fn find_place(given: Path) -> Place? {
   (path, name) = try find_target(given)
-  :ok(folder) = Disk.open_to_change(:path(path)) else return none
+  folder = match Disk.open_to_change(:path(path)) {
+    :ok(opened) => opened
+    :failed(reason) => fail io.error(given, reason)
+  }
+
   if FileInfo.real_path_of(folder) is :ok(real) and is_for_devices("{real}/") { return none }
-  Place { path, folder, name, is_free: io.stat_no_follow(path) is none }
+  Place { path, folder, name }
 }
 
 fn is_for_devices(path: Str) -> Bool {
@@ -190,6 +229,46 @@ fn set_permissions(file: OpenFile, like: read io.File?) {
   }
 
   _ = FileControl.chmod_in(file, "", mode)
+}
+
+// Gives a private file the owner, group, mode, access list and attributes of the one that it's
+// about to replace. It stays private if that would let someone in, or if the permissions can't be
+// set.
+fn inherit_permissions(file: OpenFile, place: Place) {
+  :done = FileControl.chmod_in(file, "", permissions.private) else return
+  replaced = place.open_file() else return
+
+  // The user's attributes can't be set on a read-only file, and the others may let someone in.
+  copy_attributes(replaced, file, name => name.starts_with("user."))
+  is_copied = file_details.copy_permissions(replaced, file) catch _ { false }
+  if is_copied {
+    copy_attributes(replaced, file, name => not name.starts_with("user.") and is_passed_on(name))
+  }
+}
+
+// The file may be one that this user can write but not read.
+fn Place.open_file(self) -> OpenFile? {
+  if Disk.open(@at(), :read, :private) is :ok(opened) { return opened }
+  :ok(opened) = Disk.open(@at(), :write, :private) else return none
+  opened
+}
+
+// The access list is copied with the mode, and the others here vouch for the old file's bytes.
+fn is_passed_on(attribute: Str) -> Bool {
+  attribute != access_list
+    and attribute is not "security.capability" | "security.ima" | "security.evm"
+}
+
+// An attribute that can't be read or set is left out.
+fn copy_attributes(from: OpenFile, to: OpenFile, is_wanted: fn(Str) -> Bool) {
+  :ok(names) = FileInfo.read_attributes(from) else return
+  for bytes in names {
+    if bytes.utf8() is some(name)
+        and is_wanted(name)
+        and FileInfo.get_attribute(from, name) is :ok(value) {
+      _ = FileControl.set_attribute(to, name, value)
+    }
+  }
 }
 
 fn access_list_of(file: OpenFile) -> List<u8>? {

@@ -107,3 +107,24 @@ test "whichever call of the disk fails, a file is saved by a draft or not at all
   expect is_saved != false
   expect mode_of("out") is some(0o604 | 0o600)
 }
+
+test "a file that's made read-only during a save isn't replaced, and a write-only one is" {
+  io.save("out", "old")
+  expect save("out", none, :writable, _ => file_details.chmod("out", 0o444)) fails io.Error {
+    reason: :denied,
+    ..,
+  }
+
+  expect io.read("out") == "old".bytes and io.list_names(".") == ["out"]
+  file_details.chmod("out", 0o220)
+  expect save("out", none, :writable, _ => {}) and mode_of("out") == 0o220
+}
+
+test "a replacement whose group can't be kept is private where that would let someone in" {
+  (mode, expected) = each((0o644, 0o644), (0o640, 0o600), (0o604, 0o600))
+  io.save("out", "old")
+  file_details.chmod("out", mode)
+  file_details.chown("out", 1000, 50)
+  (Fs.user, Fs.group) = (1000, 1000)
+  expect save("out", none, :writable, _ => {}) and mode_of("out") == expected
+}
