@@ -1,0 +1,27 @@
+#!/usr/bin/env python3
+"""Checks that several cores of $PROGRAM don't waste their time on tiny windows in segments.
+
+It goes by processor time, which other work on the machine hardly changes. Four cores that take no
+more than three times that of one are done sooner, if they have the machine to themselves.
+"""
+import os
+import subprocess
+
+
+def seconds(cores, line):
+    environment = dict(os.environ, STET_CORES=str(cores))
+    before = os.times()
+    subprocess.run(f'"$PROGRAM" {line} > printed.{cores}', shell=True, check=True, env=environment)
+    after = os.times()
+    return sum(after[2:4]) - sum(before[2:4])
+
+
+def check(line):
+    one, four = seconds(1, line), seconds(4, line)
+    print(f"{line}: {four:.1f} s on four cores, and {one:.1f} s on one")
+    subprocess.run(["cmp", "printed.1", "printed.4"], check=True)
+    return four <= 3 * one
+
+
+subprocess.run("seq 700000 > numbers", shell=True, check=True)
+assert check("compress numbers - --window 1 --segment 1048576")
