@@ -23,5 +23,23 @@ def check(line):
     return four <= 3 * one
 
 
-subprocess.run("seq 700000 > numbers", shell=True, check=True)
-assert check("compress numbers - --window 1 --segment 1048576")
+subprocess.run("seq 600000 > numbers; truncate -s 24M zeros", shell=True, check=True)
+slow = []
+for original, options in [
+    ("numbers", "--window 1 --segment 1048576"),
+    ("numbers", "--window 4 --segment 1048576"),
+    ("numbers", "--window 1 --segment 10000"),
+    ("zeros", "--window 16 --segment 1048576"),
+    ("zeros", "--window 256 --segment 99999999 --states 70000"),  # The cores race for one segment.
+]:
+    for line in [
+        f"report {original} {options}",
+        f"compress {original} - {options}",
+        "decompress packed back",
+    ]:
+        if not check(line):
+            slow.append((line, options))
+        os.replace("printed.4", "packed")
+    subprocess.run(["cmp", "back", original], check=True)
+
+assert not slow, slow
