@@ -1,6 +1,9 @@
 // Compresses a file's segments on several cores. Each runner takes the next segment that nobody
 // has, and its blocks wait in a backlog until the output has had all those before them. Positions
 // here count windows.
+//
+// It takes far longer to hand something to another core than to compress a tiny window, so windows
+// are read and handed over in batches.
 import cores
 import tasks { Notify }
 import ./codec { Compressor }
@@ -18,10 +21,15 @@ const max_room = 1 << 27
 
 const entry_overhead = 200  // roughly the bytes that a block takes in memory, besides its payload
 
+// A batch has about this many bytes of the original, unless that takes too many windows.
+const batch_size = 1 << 15
+const max_batch_length = 4096
+
 pub data Course {
   length: Size,  // how many blocks the file has
   segment: Length,
   segments: Size,
+  batch: Length,  // how many blocks a batch has, unless its segment ends first
   runners: Size,
   room: Size,  // Runners that are ahead wait while the backlog has this many bytes.
 }
@@ -44,20 +52,23 @@ pub fn course_for(
   // With room for two segments each, one slow segment seldom holds up the others.
   room = runners
     * (2 * min(segment, max_room) * (settings.window + entry_overhead)).clamp(min_room, max_room)
-  Course { length: file_size / settings.window + 1, segment, segments: count, runners, room }
+  batch = min(batch_size.ceil_div(settings.window), max_batch_length)
+  Course { length: file_size / settings.window + 1, segment, segments: count, batch, runners, room }
 }
 
 // A block, and the number of states after it.
 data Entry { block: Block, states: Capacity }
 
-fn Entry.weight(self) -> Int { @block.payload.size + entry_overhead }
+fn weight_of(batch: [Entry]) -> Int {
+  batch.sum(entry => entry.block.payload.size + entry_overhead)
+}
 
 // The runners and the output share one of these.
 pub port type Shared {
   course: Course,
-  begun: Size = 0,  // how many segments runners have taken
-  taken: Size = 0,  // how many blocks the output has
-  backlog: Map<Size, Entry> = Map(),
+  begun: Size = 0,                          // how many segments runners have taken
+  taken: Size = 0,                          // how many blocks the output has
+  backlog: Map<Size, List<Entry>> = Map(),  // batches, by where they start
   weight: Int = 0,
   changed: Notify,
 }
@@ -76,23 +87,23 @@ internal fn Shared.begin_segment(edit self) -> (Size, Size)? {
   (start, if @begun == @course.segments { @course.length } else { start + @course.segment })
 }
 
-// There's always room for the block that the output needs, or they would all wait forever.
+// There's always room for the batch that the output needs, or they would all wait forever.
 internal fn Shared.has_room_for(self, position: Size) -> Bool {
   @weight < @course.room or position == @taken
 }
 
-internal fn Shared.post(edit self, position: Size, take entry: Entry) {
-  @weight += entry.weight()
-  @backlog[position] = entry
+internal fn Shared.post(edit self, position: Size, take batch: List<Entry>) {
+  @weight += weight_of(batch)
+  @backlog[position] = batch
   @changed.wake_all()
 }
 
-internal fn Shared.take_ready(edit self) -> Entry? {
-  entry = try @backlog.swap_remove(@taken)
-  @taken += 1
-  @weight -= entry.weight()
+internal fn Shared.take_ready(edit self) -> List<Entry>? {
+  batch = try @backlog.swap_remove(@taken)
+  @taken += batch.size
+  @weight -= weight_of(batch)
   @changed.wake_all()
-  entry
+  batch
 }
 
 // Runs the runners, and beside them `output`, which has to call `each_block`. `read_at` is as for
@@ -103,20 +114,31 @@ pub fn run<E: Copy>(
   read_at: concurrent fn(Size, Size) -> List<u8> fails E,
   output: concurrent fn() fails E | Canceled,
 ) fails E | Canceled {
-  _ = tasks.all(() => cores.each(course.runners, _ => run_segments(settings, read_at)), output)
+  _ = tasks.all(
+    () => cores.each(course.runners, _ => run_segments(settings, course, read_at)),
+    output,
+  )
 }
 
-fn run_segments<E>(settings: Settings, read_at: fn(Size, Size) -> List<u8> fails E)
+fn run_segments<E>(settings: Settings, course: Course, read_at: fn(Size, Size) -> List<u8> fails E)
     fails E | Canceled {
   while Relay.begin_segment() is some((start, end)) {
     var compressor = Compressor.new(settings)
-    for position in start..end {
-      block = compressor.pack(read_at(position * settings.window, settings.window))
+    for position in start..end by course.batch {
+      length = min(course.batch, end - position)
+      original = read_at(position * settings.window, length * settings.window)
+      var batch = List<Entry>()
+      for index in 0..length {
+        block =
+          compressor.pack(copy original[index * settings.window..].first_items(settings.window))
+        batch.push(Entry { block, states: compressor.machine.size })
+      }
+
       if not Relay.notify().wait_until(forever, () => Relay.has_room_for(position)) {
         fail Canceled {}
       }
 
-      Relay.post(position, Entry { block, states: compressor.machine.size })
+      Relay.post(position, batch)
     }
   }
 }
@@ -129,10 +151,12 @@ pub fn each_block<E>(
   visit: fn(Block, Capacity) fails E,
 ) fails E | Canceled {
   loop {
-    :ok(entry) = Relay.notify().wait_for_item(() => Relay.take_ready()) else fail Canceled {}
-    is_last = entry.block.size < settings.window
-    if is_last { check_input() }
-    visit(entry.block, entry.states)
-    if is_last { return }
+    :ok(batch) = Relay.notify().wait_for_item(() => Relay.take_ready()) else fail Canceled {}
+    for entry in batch {
+      is_last = entry.block.size < settings.window
+      if is_last { check_input() }
+      visit(entry.block, entry.states)
+      if is_last { return }
+    }
   }
 }

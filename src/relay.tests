@@ -3,12 +3,24 @@ import ./helpers { Source, noise, read_at, shifting, tiny }
 
 const settings = tiny(5, 64)
 
-fn course_of(original: [u8], segment: Length, runners: Size, room: Size) -> Course {
+fn course_of(
+  original: [u8],
+  segment: Length,
+  runners: Size,
+  room: Size,
+  batch: Length = 1,
+) -> Course {
   count = original.chunks(64 * segment).count()
-  Course { length: original.size / 64 + 1, segment, segments: count, runners, room }
+  Course { length: original.size / 64 + 1, segment, segments: count, batch, runners, room }
 }
 
-fn expect_same_as_one_core(original: [u8], segment: Length, runners: Size, room: Size) {
+fn expect_same_as_one_core(
+  original: [u8],
+  segment: Length,
+  runners: Size,
+  room: Size,
+  batch: Length,
+) {
   var source = Source { bytes: original }, expected = List<(Block, Capacity)>()
   codec.each_block_of_segments(
     settings,
@@ -17,7 +29,7 @@ fn expect_same_as_one_core(original: [u8], segment: Length, runners: Size, room:
     (block, states) => expected.push((block, states)),
   )
 
-  course = course_of(original, segment, runners, room)
+  course = course_of(original, segment, runners, room, batch)
   with Relay = new(course) {
     run(
       settings,
@@ -37,18 +49,25 @@ fn expect_same_as_one_core(original: [u8], segment: Length, runners: Size, room:
 
 test "a relay gives one core's blocks, wherever the file ends and however little room there is" {
   (runners, room) = each((2, 0), (4, 700), (3, 99_000))
-  expect_same_as_one_core(shifting(5)[..each(1088, 1151, 1152, 1153)], each(1, 9), runners, room)
+  expect_same_as_one_core(
+    shifting(5)[..each(1088, 1151, 1152, 1153)],
+    each(1, 9),
+    runners,
+    room,
+    each(1, 2, 9, 99),
+  )
 }
 
 test "the runners may go in any order" {
-  simulate(only: [], () => expect_same_as_one_core(shifting(2), 2, 3, 500))
+  (segment, batch) = each((2, 1), (3, 2))
+  simulate(only: [], () => expect_same_as_one_core(shifting(2), segment, 3, 500, batch))
 }
 
 type Fault = unreadable | unwritable | changed
 
 test "a relay ends with the failure of any one read or write, or of the check of its input" {
   original = shifting(2)
-  course = course_of(original, 2, 3, 500)
+  course = course_of(original, 2, 3, 500, each(1, 2))
   (fault, faulty_block) = (each(Fault.all), each(0..9))
   with Relay = new(course) {
     expect run(
@@ -56,7 +75,7 @@ test "a relay ends with the failure of any one read or write, or of the check of
       course,
       (at, size) => {
         _ = tasks.sleep(1ms)
-        if fault is :unreadable and at == 64 * faulty_block { fail fault }
+        if fault is :unreadable and at <= 64 * faulty_block < at + size { fail fault }
         read_at(original, at, size)
       },
       () => {
@@ -110,6 +129,11 @@ test "however slow the output is, the runners fill the backlog and then wait" {
       },
     )
   }
+}
+
+test "a batch has 32 KiB, or 4,096 tiny windows" {
+  (window, batch) = each((1, 4096), (16, 2048), (32_768, 1), (65_535, 1))
+  expect course_for(tiny(0, window), 1, 1 << 20, 4)?.batch == batch
 }
 
 test "there's no relay on one core, or with one segment, a tiny file or a huge machine" {
