@@ -23,6 +23,9 @@ pub data Sizes {
   // Parts are restored in batches of about this many, so that nothing is written much further than
   // this beyond what has been checked.
   batch: Size = 1 << 28,
+
+  // A core gathers this many before it writes them, since the cores have to take turns at that.
+  write: Size = 1 << 15,
 }
 
 // A batch of segments goes on until it has this many parts, so that long ones share the cores too.
@@ -81,8 +84,8 @@ pub fn decompress<E: Copy>(
   cores.at_most(machine.most_at_once(file.reader.settings.capacity))
   var end = 0
   for stretch in stretches.needed(range, file, read_at) {
-    end = restore_stretch(sizes, stretch, read_at, (at, window) => {
-      if range.piece_of(at, window) is some(piece) { write_at(piece.at, piece.bytes) }
+    end = restore_stretch(sizes, stretch, read_at, (at, windows) => {
+      if range.piece_of(at, windows) is some(piece) { write_at(piece.at, piece.bytes) }
     })
   }
 
@@ -121,7 +124,7 @@ fn restore_stretch<E: Copy>(
 
     spec start = done
     done = batch[batch.size - 1].end()
-    restore_batch(batch, proof_only(start), read_at, write_at)
+    restore_batch(sizes, batch, proof_only(start), read_at, write_at)
     if damage is some(found) { fail found }
   }
 
@@ -129,6 +132,7 @@ fn restore_stretch<E: Copy>(
 }
 
 fn restore_batch<E: Copy>(
+  sizes: Sizes,
   take batch: List<Part>,
   start: ProofOnly<Int>,  // where the batches before this one end
   read_at: concurrent fn(Size, Size) -> List<u8> fails E,
@@ -138,13 +142,13 @@ fn restore_batch<E: Copy>(
 
   claim if succeeds {
     every part in old batch {
-      any restore(restored, _, _) returned _ { restored == part }
+      any restore(_, restored, _, _) returned _ { restored == part }
     }
   }
 
   // With the longest first, the cores finish at about the same time.
   batch.sort_by(part => -part.effort)
-  _ = cores.map(batch, part => restore(part, read_at, write_at))
+  _ = cores.map(batch, part => restore(sizes, part, read_at, write_at))
 }
 
 // Adds blocks to the batch, and returns the part that begins the next one, if there is one.
@@ -207,12 +211,13 @@ fn Part.end_at(edit self, position: Size, reader: Reader, is_cut: Bool) -> Part 
 }
 
 fn restore<E>(
+  sizes: Sizes,
   part: Part,
   read_at: fn(Size, Size) -> List<u8> fails E,
   write_at: fn(Size, [u8]) fails E,
 ) fails E | Damaged {
   // The windows are written end to end, and fill just the part's stretch of the output.
-  claim before write_window(at, _, _) { is_written_up_to(part, at) }
+  claim before write_windows(at, _, _) { is_written_up_to(part, at) }
   claim if succeeds { is_written_up_to(part, part.end()) }
 
   // The checksum that the next part ran on from is that of this one's last window.
@@ -223,6 +228,7 @@ fn restore<E>(
   var reader = copy part.reader
   var decompressor = Decompressor.new(reader.settings, part.joins_after)
   var bookmark = Bookmark.new(part.position), end = part.original_position
+  var gathered = List<u8>()
   for done in 0..part.block_count {
     invariant is_written_up_to(part, end)
     invariant done == 0
@@ -231,7 +237,11 @@ fn restore<E>(
 
     (block, is_cut) = reader.next(count => bookmark.read(count, read_at))
     if is_cut { decompressor.start_segment() }
-    end = write_window(end, decompressor.restore(block), write_at)
+    gathered.extend(decompressor.restore(block))
+    if gathered.size >= sizes.write or done + 1 == part.block_count {
+      end = write_windows(end, gathered, write_at)
+      gathered.clear()
+    }
   }
 
   // The next part took these on trust.
@@ -242,15 +252,15 @@ fn restore<E>(
   if part.ends_in_reset and not decompressor.machine.is_full() { fail Damaged.bad_block }
 }
 
-// Returns where the window ends.
-fn write_window<E>(at: Size, window: [u8], write_at: fn(Size, [u8]) fails E) -> Size fails E {
-  claim if succeeds { result == at + window.size }
+// Returns where the windows end.
+fn write_windows<E>(at: Size, windows: [u8], write_at: fn(Size, [u8]) fails E) -> Size fails E {
+  claim if succeeds { result == at + windows.size }
 
-  write_at(at, window)
-  at + window.size
+  write_at(at, windows)
+  at + windows.size
 }
 
 spec fn is_written_up_to(part: Part, position: Int) -> Bool {
-  (write_window never called and position == part.original_position)
-    or (last write_window returned end and end == position)
+  (write_windows never called and position == part.original_position)
+    or (last write_windows returned end and end == position)
 }

@@ -6,9 +6,11 @@ import ./helpers {
 
 type Pieces { all: List<(Size, List<u8>)> = [] }
 
-locked port Written = Pieces { add, joined }
+locked port Written = Pieces { add, joined, sizes }
 
 fn Pieces.add(edit self, at: Size, bytes: [u8]) { @all.push((at, copy bytes)) }
+
+fn Pieces.sizes(self) -> List<Int> { @all.sorted().map(((_, bytes)) => bytes.size) }
 
 fn Pieces.joined(self) -> List<u8> {
   var whole = List<u8>()
@@ -27,7 +29,7 @@ fn restored(sizes: Sizes, file: [u8], range: Range = ranges.whole) -> List<u8> {
   }
 }
 
-const smallest = Sizes { part: 0, part_of_segments: 0, batch: 1000 }
+const smallest = Sizes { part: 0, part_of_segments: 0, batch: 1000, write: 100 }
 
 test "any bytes come back" (original: List<u8>, window: u8) {
   expect restored(smallest, compressed(tiny(0, Int(window) + 1), original)) == original
@@ -39,6 +41,14 @@ test "a file with many resets comes back, however it's cut into parts and batche
   all = blocks(tiny(5, 64), original)
   expect all.count(block => block.is_reset) >= 6
   expect restored(Sizes { part, batch }, new_or_old(file_of(tiny(5, 64), all))) == original
+}
+
+test "tiny windows are gathered before they're written, as far as their part's end" {
+  file = segmented(tiny(999, 3), 80, noise(500))
+  with Written = Pieces {} {
+    decompress(smallest, ranges.whole, (at, size) => read_at(file, at, size), Written.add)
+    expect Written.sizes() == [102, 102, 36, 102, 102, 36, 20] and Written.joined() == noise(500)
+  }
 }
 
 test "the cores may finish in any order" {
