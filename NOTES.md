@@ -35,6 +35,7 @@
     billion, whatever my original holds. For old files, rules 6 and 11 have the limit in README.md.
 19. What's being written is private until it's complete. It then gets the permissions of the file
     that has OUTPUT's name at that time, or is new if there's none.
+20. With segments and any window, several cores take about as long as one, or less.
 
 ## Other rules that a user would notice
 - The "usage thresholds" are Cormack and Horspool's: how often the route being followed has been

@@ -14,6 +14,7 @@ import ./machine { Capacity }
 
 const horizon = 4096  // in windows
 const min_gap_bytes = 1 << 20
+const max_quiet_bytes = 1 << 15
 
 // Returns none if a race isn't worth running.
 pub fn course_for(settings: Settings, file_size: Size, core_count: Size) -> Course? {
@@ -30,11 +31,18 @@ pub fn course_for(settings: Settings, file_size: Size, core_count: Size) -> Cour
 }
 
 // The racers and the output share one of these.
-pub port type Shared { board: Board, changed: Notify }
+pub port type Shared {
+  board: Board,
+  changed: Notify,
+  horizon: Size,
+  quiet_posts: Size = 0,  // how many have woken nobody, since the last that did
+}
 
 pub locked port Race = Shared
 
-pub fn new(course: Course) -> Shared { Shared { board: Board.new(course), changed: Notify.new() } }
+pub fn new(course: Course) -> Shared {
+  Shared { board: Board.new(course), changed: Notify.new(), horizon: course.horizon }
+}
 
 internal fn Shared.notify(self) -> Notify { @changed }
 
@@ -44,9 +52,18 @@ internal fn Shared.limit(self) -> Int { @board.limit() }
 
 internal fn Shared.send(edit self, number: Int) -> Size? { @board.send(number) }
 
+// Waking the other cores takes longer than compressing a small window, so not every post does. One
+// always has by the time that the true racer comes to the horizon, or they would all wait forever.
 internal fn Shared.post(edit self, number: Int, take entry: Entry) -> Bool {
-  @changed.wake_all()
-  @board.post(number, entry)
+  @quiet_posts += 1
+  is_due = @quiet_posts >= @horizon or @quiet_posts * entry.block.size >= max_quiet_bytes
+  goes_on = @board.post(number, entry)
+  if is_due or not goes_on {
+    @changed.wake_all()
+    @quiet_posts = 0
+  }
+
+  goes_on
 }
 
 internal fn Shared.take_ready(edit self) -> Entry? {
