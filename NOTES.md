@@ -1,10 +1,7 @@
 # Notes
 
 ## Open questions about the spec
-- Should a range be given from a file that's damaged somewhere else? Rule 6 says no, so a range
-  still checks the whole file. With segments, that means reading all of it, which outweighs
-  restoring two or three of them if there are hundreds. Without segments, or from a pipe, it means
-  restoring all of it, however short the range.
+None.
 
 ## Rules that must always hold
 1. I get my file back bit for bit, however many times the model was reset.
@@ -67,6 +64,10 @@
   run is no error.
 - When damage is found while writing to a pipe, some of the good windows before it may have been
   written already.
+- It's settled that rule 6 stands for ranges, and that `salvage` is the way into a damaged file. So a
+  range checks the whole file. With segments, that means reading all of it, which outweighs
+  restoring two or three of them if there are hundreds. Without segments, or from a pipe, it means
+  restoring all of it, however short the range.
 - A damaged file is refused as damaged, with code 1, even if `--from` also seems to be beyond its
   end, or `--length` is 0.
 - A hard link to OUTPUT's hidden file is refused as INPUT too, though it would keep the data. So is
