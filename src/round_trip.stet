@@ -85,24 +85,13 @@ pub fn block_reads_back(start: Reader, block: Block, rest: [u8]) -> Bool fails D
   var place = copy start.place, reader = copy start
   spec key = u32.wrap(place.key_for(block.is_reset, block.size, block.payload))
   sealed = place.seal(block)
-  prove sealed.checksum == block.checksum ^ key
-  prove sealed.payload == block.payload
-    and sealed.size == block.size
-    and sealed.is_reset == block.is_reset
   file = sealed.bytes() + rest
   prove file.load_le32(5) == sealed.checksum
-  prove file.load_le16(1) == block.size
-    and file.load_le16(3) == block.payload.size
-    and file[0] == u8(block.is_reset)
   prove file[9..][..block.payload.size] == block.payload
   var tape = Tape { rest: file }
   prove (block.checksum ^ key) ^ key == block.checksum by bits
-  (found, is_cut) = reader.next(size => tape.read(size))
-  prove not is_cut and tape.rest == rest
-  prove found.size == block.size and found.is_reset == block.is_reset
-  prove found.payload == block.payload
-  prove found.checksum == sealed.checksum ^ key
-  (found, is_cut) == (block, false) and tape.rest == rest and reader.place == place
+  found = reader.next(size => tape.read(size))
+  found == (block, false) and tape.rest == rest and reader.place == place
 }
 
 // A segment's header is read as the place that it was written for, wherever it's found.
@@ -121,7 +110,6 @@ pub fn seal_comes_off(start: Place, block: Block) -> Bool fails Damaged {
 
   var writing = copy start, reading = copy start
   sealed = writing.seal(block)
-  prove every key: u32 { (block.checksum ^ key) ^ key == block.checksum } by bits
   reading.unseal(sealed) == block and reading == writing
 }
 
