@@ -64,8 +64,8 @@ None.
   run is no error.
 - When damage is found while writing to a pipe, some of the good windows before it may have been
   written already.
-- It's settled that rule 6 stands for ranges, and that `salvage` is the way into a damaged file. So a
-  range checks the whole file. With segments, that means reading all of it, which outweighs
+- It's settled that rule 6 stands for ranges, and that `salvage` is the way into a damaged file. So
+  a range checks the whole file. With segments, that means reading all of it, which outweighs
   restoring two or three of them if there are hundreds. Without segments, or from a pipe, it means
   restoring all of it, however short the range.
 - A damaged file is refused as damaged, with code 1, even if `--from` also seems to be beyond its

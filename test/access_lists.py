@@ -68,7 +68,8 @@ for folder in [".", "shared"]:
         output = f"{folder}/replaced"
         open(output, "w").close()
         os.setxattr(output, ACCESS, letting_in(1234))
-        run = subprocess.Popen([os.environ["PROGRAM"], "compress", "-", output], stdin=subprocess.PIPE)
+        command = [os.environ["PROGRAM"], "compress", "-", output]
+        run = subprocess.Popen(command, stdin=subprocess.PIPE)
         run.stdin.write(bytes(1 << 21))  # This is more than a pipe holds, so the run has begun.
         [draft] = glob.glob(f"{folder}/.replaced.*")
         assert os.stat(draft).st_mode & 0o777 == 0o600, draft
