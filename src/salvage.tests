@@ -146,12 +146,16 @@ fn canceling(numbers: [u32]) -> u64 {
   panic("at most 32 are independent")
 }
 
+type ShortLength = Int where 1 <= it <= 2
+type WholeWindow = Int where 0 <= it <= 3
+
 // A linear checksum, as any CRC is, misses some changes whatever the bytes are, and an original may
 // well have two pieces that differ by one. This finds such a change from the files alone.
 test "damage is noticed even if its bits' effects on the checksum add up to nothing" (
   original: [u8; 23],
+  length: ShortLength?,
+  window: WholeWindow,
 ) {
-  (length, window) = (each(none, 1, 2), each(0..4))
   flipped = List.filled_by(40, bit => file_with_flips(original, length, window, u64(1) << bit))
   file = file_with_flips(original, length, window, 0)
   headers_size = if length is some(windows) { 40 * (window / windows + 1) } else { 16 }
