@@ -4,35 +4,31 @@
 None.
 
 ## Rules that must always hold
-1. I get my file back bit for bit, however many times the model was reset.
+1. I get my file back bit for bit, however many times the model was reset. A range is exactly its
+   bytes at those offsets, from a file or a pipe, on any number of cores.
 2. A state is cloned only when both usage thresholds are met.
 3. Cloning neither makes nor loses a count: the two states add up to the one before.
 4. The machine never outgrows its array, and goes on predicting and learning when it's full.
 5. The machine is reset only when it's full and recent compression has worsened.
 6. `decompress` refuses a damaged file, even if a whole segment is missing, repeated, moved or from
-   another file, and even if I ask for a range that the damage isn't in. A failed run never spoils a
-   file that I already had.
-7. The report tells me what compressing really does, down to the byte.
-8. The compressed file and the report are the same on any number of cores.
-9. If `compress` succeeds on a regular file, its size didn't change while it was read, and I get all
-   of it back.
-10. A new OUTPUT never lets in anyone whom the INPUT's own permissions shut out, even for a moment.
-11. Within README.md's limits, every byte that `salvage` gives and doesn't list as lost is my
-    original's, in its place, even if my original itself holds compressed files.
-12. Overwritten bytes cost me only the segments that they touch.
-13. Reports, and the sizes of compressed files, stay exactly the same. My old files, with or without
-    segments, still decompress, give ranges and salvage. Earlier builds needn't open new files.
-14. `salvage` never replaces a file.
-15. A range is exactly my original's bytes at those offsets, from a file or a pipe, on any number of
-    cores.
-16. Without `--from` and `--length`, `decompress` gives the whole original, and ranges cost it no
-    time.
-17. No command removes its INPUT, or writes its output there, however either is named or redirected.
-18. In a newly compressed file, accidental damage passes only by a chance of about one in four
-    billion, whatever my original holds. For old files, rules 6 and 11 have the limit in README.md.
-19. What's being written is private until it's complete. It then gets the permissions of the file
-    that has OUTPUT's name at that time, or is new if there's none.
-20. With segments and any window, several cores take about as long as one, or less.
+   another file, and even if I ask for a range that the damage isn't in. Whatever my original holds,
+   accidental damage passes only by a chance of about one in four billion, here or in a salvage. Old
+   files have the limit in README.md.
+7. Within README.md's limits, every byte that `salvage` gives and doesn't list as lost is my
+   original's, in its place, even if my original itself holds compressed files. Overwritten bytes
+   cost me only the segments that they touch.
+8. My old files, with or without segments, still decompress, give ranges and salvage.
+9. The report tells me what compressing really does, down to the byte.
+10. The compressed file and the report are the same on any number of cores.
+11. With segments and any window, several cores take about as long as one, or less, except as
+    README.md says of a file that has just one segment.
+12. If `compress` succeeds on a regular file, its size didn't change while it was read, and I get
+    all of it back.
+13. A failed run never spoils a file that I already had, and `salvage` never replaces one.
+14. No command removes its INPUT, or writes its output there, however either is named or redirected.
+15. What's being written is private until it's complete. It then gets the permissions of the file
+    that has OUTPUT's name at that time. If there's none, it's new, and never lets in anyone whom
+    the INPUT's own permissions shut out, even for a moment.
 
 ## Other rules that a user would notice
 - The "usage thresholds" are Cormack and Horspool's: how often the route being followed has been
@@ -60,14 +56,12 @@ None.
 - An OUTPUT that I may not write, at the start of a run or at its end, isn't replaced, even if it's
   an earlier run's copy of a read-only INPUT.
 - A kill or a power cut at the very end of a run may leave a complete OUTPUT that's still private.
+- If the very last step fails, which is the sync of OUTPUT's folder, the exit code is 2 though the
+  complete new file has already replaced the old one.
 - It's the file that was opened whose size counts. Renaming, removing or replacing INPUT during a
   run is no error.
 - When damage is found while writing to a pipe, some of the good windows before it may have been
   written already.
-- It's settled that rule 6 stands for ranges, and that `salvage` is the way into a damaged file. So
-  a range checks the whole file. With segments, that means reading all of it, which outweighs
-  restoring two or three of them if there are hundreds. Without segments, or from a pipe, it means
-  restoring all of it, however short the range.
 - A damaged file is refused as damaged, with code 1, even if `--from` also seems to be beyond its
   end, or `--length` is 0.
 - A hard link to OUTPUT's hidden file is refused as INPUT too, though it would keep the data. So is
