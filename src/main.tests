@@ -1,4 +1,5 @@
-// These tests run the real main on a simulated machine.
+// These tests run the real main on a simulated machine. So do those in end_to_end/, which have a
+// file for each subject, and share the helpers here.
 import crc
 import file_details
 import server/scenarios {
@@ -7,18 +8,43 @@ import server/scenarios {
 }
 import sim
 import system { FakeDisk }
-import ./helpers { as_old, decompressed, noise, segments_of }
+import ./end_to_end/old_files { old_file, version1 }
+import ./helpers { decompressed, noise, segments_of }
 
 const verse = "the cat sat on the mat, and the rat sat on the cat\n".repeat(4)
 
-fn with_tool(scene: fn()) {
+pub fn with_tool(scene: fn()) {
   scenarios.run(main, autostart: false, files: [("in", verse), ("kept", "precious")], scene)
 }
 
-fn bytes_of(name: Str) -> List<u8> { read_file_bytes(name) else panic("{name} is missing") }
+pub fn bytes_of(name: Str) -> List<u8> { read_file_bytes(name) else panic("{name} is missing") }
 
-fn refusal(exit_code: Int, message: Str) -> CommandResult {
+pub fn refusal(exit_code: Int, message: Str) -> CommandResult {
   CommandResult { exit_code, stderr: "dmc: {message}\n" }
+}
+
+pub fn all_names() -> List<Text> { main_host().run_function(() => io.list_names(".")) }
+
+pub const counting = "one two three four five six seven\n"
+
+// Runs the scene with the segments of `counting` in "a.dmc".
+pub fn with_segments(scene: fn()) {
+  with_tool(() => {
+    write_file("a", counting)
+    expect run_command("compress a a.dmc --window 4 --segment 6") == CommandResult {}
+    scene()
+  })
+}
+
+const most_file_operations = 50
+
+// Runs a command, and calls `act` just before one of its file operations. The test is run for each.
+pub fn run_interrupted(command: Str, act: concurrent fn()) -> CommandResult {
+  operation = each(1..=most_file_operations)
+  (outcome, acted) =
+    sim.pause_at_file_operation(operation, 1m, () => run_command(command), _ => act())
+  if operation == most_file_operations { expect acted is none }  // So none was left out.
+  outcome
 }
 
 test "a file comes back, through files or standard streams" with scenarios {
@@ -60,67 +86,6 @@ test "a piped input comes back, and so does an empty one that replaces it" with 
     expect run_command("decompress s.dmc -") == CommandResult {}
   })
 }
-
-// These have coded and stored windows, a reset, and windows of zeros. Users keep such files, so
-// never make them again.
-const version1: [u8] = embed "golden/version1.dmc"
-const version3: [u8] = embed "golden/version3.dmc"
-
-test "a file from an earlier build still comes back" with scenarios {
-  (input, file) = (each("packed", "-"), each(version1, version3))
-  with_tool(() => {
-    write_file("packed", file)
-    expect run_command("decompress {input} back", input: file) == CommandResult {}
-    expect bytes_of("back")
-      == concat(["ab".repeat(16), "Quick, vex a dog", List.filled(32, u8(0)), "end"])
-  })
-}
-
-// These have segments, a reset and a disguised byte. Never make them again either.
-const version2: [u8] = embed "golden/version2.dmc"
-const version4: [u8] = embed "golden/version4.dmc"
-
-test "segments from an earlier build still come back" with scenarios {
-  command = each("decompress packed back", "decompress - back", "salvage packed back")
-  file = each(version2, version4)
-  with_tool(() => {
-    write_file("packed", file)
-    expect run_command(command, input: file) == CommandResult {}
-    expect bytes_of("back") == concat([
-      "ab".repeat(16),
-      "Quick, vex a dog",
-      List.filled(32, u8(0)),
-      "DMC\u{2} and the end",
-    ])
-  })
-}
-
-test "the old files that other tests make are just what earlier builds made" {
-  expect as_old(version3) == version1 and as_old(version4) == version2
-}
-
-// "lionbee" in two segments of one window, from an earlier build.
-const old_segments = concat([
-  "DMC\u{2}\u{1}\0\u{10}\0\u{14}\u{f}\u{4}\0{"\0".repeat(24)}\\3\u{1e}8",
-  "\0\u{4}\0\u{4}\0\rKD\u{11}lion",
-  "DMC\u{2}\u{1}\0\u{10}\0\u{14}\u{f}\u{4}\05\0\0\0\0\0\0\0\u{4}\0\0\0\0\0\0\0Mbi`aEtI@<Q,",
-  "\0\u{3}\0\u{3}\0\u{6}~Bfbee",
-])
-
-test "old files still give ranges, and are salvaged past their damage" with scenarios {
-  with_tool(() => {
-    write_file("old.dmc", old_file)
-    expect run_command("decompress old.dmc -") == CommandResult { stdout: "harefroggoatowl" }
-    write_file("old.dmc", old_segments)
-    expect run_command("decompress old.dmc - --from 2 --length 4")
-      == CommandResult { stdout: "onbe" }
-    write_file("old.dmc", concat(["XXXX", old_segments[4..]]))
-    expect run_command("salvage old.dmc -")
-      == CommandResult { ..refusal(3, "lost 4 bytes at 0"), stdout: "\0\0\0\0bee" }
-  })
-}
-
-const counting = "one two three four five six seven\n"
 
 test "segments are rounded up to whole windows, and come back with no option" with scenarios {
   (size, count) = each((1, 9), (4, 9), (5, 5), (6, 5), (8, 5), (33, 1), (Int.max_value(), 1))
@@ -262,119 +227,6 @@ test "damage is noticed in pages that end in their own CRC-32" with scenarios {
   })
 }
 
-// "harefroggoatowl" in windows of four bytes, with no segments.
-const old_file = concat([
-  "DMC\u{1}\0\0@\0\u{3}\u{c}\u{4}\0\n/\u{1}G",
-  "\0\u{4}\0\u{4}\0E\u{7}tQhare",
-  "\0\u{4}\0\u{4}\0v#5Cfrog",
-  "\0\u{4}\0\u{4}\0\{u75goat",
-  "\0\u{3}\0\u{3}\0rx\u{5}nowl",
-])
-
-test "a file with no segments is salvaged as far as its damage" with scenarios {
-  input = each("old.dmc", "-")
-  with_tool(() => {
-    for (file, stdout, expected) in [
-      (old_file, "harefroggoatowl", CommandResult {}),
-      (old_file.replace("goat", "XXXX"), "harefrog", refusal(3, "lost everything from 8")),
-      (concat([old_file, "junk"]), "harefroggoatowl", refusal(3, "damaged, but nothing was lost")),
-      (old_file.replace("hare", "XXXX"), "", refusal(1, "nothing could be salvaged")),
-    ] {
-      write_file("old.dmc", file)
-      expect run_command("salvage {input} -", input: file) == CommandResult { ..expected, stdout }
-    }
-  })
-}
-
-test "what a killed run left is salvaged elsewhere, and never removed by a run that reads it"
-    with scenarios {
-  (leftover, start) = (".backup.8f75c61dfd19093f.saving~", old_file[..47])
-  with_tool(() => {
-    write_file(leftover, start)
-    if each(false, true) { write_file("backup", "older") }
-    had = all_names()
-    outcome = run_command("{each("decompress", "salvage", "compress")} {leftover} backup")
-    expect all_names() == had and bytes_of(leftover) == start
-    expect outcome.exit_code == 2 and outcome.stdout == ""
-    expect outcome.stderr.contains("another name")
-    expect run_command("salvage {leftover} -")
-      == CommandResult { ..refusal(3, "lost everything from 8"), stdout: "harefrog" }
-  })
-}
-
-// Runs the scene with the segments of `counting` in "a.dmc".
-fn with_segments(scene: fn()) {
-  with_tool(() => {
-    write_file("a", counting)
-    expect run_command("compress a a.dmc --window 4 --segment 6") == CommandResult {}
-    scene()
-  })
-}
-
-test "a salvage lists its losses in order, and fills them with zeros" with scenarios {
-  with_segments(() => {
-    expect run_command("salvage a.dmc -") == CommandResult { stdout: counting }
-    write_file(
-      "holes",
-      concat(["ruin", bytes_of("a.dmc")[4..]]).replace("e fo", "XXXX").replace("ur f", "XXXX"),
-    )
-    losses = "dmc: lost 8 bytes at 0\ndmc: lost 12 bytes at 12\n"
-    restored = "{"\0".repeat(8)}thre{"\0".repeat(12)}six seven\n"
-    expect run_command("salvage holes b") == CommandResult { exit_code: 3, stderr: losses }
-    expect read_file("b") == restored
-
-    expect run_command(
-      "salvage - -",
-      input: bytes_of("holes").replace("seve", "XXXX").replace("n\n", "XX"),
-    )
-      == CommandResult {
-        exit_code: 3,
-        stdout: restored[..28],
-        stderr: "{losses}dmc: lost everything from 28\n",
-      }
-  })
-}
-
-test "a salvage that restores no byte saves nothing, unless the original was empty" with scenarios {
-  with_tool(() => {
-    expect run_command("compress - empty.dmc --segment 9") == CommandResult {}
-    write_file("junk.dmc", concat([bytes_of("empty.dmc"), "junk"]))
-    had = all_names()
-    expect run_command("salvage {each("in", "junk.dmc", "-")} out")
-      == refusal(1, "nothing could be salvaged")
-    expect run_command("salvage x out") == refusal(2, "\"x\": no such file or folder")
-    expect all_names() == had
-    expect run_command("salvage empty.dmc out") == CommandResult {} and read_file("out") == ""
-  })
-}
-
-test "a salvage doesn't replace a file, by its name or by a link" with scenarios {
-  output = each("a", "a.dmc", "link")
-  with_segments(() => {
-    main_host().run_function(() => file_details.make_symlink("a", "link"))
-    had = (bytes_of("a"), bytes_of("a.dmc"))
-    outcome = run_command("salvage a.dmc {output}")
-    expect outcome.exit_code == 2 and outcome.stdout == "" and outcome.stderr.contains("exists")
-    expect (bytes_of("a"), bytes_of("a.dmc")) == had
-  })
-}
-
-test "nor one that appears at any moment of the run" with scenarios {
-  with_segments(() => {
-    outcome = run_interrupted("salvage a.dmc new", () => write_file("new", "precious"))
-    if outcome == CommandResult {} { return }
-    expect outcome.exit_code == 2 and outcome.stderr.contains("exists")
-    expect read_file("new") == "precious"
-  })
-}
-
-test "of two salvages with one output, just one is saved" with scenarios {
-  with_segments(() => {
-    write_file("old.dmc", old_file)
-    check_concurrent("salvage a.dmc new", "salvage old.dmc new", busy: ["busy"])
-  })
-}
-
 test "a segment of no bytes is refused by name" with scenarios {
   with_tool(() => {
     outcome = run_command("compress in b.dmc --segment 0")
@@ -454,17 +306,6 @@ test "a report has rows by the file's size, by --every, or for each window of a 
   })
 }
 
-const most_file_operations = 50
-
-// Runs a command, and calls `act` just before one of its file operations. The test is run for each.
-fn run_interrupted(command: Str, act: concurrent fn()) -> CommandResult {
-  operation = each(1..=most_file_operations)
-  (outcome, acted) =
-    sim.pause_at_file_operation(operation, 1m, () => run_command(command), _ => act())
-  if operation == most_file_operations { expect acted is none }  // So none was left out.
-  outcome
-}
-
 const changed_size = "the input changed size while it was read"
 
 // Returns an input's bytes before and after a change of size. They all differ, so a run that read
@@ -532,8 +373,6 @@ fn access_to(name: Str) -> Access? {
   found = try main_host().run_function(() => file_details.metadata("./{name}", true))
   Access { mode: found.mode, group: found.group }
 }
-
-fn all_names() -> List<Text> { main_host().run_function(() => io.list_names(".")) }
 
 // Runs the scene with each command that makes "new" from "in", which has this mode and is staff's.
 fn with_each_command(mode: Int, scene: fn(Str)) {
