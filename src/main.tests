@@ -1,6 +1,5 @@
 // These tests run the real main on a simulated machine. So do those in end_to_end/, which have a
 // file for each subject, and share the helpers here.
-import crc
 import file_details
 import server/scenarios {
   CommandResult, check_all_or_nothing, check_concurrent, main_host, read_file, read_file_bytes,
@@ -8,8 +7,8 @@ import server/scenarios {
 }
 import sim
 import system { FakeDisk }
-import ./end_to_end/old_files { old_file, version1 }
-import ./helpers { decompressed, noise, segments_of }
+import ./end_to_end/old_files { version1 }
+import ./helpers { segments_of }
 
 const verse = "the cat sat on the mat, and the rat sat on the cat\n".repeat(4)
 
@@ -105,128 +104,6 @@ test "segments are rounded up to whole windows, and come back with no option" wi
   })
 }
 
-const pangram = "the quick brown fox jumps over the lazy dog\n"
-
-// Runs the scene with `pangram` in "a.dmc", and with each way to begin a command that restores it.
-fn with_pangram(scene: fn(Str)) {
-  (options, input) = (each("", " --window 4", " --window 4 --segment 8"), each("a.dmc", "-"))
-  with_tool(() => {
-    expect run_command("compress - a.dmc --states 65280{options}", input: pangram)
-      == CommandResult {}
-    scene("decompress {input}")
-  })
-}
-
-test "a range comes back, with or without segments, through files or streams" with scenarios {
-  most = Int.max_value()
-  with_pangram(command => {
-    for (options, stdout) in [
-      ("--from 10 --length 9", "brown fox"),
-      ("--from 35", "lazy dog\n"),
-      ("--length 9", "the quick"),
-      ("--from 40 --length 100", "dog\n"),
-      ("--from 40 --length {most}", "dog\n"),
-      ("--from 0", pangram),
-      ("--from 44", ""),
-      ("--from 10 --length 0", ""),
-    ] {
-      input = bytes_of("a.dmc")
-      expect run_command("{command} - {options}", input) == CommandResult { stdout }
-      expect run_command("{command} kept {options}", input) == CommandResult {}
-      expect read_file("kept") == stdout
-    }
-  })
-}
-
-test "a range that begins beyond the end is refused, whatever its length" with scenarios {
-  with_pangram(command => {
-    had = all_names()
-    for options in ["--from 45", "--from 45 --length 0", "--from {Int.max_value()} --length 9"] {
-      for output in ["-", "new", "kept"] {
-        expect run_command("{command} {output} {options}", input: bytes_of("a.dmc"))
-          == refusal(2, "--from is beyond the end of the original, whose size is 44")
-      }
-    }
-
-    expect all_names() == had and read_file("kept") == "precious"
-  })
-}
-
-test "a range can't be negative, and only decompress takes one" with scenarios {
-  option = each("--from", "--length")
-  with_segments(() => {
-    for command in [
-      "decompress a.dmc new {option} -1",
-      "compress a new {option} 1",
-      "salvage a.dmc new {option} 1",
-      "report a {option} 1",
-    ] {
-      outcome = run_command(command)
-      expect outcome.exit_code == 2 and outcome.stdout == "" and outcome.stderr.contains(option)
-      expect read_file("new") is none
-    }
-  })
-}
-
-test "a damaged file is refused, wherever the range is" with scenarios {
-  files = each("bad -", "bad kept", "- -", "- kept")
-  with_segments(() => {
-    for input in [
-      old_file.replace("goat", "XXXX"),
-      bytes_of("a.dmc").replace("ur f", "XXXX"),
-      bytes_of("a.dmc").replace("n\n", "XX"),
-    ] {
-      write_file("bad", input)
-      for options in ["--length 4", "--length 0", "--from 28 --length 2", "--from 99"] {
-        outcome = run_command("decompress {files} {options}", input)
-        expect CommandResult { ..outcome, stdout: "" } == refusal(1, "a block is damaged")
-        expect read_file("kept") == "precious"
-      }
-    }
-  })
-}
-
-// Returns the file for random pages that each end in their own CRC-32, and those pages.
-fn packed_pages(count: Size, skipped: Size, options: Str) -> (List<u8>, List<u8>) {
-  random_bytes = noise(4092 * (skipped + count))[4092 * skipped..]
-  pages =
-    random_bytes.chunks(4092).list().flat_map(page => concat([page, crc.crc32(0, page).le_bytes()]))
-  expect run_command("compress - pages.dmc --states 65280{options}", input: pages)
-    == CommandResult {}
-  (bytes_of("pages.dmc"), pages)
-}
-
-type Mishap = first_page_overwritten | last_page_overwritten | spliced
-
-test "damage is noticed in pages that end in their own CRC-32" with scenarios {
-  (options, header_size) = each(("", 16), (" --segment 131072", 40))
-  mishap = each(Mishap.all)
-  with_tool(() => {
-    (file, pages) = packed_pages(18, 0, options)
-    (start, second_block, last) = (header_size + 9, header_size + 9 + 32_768, file.size - 4096)
-    (damaged, kept) = match mishap {
-      :first_page_overwritten =>
-        (concat([file[..start], file[start + 4096..][..4096], file[start + 4096..]]), 0)
-      :last_page_overwritten => (concat([file[..last], file[last - 4096..last]]), 65_536)
-      :spliced =>
-        (concat([file[..second_block], packed_pages(18, 18, options).0[second_block..]]), 32_768)
-    }
-
-    write_file("bad", damaged)
-    for command in ["bad kept", "- kept", "bad kept --length 9", "bad /dev/null --from 70000"] {
-      expect run_command("decompress {command}", input: damaged) == refusal(1, "a block is damaged")
-    }
-
-    outcome = run_command("salvage bad rest")
-    if kept == 0 {
-      expect outcome == refusal(1, "nothing could be salvaged")
-    } else {
-      expect outcome == refusal(3, "lost everything from {kept}")
-      expect bytes_of("rest") == pages[..kept]
-    }
-  })
-}
-
 test "a segment of no bytes is refused by name" with scenarios {
   with_tool(() => {
     outcome = run_command("compress in b.dmc --segment 0")
@@ -303,51 +180,6 @@ test "a report has rows by the file's size, by --every, or for each window of a 
     expect run_command("report - {options}", input: verse).stdout.lines().size == 2 + 102
     expect run_command("report in --every 0").exit_code == 2
     expect run_command("report x") == refusal(2, "\"x\": no such file or folder")
-  })
-}
-
-const changed_size = "the input changed size while it was read"
-
-// Returns an input's bytes before and after a change of size. They all differ, so a run that read
-// any of the later ones can't pass for one that had finished.
-fn each_resizing() -> (Text, Text) {
-  (before, after) = each((5, 6), (0, 5), (5, 0), (64, 65), (65, 64), (5000, 9000), (9000, 5000))
-  ("a".repeat(before), "b".repeat(after))
-}
-
-test "whenever the input changes size, it's compressed whole or refused" with scenarios {
-  (before, after) = each_resizing()
-  (output, option) = each(("new", ""), ("kept", ""), ("new", " --segment 64"))
-  with_tool(() => {
-    write_file("in", before)
-    had = read_file(output)
-    outcome = run_interrupted(
-      "compress in {output} --states 65280 --window 64{option}",
-      () => write_file("in", after),
-    )
-    if outcome == CommandResult {} {
-      restored = decompressed(bytes_of(output))
-      expect restored == before.bytes or restored == after.bytes
-    } else {
-      expect outcome == refusal(2, changed_size)
-      expect read_file(output) == had
-    }
-  })
-}
-
-test "whenever the input changes size, a report is of all of it or has no totals" with scenarios {
-  (before, after) = each_resizing()
-  with_tool(() => {
-    write_file("in", before)
-    outcome = run_interrupted("report in --states 65280 --window 64", () => write_file("in", after))
-    if outcome.exit_code == 0 {
-      expect [before, after].any(
-        text => outcome.stdout.contains("\n{text.size.with_commas()} bytes in")
-      )
-    } else {
-      expect CommandResult { ..outcome, stdout: "" } == refusal(2, changed_size)
-      expect not outcome.stdout.contains("bytes out")
-    }
   })
 }
 
