@@ -36,12 +36,13 @@ pub fn with_segments(scene: fn()) {
 pub const most_file_operations = 50
 
 // Runs a command, and calls `act` just before one of its file operations. The test is run for each.
-pub fn run_interrupted(command: Str, act: concurrent fn()) -> CommandResult {
+// Returns what `act` returned too, or none if the command ended before that operation.
+pub fn run_interrupted<T>(command: Str, act: concurrent fn() -> T) -> (CommandResult, T?) {
   operation = each(1..=most_file_operations)
   (outcome, acted) =
     sim.pause_at_file_operation(operation, 1m, () => run_command(command), _ => act())
   if operation == most_file_operations { expect acted is none }  // So none was left out.
-  outcome
+  (outcome, acted)
 }
 
 test "a file comes back, through files or standard streams" with scenarios {

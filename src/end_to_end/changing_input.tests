@@ -17,7 +17,7 @@ test "whenever the input changes size, it's compressed whole or refused" with sc
   with_tool(() => {
     write_file("in", before)
     had = read_file(output)
-    outcome = run_interrupted(
+    (outcome, _) = run_interrupted(
       "compress in {output} --states 65280 --window 64{option}",
       () => write_file("in", after),
     )
@@ -35,7 +35,8 @@ test "whenever the input changes size, a report is of all of it or has no totals
   (before, after) = each_resizing()
   with_tool(() => {
     write_file("in", before)
-    outcome = run_interrupted("report in --states 65280 --window 64", () => write_file("in", after))
+    (outcome, _) =
+      run_interrupted("report in --states 65280 --window 64", () => write_file("in", after))
     if outcome.exit_code == 0 {
       expect [before, after].any(
         text => outcome.stdout.contains("\n{text.size.with_commas()} bytes in")

@@ -1,6 +1,5 @@
 import file_details
 import io
-import sim
 import server/scenarios { CommandResult, main_host, run_command, write_file }
 import ../main { all_names, bytes_of, most_file_operations, refusal, run_interrupted, with_tool }
 import ./old_files { version1 }
@@ -40,7 +39,7 @@ test "at every moment, all that a run has made is private, or complete with its 
   with_each_command(copied.mode, command => {
     _ = run_command(command.replace("new", "twin"))
     had = all_names()
-    outcome = run_interrupted(command, () => {
+    (outcome, _) = run_interrupted(command, () => {
       for name in all_names() {
         if had.has(name) or access_to(name)?.mode == private { continue }
         expect (name, access_to(name)) == ("new", copied)
@@ -72,7 +71,7 @@ test "whichever call of the disk fails, a new output is private or has its input
 
 test "a run never opens up a private file that's saved under its output's name" with scenarios {
   with_command(each(replacing_commands), 0o644, command => {
-    outcome = run_interrupted(
+    (outcome, _) = run_interrupted(
       command,
       () => main_host().run_function(() => io.save_private("new", "secret")),
     )
@@ -126,21 +125,14 @@ test "whatever becomes of OUTPUT during a run, what's unfinished is private, and
     _ = run_command(command.replace("new", "twin"))
     if is_there { write_file("new", "old") }
     had = all_names()
-    operation = each(1..=most_file_operations)
-    (outcome, expected) = sim.pause_at_file_operation(
-      operation,
-      1m,
-      () => run_command(command),
-      _ => {
-        draft = try all_names().first_where(name => name != "new" and not had.has(name))
-        if bytes_of(draft) == bytes_of("twin") { return none }  // This is the last instant.
-        expect access_to(draft)?.mode == private
-        some(meddle(meddling) else Access { mode: 0o640, group: staff })
-      },
-    )
+    (outcome, expected) = run_interrupted(command, () => {
+      draft = try all_names().first_where(name => name != "new" and not had.has(name))
+      if bytes_of(draft) == bytes_of("twin") { return none }  // This is the last instant.
+      expect access_to(draft)?.mode == private
+      some(meddle(meddling) else Access { mode: 0o640, group: staff })
+    })
 
     expect outcome == CommandResult {} and bytes_of("new") == bytes_of("twin")
-    if operation == most_file_operations { expect expected is none }  // So none was left out.
     if expected is some(some(access)) { expect access_to("new") == access }
   })
 }

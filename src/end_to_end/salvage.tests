@@ -86,7 +86,7 @@ test "a salvage doesn't replace a file, by its name or by a link" with scenarios
 
 test "nor one that appears at any moment of the run" with scenarios {
   with_segments(() => {
-    outcome = run_interrupted("salvage a.dmc new", () => write_file("new", "precious"))
+    (outcome, _) = run_interrupted("salvage a.dmc new", () => write_file("new", "precious"))
     if outcome == CommandResult {} { return }
     expect outcome.exit_code == 2 and outcome.stderr.contains("exists")
     expect read_file("new") == "precious"
