@@ -170,6 +170,35 @@ test "two runs with one output act as if one ran after the other" with scenarios
   })
 }
 
+test "a report shows where the machine fills and is reset" with scenarios {
+  with_tool(() => {
+    sentence = "The quick brown fox jumps over the lazy dog, and then it rests. "
+    write_file("a", "ab".repeat(96) + sentence + "z".repeat(100))
+    lines = [
+      "    up to byte      states growth           bits/byte cost",
+      "            64      65,290 ################     1.375 ##.............. filled",
+      "           192      65,290 ################     0.875 #...............",
+      "           256      65,290 ################     7.875 ###############.",
+      "         reset after a window of 7.875 bits/byte",
+      "           320      65,290 ################     0.875 #............... filled",
+      "           356      65,290 ################     1.556 ###.............",
+      "356 bytes in, 172 bytes out (3.865 bits/byte), 20 clones, 1 reset",
+    ]
+    expect run_command("report a --states 65290 --route 1 --others 1 --window 64 --every 128")
+      == CommandResult { stdout: lines.join("\n") + "\n" }
+  })
+}
+
+test "a report of an empty pipe has just its heading and its totals" with scenarios {
+  with_tool(() => {
+    lines = [
+      "    up to byte      states growth           bits/byte cost",
+      "0 bytes in, 25 bytes out, 0 clones, 0 resets",
+    ]
+    expect run_command("report -") == CommandResult { stdout: lines.join("\n") + "\n" }
+  })
+}
+
 test "a report has rows by the file's size, by --every, or for each window of a pipe"
     with scenarios {
   with_tool(() => {

@@ -1,5 +1,5 @@
 // Files that users already have, as the builds of their time made them.
-import server/scenarios { CommandResult, run_command, write_file }
+import server/scenarios { CommandResult, read_file, run_command, write_file }
 import ../helpers { as_old }
 import ../main { bytes_of, refusal, with_tool }
 
@@ -68,5 +68,57 @@ test "old files still give ranges, and are salvaged past their damage" with scen
     write_file("old.dmc", concat(["XXXX", old_segments[4..]]))
     expect run_command("salvage old.dmc -")
       == CommandResult { ..refusal(3, "lost 4 bytes at 0"), stdout: "\0\0\0\0bee" }
+  })
+}
+
+// "hare00011frog00028owl02" in version 3, in windows of nine bytes.
+const three_windows = concat([
+  "DMC\u{3}\0\0@\0\u{1}\u{f}\u{9}\0\u{13}\u{f}\u{16}t",
+  "\0\u{9}\0\u{9}\0v\u{18}Q=hare00011",
+  "\0\u{9}\0\u{9}\0\u{6}jm;frog00028",
+  "\0\u{5}\0\u{5}\0\u{11}z:\u{10}owl02",
+])
+
+test "a saved file comes back from a pipe, and is refused if it's joined to another"
+    with scenarios {
+  with_tool(() => {
+    expect run_command("decompress - -", input: three_windows)
+      == CommandResult { stdout: "hare00011frog00028owl02" }
+    write_file("joined.dmc", three_windows + three_windows)
+    expect run_command("decompress joined.dmc back")
+      == refusal(1, "there's more data after the last block")
+    expect read_file("back") is none
+  })
+}
+
+// "lion84707newt20797bee47" in version 4, in segments of one window, which take up to 58 bytes.
+const three_segments = concat([
+  "DMC\u{4}\0\0@\0\u{1}\u{d}\u{9}\0{"\0".repeat(24)}YmCN",
+  "\0\u{9}\0\u{9}\0\u{1f}}\\llion84707",
+  "DMC\u{4}\0\0@\0\u{1}\u{d}\u{9}\0",
+  ":\0\0\0\0\0\0\0\u{9}\0\0\0\0\0\0\0#RZ6\u{1f}\u{12}h\u{f}\u{4}%7s",
+  "\0\u{9}\0\u{9}\0=D \u{17}newt20797",
+  "DMC\u{4}\0\0@\0\u{1}\u{d}\u{9}\0",
+  "t\0\0\0\0\0\0\0\u{12}\0\0\0\0\0\0\0%c\u{9}!%O}\0ul~G",
+  "\0\u{5}\0\u{5}\0\u{1a}}&^bee47",
+])
+
+test "saved segments give a range, unless one is missing, and are salvaged around a damaged one"
+    with scenarios {
+  with_tool(() => {
+    write_file("a.dmc", three_segments)
+    expect run_command("decompress a.dmc - --from 7 --length 13")
+      == CommandResult { stdout: "07newt20797be" }
+
+    write_file("gap.dmc", concat([three_segments[..58], three_segments[116..]]))
+    expect run_command("decompress gap.dmc back --length 4")
+      == refusal(1, "a segment is missing, out of place or from another file")
+    expect read_file("back") is none
+
+    write_file("hit.dmc", three_segments.replace("newt", "XXXX"))
+    expect run_command("salvage hit.dmc -") == CommandResult {
+      ..refusal(3, "lost 9 bytes at 9"),
+      stdout: "lion84707{"\0".repeat(9)}bee47",
+    }
   })
 }
