@@ -1,6 +1,6 @@
 import ./helpers {
-  Source, blocks, compressed, decompressed, file_of, new_or_old, noise, segmented, segments_of,
-  shifting, tiny,
+  Source, blocks, compressed, decompressed, file_of, new_or_old, noise, sample, segmented,
+  segments_of, shifting, stored, tiny,
 }
 import ./plain
 
@@ -93,11 +93,8 @@ test "noise is stored, and both sides still learn from it" {
   expect decompressed(file_of(settings, all)) == original
 }
 
-// This has coded and stored blocks, and a reset.
-fn sample() -> List<u8> { concat(["ab".repeat(32), noise(16), "ab".repeat(10)]) }
-
 test "a change to any byte is refused, and nothing wrong is written first" {
-  all = blocks(tiny(1, 16), sample())
+  all = blocks(tiny(1, 16), sample[..100])
   expect all.any(block => block.is_reset) and all.any(block => block.is_stored())
   expect not all.all(block => block.is_stored())
 
@@ -108,12 +105,12 @@ test "a change to any byte is refused, and nothing wrong is written first" {
     damaged[position] ^= flipped_bit
     var source = Source { bytes: damaged }, output = List<u8>()
     expect decompress(size => source.read(size), bytes => output.extend(bytes)) fails _
-    expect sample().starts_with(output)
+    expect sample.starts_with(output)
   }
 }
 
 test "a file that's cut short anywhere, or runs on, is refused" {
-  file = compressed(tiny(1, 16), sample())
+  file = compressed(tiny(1, 16), sample[..100])
   for size in 3..file.size { expect decompressed(file[..size]) fails :truncated }
   expect decompressed(concat([file, [0]])) fails :trailing_bytes
 }
@@ -127,13 +124,7 @@ test "a block that's lost, repeated or out of order is refused" {
 }
 
 test "a reset of a machine that isn't full is refused" {
-  block = Block {
-    is_reset: true,
-    size: 1,
-    checksum: format.next_checksum(0, true, "a"),
-    payload: ['a'],
-  }
-
+  block = stored("a", is_reset: true)
   expect decompressed(file_of(tiny(0, 4), [block])) == "a".bytes
   expect decompressed(file_of(tiny(1, 4), [block])) fails :bad_block
 }
@@ -165,14 +156,14 @@ test "each segment has the blocks that its piece would have alone, and costs at 
 }
 
 test "segments that are changed anywhere, are cut short or run on are refused" {
-  file = new_or_old(segmented(tiny(1, 16), 3, sample()))
+  file = new_or_old(segmented(tiny(1, 16), each(3, 4), sample[..100]))
   flipped_bit: u8 = each(0x01, 0x80)
   for position in 0..file.size {
     var damaged = copy file
     damaged[position] ^= flipped_bit
     var source = Source { bytes: damaged }, output = List<u8>()
     expect decompress(size => source.read(size), bytes => output.extend(bytes)) fails _
-    expect sample().starts_with(output)
+    expect sample.starts_with(output)
   }
 
   for size in 3..file.size { expect decompressed(file[..size]) fails :truncated }

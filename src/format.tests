@@ -1,6 +1,6 @@
 import ./helpers { Source }
 
-const sample = Settings {
+const settings = Settings {
   capacity: 0x12345,
   thresholds: Thresholds { route: 2, others: 4 },
   window: 300,
@@ -14,20 +14,20 @@ fn block_of(window: Window, bytes: [u8]) -> Block {
 }
 
 test "the layout, worked by hand" {
-  expect sample.header(:whole)[..12] == ['D', 'M', 'C', 3, 0x45, 0x23, 1, 0, 2, 4, 44, 1]
+  expect settings.header(:whole)[..12] == ['D', 'M', 'C', 3, 0x45, 0x23, 1, 0, 2, 4, 44, 1]
   expect Block { is_reset: true, size: 258, checksum: 0x0a0b0c0d, payload: [7] }.bytes()
     == [1, 2, 1, 1, 0, 0x0d, 0x0c, 0x0b, 0x0a, 7]
 }
 
-test "a header reads back" (settings: Settings) {
+test "a header reads back" (drawn: Settings) {
   version: Version = each(:old_whole, :whole)
-  expect header_of(settings.header(version)) == (version, settings)
+  expect header_of(drawn.header(version)) == (version, drawn)
 }
 
 test "a block reads back" (block: Block) { expect block_of(65_535, block.bytes()) == block }
 
 test "a header that's foreign, newer, short or changed is refused" {
-  header = sample.header(:whole)
+  header = settings.header(:whole)
   expect header_of("") fails :wrong_format
   expect header_of("some other kind of file") fails :wrong_format
   expect header_of(header[..15]) fails :truncated
@@ -37,7 +37,7 @@ test "a header that's foreign, newer, short or changed is refused" {
 
 test "settings out of range are refused, even with a good checksum" {
   (position, byte) = each((6, 0), (7, 16), (8, 0), (8, 33), (9, 0), (9, 33), (10, 0))
-  var header = Settings { ..sample, window: 1 }.header(:whole)
+  var header = Settings { ..settings, window: 1 }.header(:whole)
   header[position] = u8(byte)
   header.store_le32(12, crc.crc32(0, header[..12]))
   expect header_of(header) fails :bad_header

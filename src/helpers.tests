@@ -38,22 +38,44 @@ pub fn shifting(stretches: Size) -> List<u8> {
   List.filled_by(256 * stretches, index => phrases[index / 256 * 8 + index % 8])
 }
 
+// With `tiny(1, 16)`, this has two coded blocks, a stored one and then a reset. So does any start
+// of it that's over 48 bytes, unless a segment ends before the reset.
+pub const sample = concat(["ab".repeat(16), noise(16), "ab".repeat(24), noise(16)])
+
 pub fn compressed(settings: Settings, original: [u8]) -> List<u8> {
   segmented(settings, none, original)
 }
 
 pub fn segmented(settings: Settings, length: Length?, original: [u8]) -> List<u8> {
-  var source = Source { bytes: original }, output = List<u8>()
+  var source = Source { bytes: original }, all = List<Block>()
+  codec.each_block_of_segments(
+    settings,
+    length,
+    size => source.read(size),
+    (block, _) => all.push(block),
+  )
+  file_of(settings, all, length)
+}
+
+// Returns the file that has these blocks, in segments if they have a length.
+pub fn file_of(settings: Settings, all: [Block], length: Length? = none) -> List<u8> {
+  var file = List<u8>()
   segments.write_file(
     settings,
     length,
-    visit => codec.each_block_of_segments(settings, length, size => source.read(size), visit),
-    bytes => output.extend(bytes),
+    visit => for block in all { visit(block, starting_states) },
+    bytes => file.extend(bytes),
   ) catch _ {
     panic("a list can always be written")
   }
 
-  output
+  file
+}
+
+// Returns a good block that stores the text, and follows a block with this checksum.
+pub fn stored(text: Str, previous: u32 = 0, is_reset: Bool = false) -> Block {
+  checksum = format.next_checksum(previous, is_reset, text)
+  Block { is_reset, size: u16(text.size), checksum, payload: copy text.bytes }
 }
 
 // Cuts a file before each of its segments' headers.
@@ -75,7 +97,8 @@ pub fn decompressed(file: [u8]) -> List<u8> {
   output
 }
 
-pub fn refusal(run: fn() -> List<u8> fails Damaged | BeyondTheEnd) -> Damaged? {
+// Returns the damage for which `run` refuses a file, if it does.
+pub fn damage_found(run: fn() -> List<u8> fails Damaged | BeyondTheEnd) -> Damaged? {
   _ = run() catch Damaged(damage) { return damage }
   none
 }
@@ -94,12 +117,6 @@ pub fn blocks(settings: Settings, original: [u8]) -> List<Block> {
   var source = Source { bytes: original }, all = List<Block>()
   codec.each_block(settings, size => source.read(size), (block, _) => all.push(block))
   all
-}
-
-pub fn file_of(settings: Settings, all: [Block]) -> List<u8> {
-  var place = Place { version: :whole, settings }, file = place.write_header()
-  for block in all { file.extend(place.seal(block).bytes()) }
-  file
 }
 
 // Returns the file as it is, and in another run of the test, as an earlier build would have made

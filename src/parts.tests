@@ -1,7 +1,7 @@
 import ./format { Settings }
 import ./helpers {
-  blocks, compressed, decompressed, file_of, new_or_old, noise, plain_range, read_at, refusal,
-  segmented, segments_of, shifting, tiny,
+  blocks, compressed, damage_found, decompressed, file_of, new_or_old, noise, plain_range, read_at,
+  sample, segmented, segments_of, shifting, stored, tiny,
 }
 
 type Pieces { all: List<(Size, List<u8>)> = [] }
@@ -97,7 +97,7 @@ test "a range may begin at the original's end, but not beyond it" {
 }
 
 test "damage is refused for the same reason as on one core" {
-  all = blocks(tiny(1, 16), concat(["ab".repeat(16), noise(16), "ab".repeat(10)]))
+  all = blocks(tiny(1, 16), sample[..68])
   expect all.any(block => block.is_reset)
 
   file = file_of(tiny(1, 16), all)
@@ -105,8 +105,8 @@ test "damage is refused for the same reason as on one core" {
   for position in 0..if flipped_bit == 0 { 1 } else { end } {
     var damaged = copy concat([file, [0]])[..end]
     damaged[position] ^= u8(flipped_bit)
-    expected = refusal(() => decompressed(damaged))
-    expect expected is not none and refusal(() => restored(smallest, damaged)) == expected
+    expected = damage_found(() => decompressed(damaged))
+    expect expected is not none and damage_found(() => restored(smallest, damaged)) == expected
   }
 }
 
@@ -133,7 +133,7 @@ test "segments that are longer than a batch are still parts of one, even with no
 }
 
 test "damaged segments are refused for the same reason as on one core" {
-  file = segmented(tiny(1, 16), 2, concat(["ab".repeat(16), noise(16), "ab".repeat(10)]))
+  file = segmented(tiny(1, 16), 2, sample[..68])
   [a, b, c] = segments_of(file) else panic("there are three segments")
   var damaged: List<List<u8>> = [a + b, a + c, b + c, a + b + b + c, a + c + b, file + c]
   for position in 0..file.size {
@@ -142,23 +142,14 @@ test "damaged segments are refused for the same reason as on one core" {
 
   range = each(ranges.whole, Range { from: 0, length: 1 }, Range { from: 99, length: none })
   for bytes in damaged {
-    expected = refusal(() => decompressed(bytes))
-    expect expected is not none and refusal(() => restored(smallest, bytes, range)) == expected
+    expected = damage_found(() => decompressed(bytes))
+    expect expected is not none and damage_found(() => restored(smallest, bytes, range)) == expected
   }
 }
 
 test "a part can't begin with the reset of a machine that isn't full" {
-  checksum = format.next_checksum(0, false, "ab")
-  all = [
-    Block { is_reset: false, size: 2, checksum, payload: ['a', 'b'] },
-    Block {
-      is_reset: true,
-      size: 1,
-      checksum: format.next_checksum(checksum, true, "c"),
-      payload: ['c'],
-    },
-  ]
-
+  first = stored("ab")
+  all = [first, stored("c", first.checksum, is_reset: true)]
   expect restored(smallest, file_of(tiny(0, 2), all)) == "abc".bytes
   expect restored(smallest, file_of(tiny(1, 2), all)) fails :bad_block
 }
@@ -175,11 +166,6 @@ fn restored_while_changing(first: Block, later: Block) -> List<u8> {
     )
     Written.joined()
   }
-}
-
-fn stored(text: Str) -> Block {
-  checksum = format.next_checksum(0, false, text)
-  Block { is_reset: false, size: u16(text.size), checksum, payload: copy text.bytes }
 }
 
 test "a part is refused if its size or its last checksum has changed since it was found" {

@@ -1,6 +1,6 @@
 import ./helpers {
-  Source, compressed, decompressed, new_or_old, noise, read_at, segmented, segments_of, shifting,
-  tiny,
+  Source, compressed, decompressed, new_or_old, noise, read_at, sample, segmented, segments_of,
+  shifting, stored, tiny,
 }
 import ./ranges { Range }
 import ./stretches
@@ -79,9 +79,6 @@ test "a rescue, worked by hand" {
   expect salvaged(hit.replace("mole", "XXXX"))
     == Result { bytes: copy "harefroggoat".bytes, outcome: :lost_from(12) }
 }
-
-// This has coded and stored blocks, and a reset.
-const sample = concat(["ab".repeat(16), noise(16), "ab".repeat(24), noise(16)])
 
 test "a flipped bit or a cut anywhere costs just the rest of its segment, or of the file" {
   (length, size) = each((none, 100), (4, 112), (2, 96), (2, 100), (1, 0))
@@ -264,9 +261,7 @@ test "a forged header can't go back, or ask for more zeros than the file could h
     original_position: each(3, 24, 1 << 55),
   }
 
-  checksum = format.next_checksum(0, false, "x")
-  block = format.Block { is_reset: false, size: 1, checksum, payload: ['x'] }
   header = place.write_header()
-  expect salvaged(concat([start, header, place.seal(block).bytes()]))
+  expect salvaged(concat([start, header, place.seal(stored("x")).bytes()]))
     == Result { bytes: copy "hare".bytes, outcome: :lost_from(4) }
 }

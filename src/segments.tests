@@ -1,20 +1,10 @@
-import ./helpers { Source, tiny }
+import ./helpers { Source, file_of, tiny }
 
 const settings = tiny(9, 4)
 
-fn stored(text: Str) -> Block {
+// Only restoring a block would show that its checksum is made up.
+fn dummy(text: Str) -> Block {
   Block { is_reset: false, size: u16(text.size), checksum: 7, payload: copy text.bytes }
-}
-
-fn file_of(window: format.Window, length: Length?, all: [Block]) -> List<u8> {
-  var file = List<u8>()
-  write_file(
-    tiny(9, window),
-    length,
-    visit => for block in all { visit(block, 65_280) },
-    bytes => file.extend(bytes),
-  )
-  file
 }
 
 fn read_all(file: [u8]) -> List<(Block, Bool)> {
@@ -25,7 +15,7 @@ fn read_all(file: [u8]) -> List<(Block, Bool)> {
 }
 
 test "the layout, worked by hand" {
-  file = file_of(4, 1, [stored("DMC!"), stored("z")])
+  file = file_of(settings, [dummy("DMC!"), dummy("z")], 1)
   expect file.size == 40 + 13 + 40 + 10
   expect file[..36] == concat(["DMC", [4, 9, 255, 0, 0, 1, 1, 4, 0], List.filled(24, u8(0))])
   expect file.load_le32(36) == crc.crc32(0, file[..36])
@@ -47,12 +37,12 @@ test "a header reads back, unless any bit of it has changed" (drawn: Place, inde
 }
 
 test "blocks read back, with a cut before each segment but the first, and none before the end" {
-  all = ["hare", "frog", "goat", "lynx", each("", "ox")].map(text => stored(text))
+  all = ["hare", "frog", "goat", "lynx", each("", "ox")].map(text => dummy(text))
   has_more = all[4].size > 0
-  expect read_all(file_of(4, 2, all)).map(((block, _)) => block) == all
-  expect read_all(file_of(4, 2, all)).map(((_, cut)) => cut)
+  expect read_all(file_of(settings, all, 2)).map(((block, _)) => block) == all
+  expect read_all(file_of(settings, all, 2)).map(((_, cut)) => cut)
     == [false, false, true, false, has_more]
-  expect read_all(file_of(4, each(none, 5), all)) == all.map(block => (block, false))
+  expect read_all(file_of(settings, all, each(none, 5))) == all.map(block => (block, false))
 }
 
 table Letter | byte: u8 {
@@ -70,7 +60,7 @@ test "a payload reads back, however its magic overlaps" (letters: List<Letter>) 
 test "no header of any version shows through a payload, even several files deep" {
   var file = Place { version: each(Version.all), settings }.header()
   for _ in 0..10 {
-    file = file_of(999, 1, [Block { ..stored(""), size: u16(file.size), payload: file }])
+    file = file_of(tiny(9, 999), [Block { ..dummy(""), size: u16(file.size), payload: file }], 1)
     for start in 1..file.size {
       expect Reader.open(size => copy file[start..].first_items(size)) fails _
       expect parse_header(file[start..].first_items(header_size)) is none
@@ -79,7 +69,7 @@ test "no header of any version shows through a payload, even several files deep"
 }
 
 test "a header that's short, changed or out of place is refused" {
-  file = file_of(4, 1, [stored("hare"), stored("ox")])
+  file = file_of(settings, [dummy("hare"), dummy("ox")], 1)
   expect read_all(file[..each(4, 39, 57, 92)]) fails :truncated
   expect read_all(file[53..]) fails :misplaced_segment
   expect read_all(concat([file[..53], file])) fails :misplaced_segment
@@ -91,6 +81,6 @@ test "a header that's short, changed or out of place is refused" {
 
 test "a header can't lead beyond the largest size" {
   place = Place { version: :segmented, settings, original_position: 1 << 56 }
-  var reader = Reader.after_header(place), source = Source { bytes: stored("a").bytes() }
+  var reader = Reader.after_header(place), source = Source { bytes: dummy("a").bytes() }
   expect reader.next(size => source.read(size)) fails :bad_header
 }

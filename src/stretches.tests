@@ -1,6 +1,6 @@
 import ./helpers {
-  decompressed, new_or_old, noise, plain_range, read_at, refusal, segmented, segments_of, shifting,
-  tiny,
+  damage_found, decompressed, new_or_old, noise, plain_range, read_at, sample, segmented,
+  segments_of, shifting, tiny,
 }
 
 fn restore_into(edit output: List<u8>, range: Range, file: [u8]) {
@@ -56,8 +56,7 @@ test "only the range's segments are restored, as far as its end, and the last on
 }
 
 test "damage anywhere is refused for the same reason as without a range" {
-  original = concat(["ab".repeat(16), noise(16), "ab".repeat(26)])
-  file = new_or_old(segmented(tiny(1, 16), 2, original))
+  file = new_or_old(segmented(tiny(1, 16), 2, sample[..100]))
   [a, b, c, d] = segments_of(file) else panic("there are four segments")
   var damaged: List<List<u8>> = [a + b, a + c + d, b + c + d, a + b + b + c + d, a + c + b + d]
   damaged.push(file + d)
@@ -68,8 +67,8 @@ test "damage anywhere is refused for the same reason as without a range" {
 
   range = Range { from: each(0, 40, 97, 101), length: 2 }
   for bytes in damaged {
-    expected = refusal(() => decompressed(bytes))
-    expect expected is not none and refusal(() => restored(range, bytes)) == expected
+    expected = damage_found(() => decompressed(bytes))
+    expect expected is not none and damage_found(() => restored(range, bytes)) == expected
   }
 }
 
