@@ -4,6 +4,7 @@ import ./format { Block, Damaged, Settings, Window }
 import ./machine { Thresholds, starting_states }
 import ./ranges { BeyondTheEnd, Range }
 import ./segments { Length, Place, Reader }
+import ./stretches
 
 // Stands in for a file that's being read.
 pub data Source { bytes: [u8] }
@@ -101,6 +102,27 @@ pub fn decompressed(file: [u8]) -> List<u8> {
 pub fn damage_found(run: fn() -> List<u8> fails Damaged | BeyondTheEnd) -> Damaged? {
   _ = run() catch Damaged(damage) { return damage }
   none
+}
+
+// The ways in which one core can read a file for a range.
+pub type Reading = in_order | at_random
+
+pub fn Reading.restore_into(self, edit output: List<u8>, range: Range, file: [u8]) {
+  var source = Source { bytes: file }
+  match self {
+    :in_order => ranges.decompress(range, size => source.read(size), bytes => output.extend(bytes))
+    :at_random => stretches.decompress(
+      range,
+      (at, size) => read_at(file, at, size),
+      bytes => output.extend(bytes),
+    )
+  }
+}
+
+pub fn Reading.restored(self, range: Range, file: [u8]) -> List<u8> {
+  var output = List<u8>()
+  @restore_into(edit output, range, file)
+  output
 }
 
 // What a range should give, in the plainest way.

@@ -1,10 +1,4 @@
-import ./helpers { Source, plain_range, segmented, tiny }
-
-fn restored(range: Range, file: [u8]) -> List<u8> {
-  var source = Source { bytes: file }, output = List<u8>()
-  decompress(range, size => source.read(size), bytes => output.extend(bytes))
-  output
-}
+import ./helpers { Reading, new_or_old, plain_range, segmented, tiny }
 
 test "a piece is what a window has of the range, and goes where the range has got to" {
   range = Range { from: 10, length: 6 }
@@ -16,15 +10,18 @@ test "a piece is what a window has of the range, and goes where the range has go
 }
 
 test "every range of a short original comes back, and one beyond its end is refused" {
-  original = "abcdefghi".bytes[..each(0, 8, 9)]
-  file = segmented(tiny(9, 2), each(none, 2), original)
-  lengths: List<Int?> = [none, 0, 1, 2, 3, 4, 8, 9, 10, Int.max_value()]
+  reading = each(Reading.all)
+  original = "abcdefghijklm".bytes[..each(0, 3, 8, 9, 12, 13)]
+  file = new_or_old(segmented(tiny(9, 2), each(none, 1, 2), original))
+  lengths: List<Int?> = [none, 0, 1, 2, 3, 4, 8, 9, 10, 12, 14, Int.max_value()]
   for length in lengths {
     for from in 0..=original.size {
       range = Range { from, length }
-      expect restored(range, file) == plain_range(original, range)
+      expect reading.restored(range, file) == plain_range(original, range)
     }
 
-    expect restored(Range { from: original.size + 1, length }, file) fails BeyondTheEnd { .. }
+    expect reading.restored(Range { from: original.size + 1, length }, file) fails BeyondTheEnd {
+      size: original.size,
+    }
   }
 }

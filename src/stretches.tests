@@ -1,38 +1,15 @@
 import ./helpers {
-  damage_found, decompressed, new_or_old, noise, plain_range, read_at, sample, segmented,
+  Reading, damage_found, decompressed, new_or_old, noise, plain_range, read_at, sample, segmented,
   segments_of, shifting, tiny,
 }
 
-fn restore_into(edit output: List<u8>, range: Range, file: [u8]) {
-  decompress(range, (at, size) => read_at(file, at, size), bytes => output.extend(bytes))
-}
-
-fn restored(range: Range, file: [u8]) -> List<u8> {
-  var output = List<u8>()
-  restore_into(edit output, range, file)
-  output
-}
-
-test "every range of a short original comes back, and one beyond its end is refused" {
-  original = "abcdefghijklm".bytes[..each(0, 3, 12, 13)]
-  file = new_or_old(segmented(tiny(9, 2), each(none, 1, 2), original))
-  lengths: List<Int?> = [none, 0, 1, 2, 3, 4, 8, 12, 14, Int.max_value()]
-  for length in lengths {
-    for from in 0..=original.size {
-      range = Range { from, length }
-      expect restored(range, file) == plain_range(original, range)
-    }
-
-    expect restored(Range { from: original.size + 1, length }, file) fails BeyondTheEnd {
-      size: original.size,
-    }
-  }
-}
+const reading = Reading.at_random
 
 test "a range comes back from segments that have resets" (from: u16, length: u16?) {
   original = shifting(8)
   range = Range { from: from % 2049, length: length.map(size => Int(size) % 900) }
-  expect restored(range, segmented(tiny(5, 64), 9, original)) == plain_range(original, range)
+  expect reading.restored(range, segmented(tiny(5, 64), 9, original))
+    == plain_range(original, range)
 }
 
 // Returns the offsets of the windows that are restored, of 100 bytes in segments of 10.
@@ -68,7 +45,7 @@ test "damage anywhere is refused for the same reason as without a range" {
   range = Range { from: each(0, 40, 97, 101), length: 2 }
   for bytes in damaged {
     expected = damage_found(() => decompressed(bytes))
-    expect expected is not none and damage_found(() => restored(range, bytes)) == expected
+    expect expected is not none and damage_found(() => reading.restored(range, bytes)) == expected
   }
 }
 
@@ -79,7 +56,11 @@ test "no byte is given from another file's segments, though they fit their place
   file = concat([mine[..start].join([]), other[start..end].join([]), mine[end..].join([])])
   for from in 0..19 {
     var output = List<u8>()
-    expect restore_into(edit output, Range { from, length: 1 }, file) fails :misplaced_segment
+    expect reading.restore_into(
+      edit output,
+      Range { from, length: 1 },
+      file,
+    ) fails :misplaced_segment
     expect output == []
   }
 }
@@ -88,6 +69,6 @@ test "nor from a whole file that's written over this one's start" {
   other = segmented(tiny(9, 4), 1, "molewo")
   file = concat([other, segmented(tiny(9, 4), 1, "harefroggoatlynxowl")[other.size..]])
   var output = List<u8>()
-  expect restore_into(edit output, Range { from: 0, length: 1 }, file) fails :trailing_bytes
+  expect reading.restore_into(edit output, Range { from: 0, length: 1 }, file) fails :trailing_bytes
   expect output == []
 }
