@@ -95,8 +95,10 @@ test "noise is stored, and both sides still learn from it" {
 
 test "a change to any byte is refused, and nothing wrong is written first" {
   all = blocks(tiny(1, 16), sample[..100])
-  expect all.any(block => block.is_reset) and all.any(block => block.is_stored())
-  expect not all.all(block => block.is_stored())
+  expect not all[0].is_stored()
+    and not all[1].is_stored()
+    and all[2].is_stored()
+    and all[3].is_reset
 
   file = new_or_old(file_of(tiny(1, 16), all))
   flipped_bit: u8 = each(0x01, 0x80)

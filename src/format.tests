@@ -13,7 +13,7 @@ fn block_of(window: Window, bytes: [u8]) -> Block {
   read_block(source.read(block_header_size), window, size => source.read(size))
 }
 
-test "the layout, worked by hand" {
+test "the layout of a file with no segments, worked by hand" {
   expect settings.header(:whole)[..12] == ['D', 'M', 'C', 3, 0x45, 0x23, 1, 0, 2, 4, 44, 1]
   expect Block { is_reset: true, size: 258, checksum: 0x0a0b0c0d, payload: [7] }.bytes()
     == [1, 2, 1, 1, 0, 0x0d, 0x0c, 0x0b, 0x0a, 7]

@@ -31,7 +31,7 @@ fn restored(sizes: Sizes, file: [u8], range: Range = ranges.whole) -> List<u8> {
 
 const smallest = Sizes { part: 0, part_of_segments: 0, batch: 1000, write: 100 }
 
-test "any bytes come back" (original: List<u8>, window: u8) {
+test "any bytes come back from parts" (original: List<u8>, window: u8) {
   expect restored(smallest, compressed(tiny(0, Int(window) + 1), original)) == original
 }
 
@@ -71,7 +71,8 @@ test "the cores may finish a range in any order" {
   })
 }
 
-test "and so may the two halves of a short one, which leaves time for more orders" {
+// This is short, which leaves time for more orders.
+test "the cores may finish the two halves of a short range in any order" {
   file = segmented(tiny(5, 2), 1, "abcdefg")
   range = Range { from: 1, length: 2 }
   simulate(only: [], () => { expect restored(smallest, file, range) == "bc".bytes })

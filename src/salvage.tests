@@ -18,8 +18,8 @@ fn salvaged(file: [u8]) -> Result {
   Result { bytes, losses, outcome }
 }
 
-// Works out from the ticket's words what becomes of `file` when it's overwritten, cut short or run
-// on, as `damaged` is.
+// Works out from README.md's rules, and with none of the salvage's code, what becomes of `file`
+// when it's overwritten, cut short or run on, as `damaged` is.
 fn expected(original: [u8], file: [u8], damaged: [u8]) -> Result {
   if damaged == file { return Result { bytes: copy original, outcome: :intact } }
   var kept = List<Bool>(), position = 0, is_good = true
@@ -63,11 +63,11 @@ fn overwritten(file: [u8], at: Size, bytes: [u8]) -> List<u8> {
   concat([file[..at], bytes, file[min(at + bytes.size, file.size)..]])
 }
 
-fn expect_as_the_ticket_says(original: [u8], file: [u8], damaged: [u8]) {
+fn expect_plain_salvage(original: [u8], file: [u8], damaged: [u8]) {
   expect salvaged(damaged) == expected(original, file, damaged)
 }
 
-test "a rescue, worked by hand" {
+test "a salvage, worked by hand" {
   file = segmented(tiny(0, 4), 2, "harefroggoatlynxnewtwolfmolecrab")
   hit = file.replace("lynx", "XXXX").replace("newt", "XXXX")
   expect salvaged(hit) == Result {
@@ -86,13 +86,11 @@ test "a flipped bit or a cut anywhere costs just the rest of its segment, or of 
   file = new_or_old(segmented(tiny(1, 16), length, original))
   flipped_bit: u8 = each(0x01, 0x80)
   for at in 0..file.size {
-    expect_as_the_ticket_says(original, file, overwritten(file, at, [file[at] ^ flipped_bit]))
-    if flipped_bit == 1 { expect_as_the_ticket_says(original, file, file[..at]) }
+    expect_plain_salvage(original, file, overwritten(file, at, [file[at] ^ flipped_bit]))
+    if flipped_bit == 1 { expect_plain_salvage(original, file, file[..at]) }
   }
 
-  for junk in ["".bytes, "x".bytes, file[..]] {
-    expect_as_the_ticket_says(original, file, file + junk)
-  }
+  for junk in ["".bytes, "x".bytes, file[..]] { expect_plain_salvage(original, file, file + junk) }
 }
 
 type Ink = zeros | noise | copy_from(u16)
@@ -116,7 +114,7 @@ test "blots cost just the segments that they touch, even if they're copied from 
     damaged = overwritten(damaged, blot.at % file.size, ink)
   }
 
-  expect_as_the_ticket_says(original, file, damaged)
+  expect_plain_salvage(original, file, damaged)
 }
 
 // Nothing may pass: not the whole file, not a range, and no damaged window in a salvage.
@@ -124,7 +122,7 @@ fn expect_noticed(original: [u8], file: [u8], damaged: [u8]) {
   expect decompressed(damaged) fails _
   range = Range { from: 0, length: 1 }
   expect stretches.decompress(range, (at, size) => read_at(damaged, at, size), _ => {}) fails _
-  expect_as_the_ticket_says(original, file, damaged)
+  expect_plain_salvage(original, file, damaged)
 }
 
 // Returns a mask that picks some of 40 numbers whose XOR is 0. They have 32 bits, so there is one.
@@ -185,23 +183,19 @@ test "one segment, or just its blocks, written over another isn't taken for it" 
   file = new_or_old(segmented(tiny(0, 4), 2, original))
   (from, to, skipped) = (each(0..4), each(0..4), each(0, 40))
   copied = file[66 * from + skipped..66 * (from + 1)]
-  expect_as_the_ticket_says(original, file, overwritten(file, 66 * to + skipped, copied))
+  expect_plain_salvage(original, file, overwritten(file, 66 * to + skipped, copied))
 }
 
 test "a block whose size is damaged doesn't hide the segments that it takes in" {
   original = List.filled(each(3, 9) * 30_000, u8(0))
   file = segmented(tiny(0, 30_000), 1, original)
-  expect_as_the_ticket_says(
-    original,
-    file,
-    overwritten(file, 43, u16(each(300, 30_000)).le_bytes()),
-  )
+  expect_plain_salvage(original, file, overwritten(file, 43, u16(each(300, 30_000)).le_bytes()))
 }
 
 test "a segment is found after a long ruin, wherever a read ends" {
   original = noise(each(16_280, 16_334, 16_335, 40_000) + 9)
   file = segmented(tiny(0, original.size - 9), 1, original)
-  expect_as_the_ticket_says(original, file, overwritten(file, 0, "DMC\u{2}DMC\u{4}".repeat(500)))
+  expect_plain_salvage(original, file, overwritten(file, 0, "DMC\u{2}DMC\u{4}".repeat(500)))
 }
 
 // Segments of noise, which are stored again in any file that holds them.
@@ -213,14 +207,14 @@ test "a file in the original isn't taken for this one, even where its headers sa
     file = segmented(tiny(0, 2000), 1, original)
     expect file[49 + 600 - skipped..].starts_with(inner[600..640])  // It was stored.
     for at in [0, 20, 45, 60] {
-      expect_as_the_ticket_says(original, file, overwritten(file, at, "ruin"))
+      expect_plain_salvage(original, file, overwritten(file, at, "ruin"))
     }
 
     for removed in 1..60 { expect salvaged(file[removed..]) == Result {} }
   }
 }
 
-test "nor is it in a file that has no segments" {
+test "a file in the original isn't taken for this one, if this one has no segments" {
   (skipped, at) = each((0, 0), (0, 30), (25, 30))
   file = compressed(tiny(0, 2000), inner[skipped..])
   expect file.ends_with(inner[skipped..])
@@ -236,7 +230,7 @@ test "after bytes are inserted or removed, what came before is given, and nothin
   file = segmented(tiny(0, 16), 2, original)
   start = at % file.size
   damaged = concat([file[..start], inserted, file[min(start + removed, file.size)..]])
-  expect_as_the_ticket_says(original, file, damaged)
+  expect_plain_salvage(original, file, damaged)
 }
 
 test "another file's segment costs no others, and the file doesn't pass for intact" {

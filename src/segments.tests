@@ -14,7 +14,7 @@ fn read_all(file: [u8]) -> List<(Block, Bool)> {
   all
 }
 
-test "the layout, worked by hand" {
+test "the layout of segments, worked by hand" {
   file = file_of(settings, [dummy("DMC!"), dummy("z")], 1)
   expect file.size == 40 + 13 + 40 + 10
   expect file[..36] == concat(["DMC", [4, 9, 255, 0, 0, 1, 1, 4, 0], List.filled(24, u8(0))])

@@ -65,7 +65,7 @@ test "no byte is given from another file's segments, though they fit their place
   }
 }
 
-test "nor from a whole file that's written over this one's start" {
+test "no byte is given from a whole file that's written over this one's start" {
   other = segmented(tiny(9, 4), 1, "molewo")
   file = concat([other, segmented(tiny(9, 4), 1, "harefroggoatlynxowl")[other.size..]])
   var output = List<u8>()

@@ -84,7 +84,7 @@ test "a salvage doesn't replace a file, by its name or by a link" with scenarios
   })
 }
 
-test "nor one that appears at any moment of the run" with scenarios {
+test "a salvage doesn't replace a file that appears at any moment of the run" with scenarios {
   with_segments(() => {
     (outcome, _) = run_interrupted("salvage a.dmc new", () => write_file("new", "precious"))
     if outcome == CommandResult {} { return }
