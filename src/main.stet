@@ -7,7 +7,9 @@ import system { Overwrite, Stat }
 import tasks
 import ./board { Course }
 import ./codec
+import ./drafts { Draft, SharedDraft }
 import ./format { Block, Damaged, Settings, Window }
+import ./leftovers
 import ./machine { Capacity, Threshold, Thresholds }
 import ./parts
 import ./race { Race }
@@ -15,7 +17,7 @@ import ./ranges { BeyondTheEnd, Range }
 import ./relay { Relay }
 import ./report
 import ./salvage { NothingSalvaged, Outcome }
-import ./saving { Output }
+import ./saving
 import ./segments { Length }
 import ./stretches
 
@@ -136,7 +138,7 @@ fn is_same_file(input: Path?, output: Path?) -> Bool {
 fn check_is_not_leftover(input: Path?, output: Path?) {
   path = output else return
   file = file_behind(input, "/dev/stdin") else return
-  if saving.may_clear_away(path, file) { fail InputIsLeftover {} }
+  if leftovers.may_clear_away(path, file) { fail InputIsLeftover {} }
 }
 
 // Describes the file that's named, or else the one that a standard stream is redirected to. A
@@ -176,9 +178,14 @@ fn RandomInput.relay_course(self, settings: Settings, segment: Length?) -> relay
 // Returns false, with nothing done, if the output can't be saved out of order, as a pipe can't.
 fn decompress_in_parts(input: RandomInput, output: Path, range: Range) -> Bool {
   saving.save(output, input.file, :writable, (edit draft) => {
-    with Output = copy draft {
-      parts.decompress(parts.Sizes {}, range, (at, size) => input.read(at, size), Output.write_at)
-      draft = Output.give_back()
+    with SharedDraft = copy draft {
+      parts.decompress(
+        parts.Sizes {},
+        range,
+        (at, size) => input.read(at, size),
+        SharedDraft.write_at,
+      )
+      draft = SharedDraft.give_back()
     }
   })
 }
@@ -205,7 +212,7 @@ fn write_output<E>(
 // Returns how a salvage went. To the other commands, damage is a failure.
 fn run(command: Command) -> Outcome {
   // An output file only ever changes by a save that's all or nothing.
-  claim never uses files except [files.read, io.save_or_print, saving.save, saving.Draft.write_at]
+  claim never uses files except [files.read, io.save_or_print, saving.save, Draft.write_at]
 
   // And it's never the input.
   claim before io.save_or_print(to, _) { is_same_file(output: to) returned false }

@@ -1,39 +1,10 @@
 // Saves an output file, all or nothing, and gives it its permissions.
 import file_details
-import fnv
 import io
-import system { Disk, FileId, OpenFile, Overwrite, Stat }
+import system { Disk, OpenFile, Overwrite }
 import unix { FileControl, FileInfo }
+import ./drafts { Draft }
 import ./permissions
-
-const buffer_size = 1 << 16
-
-// A file that's being written under a temporary name. Writes that follow each other are gathered,
-// since a window may be a single byte.
-pub type Draft { file: FileId, path: Path, buffer: List<u8> = [], buffer_start: Size = 0 }
-
-// Several cores can share a draft through this, which gives it back at the end.
-pub locked port Output = Draft { write_at, give_back }
-
-pub fn Draft.give_back(self) -> Draft { self }
-
-pub fn Draft.write_at(edit self, at: Size, bytes: [u8]) fails io.Error {
-  if at != @buffer_start + @buffer.size or @buffer.size >= buffer_size {
-    @flush()
-    @buffer_start = at
-  }
-
-  @buffer.extend(bytes)
-}
-
-// Writes just after the last write.
-pub fn Draft.add(edit self, bytes: [u8]) { @write_at(@buffer_start + @buffer.size, bytes) }
-
-fn Draft.flush(edit self) fails io.Error {
-  @file.write_at(@buffer_start, @buffer) catch reason { fail io.error(@path, reason) }
-  @buffer_start += @buffer.size
-  @buffer.clear()
-}
 
 // Saves what `fill` writes. Returns false, with nothing done, if `path` can't have a draft.
 // `io.save_or_print` then either writes there in order, as to a pipe, or says what's wrong.
@@ -69,7 +40,7 @@ pub fn save<E>(
 
   var is_new = true
   {
-    var draft = Draft { file: file.handle.id(), path: place.path }
+    var draft = Draft.new(file.handle.id(), place.path)
     fill(edit draft)
     draft.flush()
     file.sync()
@@ -110,43 +81,6 @@ fn follow_link(path: Path) -> Path {
   file_details.resolve_link(path) catch io.Error { reason: :denied, .. } { path }
 }
 
-// Whether a save to this path might remove that file. A save tries each name for its draft in turn,
-// until it finds one that no other run is using, and removes whatever a killed run left there.
-pub fn may_clear_away(given: Path, file: Stat) -> Bool {
-  (path, name) = find_target(given) else return false
-  folder = match FileInfo.open_parent(path, :read) {
-    :ok(opened) => opened
-    :failed(reason) => fail io.error(given, reason)
-  }
-
-  var number = 1, free_names = 0
-  while free_names < free_names_checked {
-    match FileInfo.stat(:below(folder.id(), draft_name(name.bytes, number)), false) {
-      :ok(found) => if (found.device, found.inode) == (file.device, file.inode) { return true }
-      :failed(:missing) => free_names += 1
-      :failed(reason) => fail io.error(given, reason)
-    }
-
-    number += 1
-  }
-
-  false
-}
-
-// The first free name isn't enough, since runs that start just after the check may take some.
-const free_names_checked = 4
-
-// `Disk.draft` chooses these names, and only tells them after it has cleared one. It cuts a long
-// name short, but not inside a character.
-fn draft_name(name: [u8], number: Int) -> List<u8> {
-  var cut = min(name.size, max_stem_size)
-  while cut > max_stem_size - 3 and name.get(cut) is some(0x80..=0xbf) { cut -= 1 }
-  suffix = if number > 1 { "-{number}" } else { "" }
-  concat([".", name[..cut], ".{fnv.hash_64(name.lower_ascii()).hex(16)}{suffix}.saving~"])
-}
-
-const max_stem_size = 222
-
 // Where a file is to be saved, after any link has been followed.
 type Place { path: Path, folder: OpenFile, name: system.FileName }
 
@@ -172,7 +106,7 @@ fn Place.check_is_writable(self) {
 }
 
 // Follows any link, and returns none unless that leads to a regular file, or a name that's free.
-fn find_target(given: Path) -> (Path, system.FileName)? {
+pub fn resolve(given: Path) -> (Path, system.FileName)? {
   path = follow_link(given)
   if path.display().ends_with("/") { return none }
   if io.stat_no_follow(path) is some(stat) and stat.kind is not :file { return none }
@@ -181,7 +115,7 @@ fn find_target(given: Path) -> (Path, system.FileName)? {
 
 // A mistyped device's name isn't a place for a file.
 fn find_place(given: Path) -> Place? {
-  (path, name) = try find_target(given)
+  (path, name) = try resolve(given)
   folder = match Disk.open_to_change(:path(path)) {
     :ok(opened) => opened
     :failed(reason) => fail io.error(given, reason)

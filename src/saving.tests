@@ -1,34 +1,6 @@
-import random
 import system { FakeDisk }
-import ./helpers { noise }
 
 with Fs, Disk, FileInfo, FileControl = FakeDisk.new()
-
-test "pieces of an output may come in any order" {
-  expect save("out", none, :writable, (edit draft) => {
-    for (at, text) in [(9000, "yz"), (1, "b"), (9002, "!"), (0, "a"), (9003, "")] {
-      draft.write_at(at, text)
-    }
-  })
-
-  expect io.read("out") == concat(["ab", List.filled(8998, u8(0)), "yz!"])
-}
-
-test "an output that's cut anywhere and written in any order is whole" (
-  seed: u32,
-  sizes: [u16; 6],
-) {
-  whole = noise(sizes.sum(size => Int(size)))
-  var pieces =
-    List.filled_by(6, index => (sizes[..index].sum(size => Int(size)), Int(sizes[index])))
-  var rng = random.new(seed)
-  rng.shuffle(edit pieces)
-  expect save("out", none, :writable, (edit draft) => {
-    for (at, size) in pieces { draft.write_at(at, whole[at..at + size]) }
-  })
-
-  expect io.read("out") == whole
-}
 
 test "a file isn't saved in place of a device, even one that's missing" {
   for path in ["/dev/sda", "/sys/setting", "/dev/shm/old", "/devices/old"] { Fs.files[path] = [] }
@@ -47,31 +19,6 @@ test "a save that may replace nothing spares a file that appears while it's writ
   }) fails io.Error { reason: :exists, .. }
 
   expect io.read("out") == "precious".bytes and io.list_names(".") == ["out"]
-}
-
-// These make names whose characters, whole or broken, lie across the point where a long one is cut.
-table Piece  | bytes: List<u8> {
-  capital    | ['Q']
-  dot        | ['.']
-  accented   | [0xc3, 0x89]
-  emoji      | [0xf0, 0x9f, 0x90, 0x87]
-  lone_start | [0xe2]
-  lone_rest  | [0x80]
-}
-
-test "a draft has the name that's expected, alone or beside others" (
-  is_long: Bool,
-  pieces: [Piece; 8],
-) {
-  name = concat(["x".repeat(if is_long { 216 } else { 0 }), pieces.flat_map(piece => piece.bytes)])
-  folder = io.Folder.open_to_edit(".")
-  var drafts = List<OpenFile>()
-  for number in 1..=11 {
-    :ok(draft) = Disk.draft(folder.handle, name, :writable, none) else panic("there's room")
-    expect FileInfo.stat(:below(folder.handle.id(), draft_name(name, number)), false) is :ok(found)
-      and found.is_same_file(file_details.metadata_of(draft))
-    drafts.push(draft)
-  }
 }
 
 fn mode_of(name: Str) -> Int? { file_details.metadata("./{name}", false)?.mode }
