@@ -1,4 +1,4 @@
-// Saves an output file, all or nothing, and gives it its permissions.
+// Saves an output file, all or nothing.
 import file_details
 import io
 import system { Disk, OpenFile, Overwrite }
@@ -19,8 +19,8 @@ pub fn save<E>(
   fill: fn(edit Draft) fails E | io.Error,
 ) -> Bool fails E | io.Error {
   claim before publish(_) { io.File.sync returned _ }
-  claim before set_permissions(_, _) { Disk.publish returned :done }
-  claim before inherit_permissions(_, _) { io.File.sync returned _ }
+  claim before permissions.set_for_new_file(_, _) { Disk.publish returned :done }
+  claim before permissions.set_for_replacement(_, _) { io.File.sync returned _ }
 
   // No draft is open to others from the start.
   claim before Disk.draft(_, _, inherits, mode) {
@@ -46,7 +46,7 @@ pub fn save<E>(
     file.sync()
     if may_replace and place.has_file() {
       place.check_is_writable()
-      inherit_permissions(file.handle, place)
+      permissions.set_for_replacement(file.handle, place.at())
       is_new = false
     }
 
@@ -56,7 +56,7 @@ pub fn save<E>(
     fail error
   }
 
-  if is_new { set_permissions(file.handle, like) }
+  if is_new { permissions.set_for_new_file(file.handle, like) }
   io.sync_parent(place.path)
   true
 }
@@ -127,88 +127,4 @@ fn find_place(given: Path) -> Place? {
 
 fn is_for_devices(path: Str) -> Bool {
   path.starts_with("/sys/") or (path.starts_with("/dev/") and not path.starts_with("/dev/shm/"))
-}
-
-const access_list = "system.posix_acl_access"
-const empty_list: [u8; 4] = [2, 0, 0, 0]  // just its version
-
-// Gives a private file the group, mode and access list of `like`. Only the last step lets anyone
-// in, so it stays private if any fails. `file_details.copy_permissions` would give the file away
-// too.
-fn set_permissions(file: OpenFile, like: read io.File?) {
-  // The umask may have shut out the owner.
-  :done = FileControl.chmod_in(file, "", permissions.private) else return
-  source = like else return
-  :ok(wanted) = FileInfo.stat_of(source.handle) else return
-  list = access_list_of(source.handle) catch _ { return }
-
-  _ = FileControl.chown_in(file, "", none, wanted.group)  // The next line sees if this worked.
-  :ok(actual) = FileInfo.stat_of(file) else return
-  change = permissions.Change {
-    has_other_owner: actual.user != wanted.user,
-    has_other_group: actual.group != wanted.group,
-  }
-
-  mode = wanted.mode & 0o777
-  if not permissions.can_copy(mode, list is not none, change) { return }
-  if list is some(entries) {
-    _ = FileControl.set_attribute(file, access_list, entries)  // This sets the mode too.
-    return
-  }
-
-  // A list that came from the folder lets in those on it as soon as the group has any rights.
-  inherited = access_list_of(file) catch _ { return }
-  if inherited is not none {
-    :done = FileControl.set_attribute(file, access_list, empty_list) else return
-  }
-
-  _ = FileControl.chmod_in(file, "", mode)
-}
-
-// Gives a private file the owner, group, mode, access list and attributes of the one that it's
-// about to replace. It stays private if that would let someone in, or if the permissions can't be
-// set.
-fn inherit_permissions(file: OpenFile, place: Place) {
-  :done = FileControl.chmod_in(file, "", permissions.private) else return
-  replaced = place.open_file() else return
-
-  // The user's attributes can't be set on a read-only file, and the others may let someone in.
-  copy_attributes(replaced, file, name => name.starts_with("user."))
-  is_copied = file_details.copy_permissions(replaced, file) catch _ { false }
-  if is_copied {
-    copy_attributes(replaced, file, name => not name.starts_with("user.") and is_passed_on(name))
-  }
-}
-
-// The file may be one that this user can write but not read.
-fn Place.open_file(self) -> OpenFile? {
-  if Disk.open(@at(), :read, :private) is :ok(opened) { return opened }
-  :ok(opened) = Disk.open(@at(), :write, :private) else return none
-  opened
-}
-
-// The access list is copied with the mode, and the others here vouch for the old file's bytes.
-fn is_passed_on(attribute: Str) -> Bool {
-  attribute != access_list
-    and attribute is not "security.capability" | "security.ima" | "security.evm"
-}
-
-// An attribute that can't be read or set is left out.
-fn copy_attributes(from: OpenFile, to: OpenFile, is_wanted: fn(Str) -> Bool) {
-  :ok(names) = FileInfo.read_attributes(from) else return
-  for bytes in names {
-    if bytes.utf8() is some(name)
-        and is_wanted(name)
-        and FileInfo.get_attribute(from, name) is :ok(value) {
-      _ = FileControl.set_attribute(to, name, value)
-    }
-  }
-}
-
-fn access_list_of(file: OpenFile) -> List<u8>? {
-  match FileInfo.get_attribute(file, access_list) {
-    :ok(entries) => entries
-    :failed(:missing | :unsupported) => none
-    :failed(reason) => fail reason
-  }
 }
