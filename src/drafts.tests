@@ -6,7 +6,7 @@ import ./saving { save }
 with Fs, Disk, FileInfo, FileControl = FakeDisk.new()
 
 test "pieces of an output may come in any order" {
-  expect save("out", none, :writable, (edit draft) => {
+  expect save("out", none, :replace, (edit draft) => {
     for (at, text) in [(9000, "yz"), (1, "b"), (9002, "!"), (0, "a"), (9003, "")] {
       draft.write_at(at, text)
     }
@@ -24,7 +24,7 @@ test "an output that's cut anywhere and written in any order is whole" (
     List.filled_by(6, index => (sizes[..index].sum(size => Int(size)), Int(sizes[index])))
   var rng = random.new(seed)
   rng.shuffle(edit pieces)
-  expect save("out", none, :writable, (edit draft) => {
+  expect save("out", none, :replace, (edit draft) => {
     for (at, size) in pieces { draft.write_at(at, whole[at..at + size]) }
   })
 

@@ -3,7 +3,7 @@ import cli
 import cores
 import io
 import sockets
-import system { Overwrite, Stat }
+import system { Stat }
 import tasks
 import ./board { Course }
 import ./codec
@@ -17,7 +17,7 @@ import ./ranges { BeyondTheEnd, Range }
 import ./relay { Relay }
 import ./report
 import ./salvage { NothingSalvaged, Outcome }
-import ./saving
+import ./saving { IfExists }
 import ./segments { Length }
 import ./stretches
 
@@ -177,7 +177,7 @@ fn RandomInput.relay_course(self, settings: Settings, segment: Length?) -> relay
 
 // Returns false, with nothing done, if the output can't be saved out of order, as a pipe can't.
 fn decompress_in_parts(input: RandomInput, output: Path, range: Range) -> Bool {
-  saving.save(output, input.file, :writable, (edit draft) => {
+  saving.save(output, input.file, :replace, (edit draft) => {
     with SharedDraft = copy draft {
       parts.decompress(
         parts.Sizes {},
@@ -193,14 +193,14 @@ fn decompress_in_parts(input: RandomInput, output: Path, range: Range) -> Bool {
 fn write_output<E>(
   input: Input,
   output: Path?,
-  overwrite: Overwrite,
+  if_exists: IfExists,
   fill: fn(fn([u8]) fails io.Error) fails E | io.Error,
 ) {
   if output is some(path) {
     is_saved = saving.save(
       path,
       input.named_regular_file(),
-      overwrite,
+      if_exists,
       (edit draft) => fill(bytes => draft.add(bytes)),
     )
     if is_saved { return }
@@ -306,7 +306,7 @@ fn Product.write<E>(
 ) {
   (settings, segment) = (tuning.settings(), tuning.segment_length())
   match self {
-    :file(output) => write_output(input, output, :writable, write => {
+    :file(output) => write_output(input, output, :replace, write => {
       segments.write_file(settings, segment, each_block, write)
     })
     :trace(row_size) => io.save_or_print(none, write => {
@@ -322,7 +322,7 @@ fn decompress(from: Path?, output: Path?, range: Range) {
     if decompress_in_parts(file, path, range) { return }
   }
 
-  write_output(input, output, :writable, write => {
+  write_output(input, output, :replace, write => {
     if range != ranges.whole and input.at_random() is some(file) {
       stretches.decompress(range, (at, size) => file.read(at, size), write)
     } else {
@@ -333,7 +333,7 @@ fn decompress(from: Path?, output: Path?, range: Range) {
 
 fn rescue(from: Path?, output: Path?) -> Outcome {
   // A copy with holes never replaces a file.
-  claim before saving.save(_, _, overwrite, _) { overwrite is :nothing }
+  claim before saving.save(_, _, if_exists, _) { if_exists is :refuse }
   claim before io.save_or_print(to, _) {
     if to is some(path) { saving.check_is_not_a_file(path) returned _ }
   }
@@ -344,7 +344,7 @@ fn rescue(from: Path?, output: Path?) -> Outcome {
   if output is some(path) { saving.check_is_not_a_file(path) }
   var (input, reader) = open_input(from, output)
   var outcome = Outcome.intact
-  write_output(input, output, :nothing, write => {
+  write_output(input, output, :refuse, write => {
     outcome = salvage.restore(
       size => read_up_to(edit reader, size),
       bytes => {

@@ -6,16 +6,20 @@ import unix { FileControl, FileInfo }
 import ./drafts { Draft }
 import ./permissions
 
+// What a save does about a file that has the name, however late that gets there.
+pub type IfExists =
+  | replace  // unless this user may not write that file
+  | refuse
+
 // Saves what `fill` writes. Returns false, with nothing done, if `path` can't have a draft.
 // `io.save_or_print` then either writes there in order, as to a pipe, or says what's wrong.
 //
 // The draft is private until it's complete. It then gets the permissions of the file that it
-// replaces, or if there's none by then, those of `like`. With `overwrite: :nothing`, it fails if
-// the name is taken, however late that is, and otherwise if this user may not write the file there.
+// replaces, or if there's none by then, those of `like`.
 pub fn save<E>(
   path: Path,
   like: read io.File?,
-  overwrite: Overwrite,
+  if_exists: IfExists,
   fill: fn(edit Draft) fails E | io.Error,
 ) -> Bool fails E | io.Error {
   claim before publish(_) { io.File.sync returned _ }
@@ -27,26 +31,23 @@ pub fn save<E>(
     inherits is :any_file | :nothing and mode == permissions.private
   }
 
+  // It's the disk that refuses a name that's taken, so that no file can slip in before the rename.
+  claim before Disk.draft(_, _, overwrite, _) { if_exists is :replace or overwrite is :nothing }
+
   // These are the steps of `io.save`, which doesn't give out its handle. By name, the permissions
   // might go to another file, and `with_uncommitted_file_in` needs a folder that can be listed.
-  place = find_place(path) else return false
-  may_replace = overwrite is not :nothing
-  if may_replace and place.has_file() { place.check_is_writable() }
-  kind: Overwrite = if may_replace { :any_file } else { :nothing }
-  file = match Disk.draft(place.folder, place.name.bytes, kind, permissions.private) {
-    :ok(handle) => io.File.of(handle, place.path.display())
-    :failed(reason) => fail io.error(place.path, reason)
-  }
-
+  target = find_target(path) else return false
+  if if_exists is :replace and target.has_file() { target.check_is_writable() }
+  file = target.create_hidden_file(if_exists)
   var is_new = true
   {
-    var draft = Draft.new(file.handle.id(), place.path)
+    var draft = Draft.new(file.handle.id(), target.path)
     fill(edit draft)
     draft.flush()
     file.sync()
-    if may_replace and place.has_file() {
-      place.check_is_writable()
-      permissions.set_for_replacement(file.handle, place.at())
+    if if_exists is :replace and target.has_file() {
+      target.check_is_writable()
+      permissions.set_for_replacement(file.handle, target.at())
       is_new = false
     }
 
@@ -57,7 +58,7 @@ pub fn save<E>(
   }
 
   if is_new { permissions.set_for_new_file(file.handle, like) }
-  io.sync_parent(place.path)
+  io.sync_parent(target.path)
   true
 }
 
@@ -82,12 +83,12 @@ fn follow_link(path: Path) -> Path {
 }
 
 // Where a file is to be saved, after any link has been followed.
-type Place { path: Path, folder: OpenFile, name: system.FileName }
+type Target { path: Path, folder: OpenFile, name: system.FileName }
 
-fn Place.at(self) -> system.At { :below(@folder.id(), @name.bytes) }
+fn Target.at(self) -> system.At { :below(@folder.id(), @name.bytes) }
 
 // Whether a regular file has the name now.
-fn Place.has_file(self) -> Bool {
+fn Target.has_file(self) -> Bool {
   match FileInfo.stat(@at(), false) {
     :ok(found) => found.kind is :file
     :failed(:missing) => false
@@ -95,7 +96,16 @@ fn Place.has_file(self) -> Bool {
   }
 }
 
-fn Place.check_is_writable(self) {
+// `:writable` would copy the old file's permissions now, and not at the end.
+fn Target.create_hidden_file(self, if_exists: IfExists) -> io.File {
+  overwrite: Overwrite = if if_exists is :replace { :any_file } else { :nothing }
+  match Disk.draft(@folder, @name.bytes, overwrite, permissions.private) {
+    :ok(handle) => io.File.of(handle, @path.display())
+    :failed(reason) => fail io.error(@path, reason)
+  }
+}
+
+fn Target.check_is_writable(self) {
   match FileControl.check_write_access_in(@folder, @name.bytes, true) {
     :done | :failed(:missing) => {}
     :failed(reason) => fail io.error(@path, reason)
@@ -114,7 +124,7 @@ pub fn resolve(given: Path) -> (Path, system.FileName)? {
 }
 
 // A mistyped device's name isn't a place for a file.
-fn find_place(given: Path) -> Place? {
+fn find_target(given: Path) -> Target? {
   (path, name) = try resolve(given)
   folder = match Disk.open_to_change(:path(path)) {
     :ok(opened) => opened
@@ -122,7 +132,7 @@ fn find_place(given: Path) -> Place? {
   }
 
   if FileInfo.real_path_of(folder) is :ok(real) and is_for_devices("{real}/") { return none }
-  Place { path, folder, name }
+  Target { path, folder, name }
 }
 
 fn is_for_devices(path: Str) -> Bool {
