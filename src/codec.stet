@@ -6,8 +6,9 @@ import ./format { Block, Damaged, Settings }
 import ./machine { Capacity, Machine, restarted, starting_model }
 import ./model { Model }
 import ./payloads
+import ./reader { Reader }
 import ./scouts { Scouts }
-import ./segments { Length, Reader }
+import ./segments { Length }
 import ./watch { Watch }
 import ./window { learned }
 
@@ -146,12 +147,12 @@ pub spec fn model_for(block: Block, before: Model) -> Model {
 pub fn decompress<E>(read: fn(Size) -> List<u8> fails E, write: fn([u8]) fails E)
     fails E | Damaged {
   var reader = Reader.open(read)
-  var decompressor = Decompressor.new(reader.settings, none)
+  var decompressor = Decompressor.new(reader.place.settings, none)
   loop {
     (block, is_cut) = reader.next(read)
     if is_cut { decompressor.start_segment() }
     write(decompressor.restore(block))
-    if block.size < reader.settings.window { break }
+    if block.size < reader.place.settings.window { break }
   }
 
   if not read(1).is_empty() { fail Damaged.trailing_bytes }

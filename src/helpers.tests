@@ -1,9 +1,10 @@
 import random
 import ./codec
-import ./format { Block, Damaged, Settings, Window }
+import ./format { Block, Damaged, Place, Settings, Window }
 import ./machine { Thresholds, starting_states }
 import ./ranges { BeyondTheEnd, Range }
-import ./segments { Length, Place, Reader }
+import ./reader { Reader }
+import ./segments { Length }
 import ./stretches
 
 // Stands in for a file that's being read.
@@ -61,7 +62,7 @@ pub fn segmented(settings: Settings, length: Length?, original: [u8]) -> List<u8
 // Returns the file that has these blocks, in segments if they have a length.
 pub fn file_of(settings: Settings, all: [Block], length: Length? = none) -> List<u8> {
   var file = List<u8>()
-  segments.write_file(
+  format.write_file(
     settings,
     length,
     visit => for block in all { visit(block, starting_states) },
@@ -77,6 +78,11 @@ pub fn file_of(settings: Settings, all: [Block], length: Length? = none) -> List
 pub fn stored(text: Str, previous: u32 = 0, is_reset: Bool = false) -> Block {
   checksum = format.next_checksum(previous, is_reset, text)
   Block { is_reset, size: u16(text.size), checksum, payload: copy text.bytes }
+}
+
+// Only restoring a block would show that its checksum is made up.
+pub fn dummy(text: Str) -> Block {
+  Block { is_reset: false, size: u16(text.size), checksum: 7, payload: copy text.bytes }
 }
 
 // Cuts a file before each of its segments' headers.
@@ -150,7 +156,7 @@ pub fn new_or_old(file: [u8]) -> List<u8> {
 pub fn as_old(file: [u8]) -> List<u8> {
   var source = Source { bytes: file }, reader = Reader.open(size => source.read(size))
   version: format.Version = if reader.has_segments() { :old_segmented } else { :old_whole }
-  var place = Place { version, settings: reader.settings }, older = place.write_header()
+  var place = Place { version, settings: reader.place.settings }, older = place.write_header()
   while not source.bytes.is_empty() {
     (block, is_cut) = reader.next(size => source.read(size))
     if is_cut { older.extend(place.write_header()) }

@@ -307,7 +307,7 @@ fn Product.write<E>(
   (settings, segment) = (tuning.settings(), tuning.segment_length())
   match self {
     :file(output) => write_output(input, output, :replace, write => {
-      segments.write_file(settings, segment, each_block, write)
+      format.write_file(settings, segment, each_block, write)
     })
     :trace(row_size) => io.save_or_print(none, write => {
       report.trace(settings, segment, row_size, each_block, line => write("{line}\n"))

@@ -9,7 +9,7 @@ import ./codec { Decompressor }
 import ./format { Block, Damaged }
 import ./machine
 import ./ranges { BeyondTheEnd, Range }
-import ./segments { Reader }
+import ./reader { Reader }
 import ./stretches { Stretch }
 
 // These count original bytes.
@@ -77,11 +77,11 @@ pub fn decompress<E: Copy>(
   claim before Threads.at_most(count) {
     last Reader.open returned reader
       and count <= 8
-      and machine.fit_together(count, reader.settings.capacity)
+      and machine.fit_together(count, reader.place.settings.capacity)
   }
 
   file = stretches.open(read_at)
-  cores.at_most(machine.most_at_once(file.reader.settings.capacity))
+  cores.at_most(machine.most_at_once(file.reader.place.settings.capacity))
   var end = 0
   for stretch in stretches.needed(range, file, read_at) {
     end = restore_stretch(sizes, stretch, read_at, (at, windows) => {
@@ -183,7 +183,7 @@ fn find_batch<E>(
     }
 
     batch[batch.size - 1].add(block)
-    if block.size < reader.settings.window { break }
+    if block.size < reader.place.settings.window { break }
     if until is some(end) and batch[batch.size - 1].end() >= end { return none }
   }
 
@@ -226,7 +226,7 @@ fn restore<E>(
   }
 
   var reader = copy part.reader
-  var decompressor = Decompressor.new(reader.settings, part.joins_after)
+  var decompressor = Decompressor.new(reader.place.settings, part.joins_after)
   var bookmark = Bookmark.new(part.position), end = part.original_position
   var gathered = List<u8>()
   for done in 0..part.block_count {

@@ -1,4 +1,4 @@
-import ./format { Settings }
+import ./format { Place, Settings }
 import ./helpers {
   blocks, compressed, damage_found, decompressed, file_of, new_or_old, noise, plain_range, read_at,
   sample, segmented, segments_of, shifting, stored, tiny,
@@ -184,7 +184,7 @@ type Unplugged {}
 test "no more cores are used than there's memory for their machines" {
   (capacity, most) =
     each((1 << 22, 8), (1 << 24, 4), (1 << 25, 2), ((1 << 25) + 1, 1), (1 << 28, 1))
-  header = Settings { ..tiny(0, 16), capacity }.header(:whole)
+  header = Place { version: :whole, settings: Settings { ..tiny(0, 16), capacity } }.header()
 
   // The second read fails, so that no machine of this size is really made.
   expect decompress(

@@ -1,6 +1,6 @@
 // Traces the machine's growth, and the cost of coding, through an input.
 import io
-import ./format { Block, Settings }
+import ./format { Block, Settings, Version }
 import ./machine { Capacity, starting_states }
 import ./segments { Length }
 
@@ -39,7 +39,7 @@ pub fn trace<E>(
   var trace = Trace {
     capacity: settings.capacity,
     row_size,
-    output_size: if segment is none { format.header_size } else { segments.header_size },
+    output_size: Version.current(segment).header_size(),
     segments: segment.map(_ => 1),
   }
 
@@ -69,7 +69,7 @@ pub fn trace<E>(
 fn Trace.start_segment(edit self, number: Int) {
   @segments = number
   @states = starting_states
-  @output_size += segments.header_size
+  @output_size += Version.segmented.header_size()
 }
 
 fn Trace.add(edit self, block: Block, states: Capacity) {

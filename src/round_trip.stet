@@ -1,9 +1,9 @@
 // Proofs that what's written reads back. Each function runs the real code on any input, and claims
 // how that ends. The program never calls them.
 import ./codec { Compressor, Decompressor }
-import ./format { Block, Damaged, Settings, Version }
+import ./format { Block, Damaged, Place, Settings, Version }
 import ./machine { restarted, starting_model }
-import ./segments { Place, Reader }
+import ./reader { Reader }
 
 // Every window comes back bit for bit, through any number of resets. Wherever `joins` says so, a
 // block with a reset goes to a new decompressor, as it does at the start of a part. A segment
@@ -68,7 +68,7 @@ pub fn header_reads_back(version: Version, settings: Settings, rest: [u8]) -> Bo
   var tape = Tape { rest: file }
   reader = Reader.open(size => tape.read(size))
   reader == Reader.after_header(place)
-    and reader.settings == settings
+    and reader.place.settings == settings
     and not reader.has_segments()
     and tape.rest == rest
 }
@@ -76,14 +76,14 @@ pub fn header_reads_back(version: Version, settings: Settings, rest: [u8]) -> Bo
 // And so is a block, anywhere in the first 32 PiB. The reader is then at the same place as the
 // writer.
 pub fn block_reads_back(start: Reader, block: Block, rest: [u8]) -> Bool fails Damaged {
-  require not start.has_segments() and block.size <= start.settings.window
+  require not start.has_segments() and block.size <= start.place.settings.window
   require max(start.place.position, start.place.original_position) < 1 << 55
 
   claim never panics
   claim succeeds and result
 
   var place = copy start.place, reader = copy start
-  spec key = u32.wrap(place.key_for(block.is_reset, block.size, block.payload))
+  spec key = format.key_of(place.hash_before_checksum(block))
   sealed = place.seal(block)
   file = sealed.bytes() + rest
   prove file.load_le32(5) == sealed.checksum
@@ -95,12 +95,12 @@ pub fn block_reads_back(start: Reader, block: Block, rest: [u8]) -> Bool fails D
 }
 
 // A segment's header is read as the place that it was written for, wherever it's found.
-pub fn segment_header_reads_back(place: Place) -> Bool {
+pub fn segment_header_reads_back(place: Place) -> Bool fails Damaged {
   require place.version.has_segments
 
-  claim result
+  claim succeeds and result
 
-  segments.parse_header(place.header()) == place
+  format.parse_header(place.header()) == place
 }
 
 // A block that's sealed is unsealed as it was. The reader is then at the same place as the writer,

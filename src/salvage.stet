@@ -3,8 +3,8 @@
 //
 // `read(n)` returns the next n bytes, or fewer if the input ends first.
 import ./codec { Decompressor }
-import ./format { Damaged }
-import ./segments { Place, Reader }
+import ./format { Damaged, Place }
+import ./reader { Reader }
 
 const chunk_size = 16_384
 
@@ -68,7 +68,7 @@ fn follow<E>(
   claim if start == old rescued.size { list_loss never called }
 
   var reader = copy opened, at = start
-  var decompressor = Decompressor.new(reader.settings, none)
+  var decompressor = Decompressor.new(reader.place.settings, none)
   loop {
     invariant if start == old rescued.size { at == rescued.size and list_loss never called }
 
@@ -78,7 +78,7 @@ fn follow<E>(
     window = decompressor.restore(block)
     rescued.add(at, window, write)
     at += window.size
-    if window.size < reader.settings.window { return at }
+    if window.size < reader.place.settings.window { return at }
   }
 }
 
@@ -158,14 +158,23 @@ fn Tape.find_segment<E>(edit self, written: Size, read: fn(Size) -> List<u8> fai
   loop {
     @used = @mark
     position = @buffer_start + @mark
-    header = @read(segments.header_size, read)
-    if header.size < segments.header_size { return none }
-    if segments.parse_header(header) is some(place) and can_resume(place, position, written) {
+    header = @read(format.max_header_size, read)
+    if header.size < format.max_header_size { return none }
+    if segment_of(header) is some(place) and can_resume(place, position, written) {
       @set_mark()
       return place
     }
 
     @mark += 1 + header[1..].find_or_end(format.magic[0])
+  }
+}
+
+// Returns none unless the bytes are a segment's header with no damage.
+fn segment_of(header: [u8]) -> Place? {
+  if format.begins_segment(header) {
+    format.parse_header(header) catch _ { none }
+  } else {
+    none
   }
 }
 

@@ -8,7 +8,7 @@ import ./bookmark { Bookmark }
 import ./codec { Decompressor }
 import ./format { Damaged }
 import ./ranges { BeyondTheEnd, Range }
-import ./segments { Reader }
+import ./reader { Reader }
 
 // Blocks that follow each other, from the start of a segment on.
 pub data Stretch {
@@ -84,7 +84,7 @@ fn each_later_segment<E>(
       visit(Stretch { reader: reader_before, bookmark: Bookmark.new(position), original_position })
     }
 
-    if block.size < reader.settings.window { break }
+    if block.size < reader.place.settings.window { break }
     original_position += block.size
   }
 
@@ -98,13 +98,13 @@ fn Stretch.restore<E>(
   visit: fn(Size, [u8]) fails E,
 ) -> Size fails E | Damaged {
   var reader = copy @reader, bookmark = copy @bookmark, end = @original_position
-  var decompressor = Decompressor.new(reader.settings, none)
+  var decompressor = Decompressor.new(reader.place.settings, none)
   loop {
     (block, is_cut) = reader.next(size => bookmark.read(size, read_at))
     if is_cut { decompressor.start_segment() }
     visit(end, decompressor.restore(block))
     end += block.size
-    if block.size < reader.settings.window { break }
+    if block.size < reader.place.settings.window { break }
     if @until is some(until) and end >= until { return end }
   }
 
