@@ -2,11 +2,11 @@
 // window to the next, and the arithmetic coder starts afresh.
 //
 // `read(n)` returns the next n bytes, or fewer if the input ends first.
-import ./format { Block, Damaged, Settings }
+import ./format { Block, Damaged, Place, Settings }
 import ./machine { Capacity, Machine, restarted, starting_model }
 import ./model { Model }
 import ./payloads
-import ./reader { Reader }
+import ./reader { Reader, Step }
 import ./scouts { Scouts }
 import ./segments { Length }
 import ./watch { Watch }
@@ -143,19 +143,26 @@ pub spec fn model_for(block: Block, before: Model) -> Model {
   if block.is_reset { restarted(before) } else { before }
 }
 
-// No window is written until its checksum has passed.
+// Restores a whole file. No window is written until its checksum has passed.
 pub fn decompress<E>(read: fn(Size) -> List<u8> fails E, write: fn([u8]) fails E)
     fails E | Damaged {
-  var reader = Reader.open(read)
-  var decompressor = Decompressor.new(reader.place.settings, none)
-  loop {
-    (block, is_cut) = reader.next(read)
-    if is_cut { decompressor.start_segment() }
-    write(decompressor.restore(block))
-    if block.size < reader.place.settings.window { break }
+  _ = each_window(format.open(read), none, read, (_, window) => write(window))
+}
+
+// Restores the blocks of a walk from the start of a segment. Passes on each window with its offset
+// in the original, and returns where the last one ends.
+pub fn each_window<E>(
+  start: Place,
+  until: Size?,
+  read: fn(Size) -> List<u8> fails E,
+  visit: fn(Size, [u8]) fails E,
+) -> Size fails E | Damaged {
+  var reader = Reader.new(start, until), decompressor = Decompressor.new(start.settings, none)
+  while reader.next(read) is some(step) {
+    visit(step.start.original_position, decompressor.restore_step(step))
   }
 
-  if not read(1).is_empty() { fail Damaged.trailing_bytes }
+  reader.place.original_position
 }
 
 pub type Decompressor {
@@ -187,6 +194,12 @@ pub fn Decompressor.start_segment(edit self) {
   @machine.reset()
   @checksum = 0
   @is_joining = false
+}
+
+// Restores the block of a walk's next step, with a new machine if it begins a segment.
+pub fn Decompressor.restore_step(edit self, step: Step) -> List<u8> fails Damaged {
+  if step.begins_segment { @start_segment() }
+  @restore(step.block)
 }
 
 // Returns the next block's original bytes, if they pass its checksum.

@@ -37,7 +37,7 @@ import ./machine { Capacity, Threshold, Thresholds }
 import ./segments { Length, disguised, is_cut, undisguised }
 
 pub const magic = "DMC"
-pub const min_header_size = Version.whole.header_size()
+const min_header_size = Version.whole.header_size()
 pub const max_header_size = Version.segmented.header_size()
 pub const block_header_size = 9
 
@@ -152,6 +152,16 @@ fn parse_fields(version: Version, header: [u8]) -> Place? {
 pub fn read_header<E>(start: [u8], read: fn(Size) -> List<u8> fails E) -> Place fails E | Damaged {
   if not begins_segment(start) { return parse_header(start) }
   parse_header(concat([start, read(max(max_header_size - start.size, 0))]))
+}
+
+// Reads the header with which a file begins, and returns the place that follows it.
+pub fn open<E>(read: fn(Size) -> List<u8> fails E) -> Place fails E | Damaged {
+  place = read_header(read(min_header_size), read)
+  if place != Place { version: place.version, settings: place.settings } {
+    fail Damaged.misplaced_segment
+  }
+
+  place.after_header()
 }
 
 pub fn Block.bytes(self) -> List<u8> {

@@ -154,13 +154,14 @@ pub fn new_or_old(file: [u8]) -> List<u8> {
 }
 
 pub fn as_old(file: [u8]) -> List<u8> {
-  var source = Source { bytes: file }, reader = Reader.open(size => source.read(size))
-  version: format.Version = if reader.has_segments() { :old_segmented } else { :old_whole }
-  var place = Place { version, settings: reader.place.settings }, older = place.write_header()
-  while not source.bytes.is_empty() {
-    (block, is_cut) = reader.next(size => source.read(size))
-    if is_cut { older.extend(place.write_header()) }
-    older.extend(place.seal(block).bytes())
+  var source = Source { bytes: file }
+  start = format.open(size => source.read(size))
+  version: format.Version = if start.version.has_segments { :old_segmented } else { :old_whole }
+  var place = Place { version, settings: start.settings }, older = place.write_header()
+  var reader = Reader.new(start)
+  while reader.next(size => source.read(size)) is some(step) {
+    if step.begins_segment { older.extend(place.write_header()) }
+    older.extend(place.seal(step.block).bytes())
   }
 
   older

@@ -6,10 +6,10 @@ import cores
 import system { Threads }
 import ./bookmark { Bookmark }
 import ./codec { Decompressor }
-import ./format { Block, Damaged }
+import ./format { Block, Damaged, Place }
 import ./machine
 import ./ranges { BeyondTheEnd, Range }
-import ./reader { Reader }
+import ./reader { Reader, Step }
 import ./stretches { Stretch }
 
 // These count original bytes.
@@ -32,9 +32,7 @@ pub data Sizes {
 const min_parts_of_segments = 16
 
 type Part {
-  reader: Reader,  // as it was just before this part
-  position: Size,  // in the compressed file
-  original_position: Size,
+  start: Place,
   joins_after: u32?,  // the checksum before it, unless it begins the file or a segment
   block_count: Size = 0,
   size: Size = 0,
@@ -43,23 +41,26 @@ type Part {
   ends_in_reset: Bool = false,
 }
 
-fn Part.end(self) -> Int { @original_position + @size }
+// These say where a part begins and ends in the original.
+fn Part.offset(self) -> Size { @start.original_position }
+
+fn Part.end(self) -> Int { @offset() + @size }
 
 // A part begins just where the last one ends. It runs on from that one's checksum, unless it begins
 // a segment.
 spec fn Part.follows(self, last: Part) -> Bool {
-  @original_position == last.end()
+  @offset() == last.end()
     and if @joins_after is some(checksum) {
       checksum == last.last_checksum and last.ends_in_reset
     } else {
-      @reader.has_segments()
+      @start.version.has_segments
     }
 }
 
 // Whether the parts cover a stretch of the output, from `start` on, with no gap or overlap.
 spec fn are_joined(batch: [Part], start: Int) -> Bool {
   batch.size > 0
-    and batch[0].original_position == start
+    and batch[0].offset() == start
     and every index in 1..batch.size { batch[index].follows(batch[index - 1]) }
 }
 
@@ -75,13 +76,13 @@ pub fn decompress<E: Copy>(
   // The cores are limited before any machine is made.
   claim before Decompressor.new(_, _) { Threads.at_most called }
   claim before Threads.at_most(count) {
-    last Reader.open returned reader
+    last format.open returned start
       and count <= 8
-      and machine.fit_together(count, reader.place.settings.capacity)
+      and machine.fit_together(count, start.settings.capacity)
   }
 
   file = stretches.open(read_at)
-  cores.at_most(machine.most_at_once(file.reader.place.settings.capacity))
+  cores.at_most(machine.most_at_once(file.start.settings.capacity))
   var end = 0
   for stretch in stretches.needed(range, file, read_at) {
     end = restore_stretch(sizes, stretch, read_at, (at, windows) => {
@@ -99,25 +100,13 @@ fn restore_stretch<E: Copy>(
   read_at: concurrent fn(Size, Size) -> List<u8> fails E,
   write_at: concurrent fn(Size, [u8]) fails E,
 ) -> Size fails E | Damaged {
-  var bookmark = copy stretch.bookmark, done = stretch.original_position
-  var next: Part? = Part {
-    reader: stretch.reader,
-    position: bookmark.position,
-    original_position: stretch.original_position,
-    joins_after: none,
-  }
-
+  var done = stretch.start.original_position
+  var next: Part? = Part { start: stretch.start, joins_after: none }
   while next.take() is some(first) {
-    invariant if next is some(part) { part.original_position == done }
+    invariant if next is some(part) { part.offset() == done }
 
     var batch: List<Part> = [first], damage: Damaged? = none
-    next = find_batch(
-      sizes,
-      stretch.until,
-      edit bookmark,
-      edit batch,
-      read_at,
-    ) catch Damaged(found) {
+    next = find_batch(sizes, stretch.until, edit batch, read_at) catch Damaged(found) {
       damage = found  // There may be earlier damage, inside a block.
       none
     }
@@ -155,39 +144,32 @@ fn restore_batch<E: Copy>(
 fn find_batch<E>(
   sizes: Sizes,
   until: Size?,  // where in the original the last batch may stop, unless that's the file's end
-  edit bookmark: Bookmark,
   edit batch: List<Part>,
   read_at: fn(Size, Size) -> List<u8> fails E,
 ) -> Part? fails E | Damaged {
   proved require batch.size == 1
 
-  spec start = (old batch)[0].original_position
+  spec start = (old batch)[0].offset()
   claim are_joined(batch, start)
   claim if succeeds and result is some(next) { next.follows(batch[batch.size - 1]) }
 
-  var reader = copy batch[0].reader
-  min_parts = if reader.has_segments() { min_parts_of_segments } else { 1 }
-  loop {
-    (position, reader_before) = (bookmark.position, reader)
-    (block, is_cut) = reader.next(size => bookmark.read(size, read_at))
+  first = batch[0].start
+  min_parts = if first.version.has_segments { min_parts_of_segments } else { 1 }
+  var reader = Reader.new(first, until), bookmark = Bookmark.new(first.position)
+  while reader.next(size => bookmark.read(size, read_at)) is some(step) {
     edit last = batch[batch.size - 1]
-    if last.ends_before(block, is_cut, sizes) {
-      next = last.end_at(position, reader_before, is_cut)
-      if next.original_position - batch[0].original_position > sizes.batch
-          and batch.size >= min_parts {
-        bookmark = Bookmark.new(position)
+    if last.ends_before(step, sizes) {
+      next = last.end_at(step)
+      if next.offset() - first.original_position > sizes.batch and batch.size >= min_parts {
         return next
       }
 
       batch.push(next)
     }
 
-    batch[batch.size - 1].add(block)
-    if block.size < reader.place.settings.window { break }
-    if until is some(end) and batch[batch.size - 1].end() >= end { return none }
+    batch[batch.size - 1].add(step.block)
   }
 
-  if not bookmark.read(1, read_at).is_empty() { fail Damaged.trailing_bytes }
   none
 }
 
@@ -199,17 +181,21 @@ fn Part.add(edit self, block: Block) {
   @effort += Int(block.size) + block.payload.size * if block.is_stored() { 8 } else { 45 }
 }
 
-fn Part.ends_before(self, block: Block, is_cut: Bool, sizes: Sizes) -> Bool {
-  if is_cut { @size > sizes.part_of_segments } else { block.is_reset and @size > sizes.part }
+fn Part.ends_before(self, step: Step, sizes: Sizes) -> Bool {
+  if step.begins_segment {
+    @size > sizes.part_of_segments
+  } else {
+    step.block.is_reset and @size > sizes.part
+  }
 }
 
-// Returns the part that follows, which begins at `position` with a segment or else a reset.
-fn Part.end_at(edit self, position: Size, reader: Reader, is_cut: Bool) -> Part {
-  @ends_in_reset = not is_cut
-  joins_after = if is_cut { none } else { @last_checksum }
-  Part { reader, position, original_position: @original_position + @size, joins_after }
+// Returns the part that follows, which begins with this step's segment or else its reset.
+fn Part.end_at(edit self, step: Step) -> Part {
+  @ends_in_reset = not step.begins_segment
+  Part { start: step.start, joins_after: if @ends_in_reset { @last_checksum } else { none } }
 }
 
+// A part has just the blocks that `find_batch` counted, and it's that which checks the file's end.
 fn restore<E>(
   sizes: Sizes,
   part: Part,
@@ -225,19 +211,16 @@ fn restore<E>(
     last Decompressor.restore(_, block) returned _ and block.checksum == part.last_checksum
   }
 
-  var reader = copy part.reader
-  var decompressor = Decompressor.new(reader.place.settings, part.joins_after)
-  var bookmark = Bookmark.new(part.position), end = part.original_position
-  var gathered = List<u8>()
+  var reader = Reader.new(part.start), bookmark = Bookmark.new(part.start.position)
+  var decompressor = Decompressor.new(part.start.settings, part.joins_after)
+  var gathered = List<u8>(), end = part.offset()
   for done in 0..part.block_count {
     invariant is_written_up_to(part, end)
     invariant done == 0
       or (last Decompressor.restore(_, block) returned _
         and block.checksum == decompressor.checksum)
 
-    (block, is_cut) = reader.next(count => bookmark.read(count, read_at))
-    if is_cut { decompressor.start_segment() }
-    gathered.extend(decompressor.restore(block))
+    gathered.extend(decompressor.restore_step(reader.step(size => bookmark.read(size, read_at))))
     if gathered.size >= sizes.write or done + 1 == part.block_count {
       end = write_windows(end, gathered, write_at)
       gathered.clear()
@@ -245,7 +228,7 @@ fn restore<E>(
   }
 
   // The next part took these on trust.
-  if end - part.original_position != part.size or decompressor.checksum != part.last_checksum {
+  if end - part.offset() != part.size or decompressor.checksum != part.last_checksum {
     fail Damaged.bad_block
   }
 
@@ -261,6 +244,6 @@ fn write_windows<E>(at: Size, windows: [u8], write_at: fn(Size, [u8]) fails E) -
 }
 
 spec fn is_written_up_to(part: Part, position: Int) -> Bool {
-  (write_windows never called and position == part.original_position)
+  (write_windows never called and position == part.offset())
     or (last write_windows returned end and end == position)
 }

@@ -120,17 +120,15 @@ test "segments with resets come back, however they're cut into parts and batches
 
 test "segments that are longer than a batch are still parts of one, even with no reset" {
   file = segmented(tiny(999, 4), 2, noise(8 * 20))
-  var bookmark = Bookmark.new(0)
-  reader = Reader.open(size => bookmark.read(size, (at, count) => read_at(file, at, count)))
-  var batch: List<Part> = [Part { reader, position: 40, original_position: 0, joins_after: none }]
+  start = stretches.open((at, count) => read_at(file, at, count)).start
+  var batch: List<Part> = [Part { start, joins_after: none }]
   next = find_batch(
     Sizes { ..smallest, batch: 1 },
     none,
-    edit bookmark,
     edit batch,
     (at, count) => read_at(file, at, count),
   )
-  expect batch.map(part => part.size) == List.filled(16, 8) and next?.original_position == 128
+  expect batch.map(part => part.size) == List.filled(16, 8) and next?.offset() == 128
 }
 
 test "damaged segments are refused for the same reason as on one core" {
@@ -155,14 +153,24 @@ test "a part can't begin with the reset of a machine that isn't full" {
   expect restored(smallest, file_of(tiny(1, 2), all)) fails :bad_block
 }
 
-// The first read takes in all of so small a file, and the parts are found from that.
+type Reads { count: Int = 0 }
+
+locked port Counted = Reads { add_one }
+
+fn Reads.add_one(edit self) -> Int {
+  @count += 1
+  @count
+}
+
+// So small a file takes one read for its header, and two to find its part and its end. It then
+// changes.
 fn restored_while_changing(first: Block, later: Block) -> List<u8> {
   (found, read) = (file_of(tiny(0, 9), [first]), file_of(tiny(0, 9), [later]))
-  with Written = Pieces {} {
+  with Written = Pieces {}, Counted = Reads {} {
     decompress(
       smallest,
       ranges.whole,
-      (at, size) => read_at(if at == 0 { found } else { read }, at, size),
+      (at, size) => read_at(if Counted.add_one() <= 3 { found } else { read }, at, size),
       Written.add,
     )
     Written.joined()

@@ -1,37 +1,51 @@
-// Reads the blocks of a file of any version, in order.
+// The walk through a file's blocks, for a file of any version. Only this module knows where a
+// segment begins, which block is the last, and that nothing may follow it.
 //
 // `read(n)` returns the next n bytes, or fewer if the input ends first.
 import ./format { Block, Damaged, Place }
 
-pub type Reader { pub readonly place: Place }
+pub type Reader { pub readonly place: Place, until: Size?, progress: Progress = :going }
 
-// Reads the file's first header.
-pub fn Reader.open<E>(read: fn(Size) -> List<u8> fails E) -> Reader fails E | Damaged {
-  place = format.read_header(read(format.min_header_size), read)
-  if place != Place { version: place.version, settings: place.settings } {
-    fail Damaged.misplaced_segment
+type Progress = going | reached_until | read_last_block
+
+// A block, and where it was found.
+pub data Step {
+  block: Block,
+  begins_segment: Bool,  // one other than that in which the walk began
+  start: Place,          // before the block, and before its segment's header if it begins one
+}
+
+// With `until`, the walk stops at the first window that reaches that offset of the original.
+pub fn Reader.new(start: Place, until: Size? = none) -> Reader { Reader { place: start, until } }
+
+// Returns none once the walk is over. If that's at the last block, the file has to end there too.
+pub fn Reader.next<E>(edit self, read: fn(Size) -> List<u8> fails E) -> Step? fails E | Damaged {
+  match @progress {
+    :going => @step(read)
+    :reached_until => none
+    :read_last_block => if read(1).is_empty() { none } else { fail Damaged.trailing_bytes }
   }
-
-  Reader.after_header(place)
 }
 
-pub fn Reader.has_segments(self) -> Bool { @place.version.has_segments }
-
-// Returns a reader for what follows the header at this place.
-pub fn Reader.after_header(place: Place) -> Reader fails Damaged {
-  Reader { place: place.after_header() }
-}
-
-// Returns the next block, and whether a new segment begins with it.
-pub fn Reader.next<E>(edit self, read: fn(Size) -> List<u8> fails E) -> (Block, Bool)
-    fails E | Damaged {
-  var start = read(format.block_header_size)
-  is_cut = @has_segments() and format.begins_segment(start)
-  if is_cut {
-    if format.read_header(start, read) != @place { fail Damaged.misplaced_segment }
+// Reads one more block, for a caller that has its own rule for when to stop.
+pub fn Reader.step<E>(edit self, read: fn(Size) -> List<u8> fails E) -> Step fails E | Damaged {
+  start = @place
+  var header = read(format.block_header_size)
+  begins_segment = @place.version.has_segments and format.begins_segment(header)
+  if begins_segment {
+    if format.read_header(header, read) != @place { fail Damaged.misplaced_segment }
     @place = @place.after_header()
-    start = read(format.block_header_size)
+    header = read(format.block_header_size)
   }
 
-  (@place.unseal(format.read_block(start, @place.settings.window, read)), is_cut)
+  block = @place.unseal(format.read_block(header, @place.settings.window, read))
+  if block.size < @place.settings.window {
+    @progress = :read_last_block
+  } else if @until is some(until) and @place.original_position >= until {
+    @progress = :reached_until
+  }
+
+  Step { block, begins_segment, start }
 }
+
+pub fn Reader.has_read_last_block(self) -> Bool { @progress is :read_last_block }

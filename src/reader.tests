@@ -4,8 +4,11 @@ const settings = tiny(9, 4)
 
 fn read_all(file: [u8]) -> List<(Block, Bool)> {
   var source = Source { bytes: file }, all = List<(Block, Bool)>()
-  var reader = Reader.open(size => source.read(size))
-  while not source.bytes.is_empty() { all.push(reader.next(size => source.read(size))) }
+  var reader = Reader.new(format.open(size => source.read(size)))
+  while reader.next(size => source.read(size)) is some(step) {
+    all.push((step.block, step.begins_segment))
+  }
+
   all
 }
 
@@ -31,6 +34,24 @@ test "a header that's short, changed or out of place is refused" {
 
 test "a header can't lead beyond the largest size" {
   place = Place { version: :segmented, settings, original_position: 1 << 56 }
-  var reader = Reader.after_header(place), source = Source { bytes: dummy("a").bytes() }
+  var reader = Reader.new(place.after_header()), source = Source { bytes: dummy("a").bytes() }
   expect reader.next(size => source.read(size)) fails :bad_header
+}
+
+test "a walk takes at least one block, and checks the file's end only if it gets to the last" {
+  file = concat([file_of(settings, [dummy("hare"), dummy("frog"), dummy("ox")], 1), "junk"])
+  (until, offsets) =
+    each((0, [0].list()), (4, [0].list()), (5, [0, 4].list()), (9, [0, 4, 8].list()))
+  var source = Source { bytes: file }
+  var reader = Reader.new(format.open(size => source.read(size)), until)
+  for offset in offsets {
+    expect reader.next(size => source.read(size))?.start.original_position == offset
+  }
+
+  expect reader.has_read_last_block() == (until == 9)
+  if until == 9 {
+    expect reader.next(size => source.read(size)) fails :trailing_bytes
+  } else {
+    expect reader.next(size => source.read(size)) is none
+  }
 }

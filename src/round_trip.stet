@@ -3,7 +3,7 @@
 import ./codec { Compressor, Decompressor }
 import ./format { Block, Damaged, Place, Settings, Version }
 import ./machine { restarted, starting_model }
-import ./reader { Reader }
+import ./reader { Reader, Step }
 
 // Every window comes back bit for bit, through any number of resets. Wherever `joins` says so, a
 // block with a reset goes to a new decompressor, as it does at the start of a part. A segment
@@ -40,8 +40,8 @@ pub fn windows_come_back(
       decompressor = Decompressor.new(settings, decompressor.checksum)
     }
 
-    reader = Reader.after_header(Place { version: :whole, settings })
-    if not block_reads_back(reader, block, []) { return false }
+    start = Place { version: :whole, settings }.after_header()
+    if not block_reads_back(start, block, []) { return false }
     if decompressor.restore(block) != window { return false }
   }
 
@@ -66,23 +66,23 @@ pub fn header_reads_back(version: Version, settings: Settings, rest: [u8]) -> Bo
   place = Place { version, settings }
   file = place.header() + rest
   var tape = Tape { rest: file }
-  reader = Reader.open(size => tape.read(size))
-  reader == Reader.after_header(place)
-    and reader.place.settings == settings
-    and not reader.has_segments()
+  start = format.open(size => tape.read(size))
+  start == place.after_header()
+    and start.settings == settings
+    and not start.version.has_segments
     and tape.rest == rest
 }
 
 // And so is a block, anywhere in the first 32 PiB. The reader is then at the same place as the
 // writer.
-pub fn block_reads_back(start: Reader, block: Block, rest: [u8]) -> Bool fails Damaged {
-  require not start.has_segments() and block.size <= start.place.settings.window
-  require max(start.place.position, start.place.original_position) < 1 << 55
+pub fn block_reads_back(start: Place, block: Block, rest: [u8]) -> Bool fails Damaged {
+  require not start.version.has_segments and block.size <= start.settings.window
+  require max(start.position, start.original_position) < 1 << 55
 
   claim never panics
   claim succeeds and result
 
-  var place = copy start.place, reader = copy start
+  var place = copy start, reader = Reader.new(start)
   spec key = format.key_of(place.hash_before_checksum(block))
   sealed = place.seal(block)
   file = sealed.bytes() + rest
@@ -91,7 +91,9 @@ pub fn block_reads_back(start: Reader, block: Block, rest: [u8]) -> Bool fails D
   var tape = Tape { rest: file }
   prove (block.checksum ^ key) ^ key == block.checksum by bits
   found = reader.next(size => tape.read(size))
-  found == (block, false) and tape.rest == rest and reader.place == place
+  found == Step { block, begins_segment: false, start }
+    and tape.rest == rest
+    and reader.place == place
 }
 
 // A segment's header is read as the place that it was written for, wherever it's found.

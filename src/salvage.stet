@@ -25,11 +25,11 @@ pub fn restore<E>(read: fn(Size) -> List<u8> fails E, write: fn([u8]) fails E) -
 
   var tape = Tape {}, rescued = Rescued {}, may_have_segments = true
   {
-    reader = Reader.open(size => tape.read(size, read))
+    start = format.open(size => tape.read(size, read))
 
     // Any header in a file that has no segments belongs to a file that the original holds.
-    may_have_segments = reader.has_segments()
-    _ = follow(reader, 0, edit tape, edit rescued, read, write)
+    may_have_segments = start.version.has_segments
+    _ = follow(start, edit tape, edit rescued, read, write)
     if tape.read(1, read).is_empty() { return :intact }
     return rescued.outcome(rescued.size)
   } catch Damaged(_) {}
@@ -38,8 +38,7 @@ pub fn restore<E>(read: fn(Size) -> List<u8> fails E, write: fn([u8]) fails E) -
     invariant rescued.has_holes == (list_loss called)
 
     {
-      reader = Reader.after_header(place)
-      end = follow(reader, place.original_position, edit tape, edit rescued, read, write)
+      end = follow(place.after_header(), edit tape, edit rescued, read, write)
       return rescued.outcome(end)
     } catch Damaged(_) {}
   }
@@ -47,17 +46,16 @@ pub fn restore<E>(read: fn(Size) -> List<u8> fails E, write: fn([u8]) fails E) -
   rescued.outcome(none)
 }
 
-// Restores windows from the start of a segment on, and returns where the original ends. If it meets
-// damage, the tape's mark is just after the last good block or header.
+// Restores windows from the start of a segment on, and returns where the original ends, whatever
+// follows that. If it meets damage, the tape's mark is just after the last good block or header.
 fn follow<E>(
-  opened: Reader,
-  start: Size,
+  start: Place,
   edit tape: Tape,
   edit rescued: Rescued,
   read: fn(Size) -> List<u8> fails E,
   write: fn([u8]) fails E,
 ) -> Size fails E | Damaged {
-  proved require start >= rescued.size
+  proved require start.original_position >= rescued.size
 
   // Every window that's written has just passed its checksum.
   claim before Rescued.add(_, _, window, _) {
@@ -65,21 +63,20 @@ fn follow<E>(
   }
 
   claim rescued.has_holes == (old rescued.has_holes or list_loss called)
-  claim if start == old rescued.size { list_loss never called }
+  claim if start.original_position == old rescued.size { list_loss never called }
 
-  var reader = copy opened, at = start
-  var decompressor = Decompressor.new(reader.place.settings, none)
-  loop {
-    invariant if start == old rescued.size { at == rescued.size and list_loss never called }
+  var reader = Reader.new(start), decompressor = Decompressor.new(start.settings, none)
+  while not reader.has_read_last_block() {
+    invariant if start.original_position == old rescued.size {
+      reader.place.original_position == rescued.size and list_loss never called
+    }
 
     tape.set_mark()
-    (block, is_cut) = reader.next(size => tape.read(size, read))
-    if is_cut { decompressor.start_segment() }
-    window = decompressor.restore(block)
-    rescued.add(at, window, write)
-    at += window.size
-    if window.size < reader.place.settings.window { return at }
+    step = reader.step(size => tape.read(size, read))
+    rescued.add(step.start.original_position, decompressor.restore_step(step), write)
   }
+
+  reader.place.original_position
 }
 
 // What has been written.

@@ -1,6 +1,5 @@
 import ./format { Block, Place, Version }
 import ./helpers { dummy, file_of, tiny }
-import ./reader { Reader }
 
 const settings = tiny(9, 4)
 
@@ -21,7 +20,7 @@ test "no header of any version shows through a payload, even several files deep"
   for _ in 0..10 {
     file = file_of(tiny(9, 999), [Block { ..dummy(""), size: u16(file.size), payload: file }], 1)
     for start in 1..file.size {
-      expect Reader.open(size => copy file[start..].first_items(size)) fails _
+      expect format.open(size => copy file[start..].first_items(size)) fails _
       expect format.parse_header(file[start..]) fails _
     }
   }

@@ -5,24 +5,21 @@
 //
 // `read_at(position, n)` returns n bytes, or fewer if the file ends first.
 import ./bookmark { Bookmark }
-import ./codec { Decompressor }
-import ./format { Damaged }
+import ./codec
+import ./format { Damaged, Place }
 import ./ranges { BeyondTheEnd, Range }
 import ./reader { Reader }
 
 // Blocks that follow each other, from the start of a segment on.
 pub data Stretch {
-  reader: Reader,  // as it was just before them
-  bookmark: Bookmark,
-  original_position: Size,
+  start: Place,
   until: Size? = none,  // where in the original it may stop, unless it runs to the file's end
 }
 
 // Reads the file's first header, and returns all that follows it.
 pub fn open<E>(read_at: fn(Size, Size) -> List<u8> fails E) -> Stretch fails E | Damaged {
   var bookmark = Bookmark.new(0)
-  reader = Reader.open(size => bookmark.read(size, read_at))
-  Stretch { reader, bookmark, original_position: 0 }
+  Stretch { start: format.open(size => bookmark.read(size, read_at)) }
 }
 
 // Returns the stretches to restore, in order. The last one runs to the file's end.
@@ -31,18 +28,18 @@ pub fn needed<E>(
   file: Stretch,
   read_at: fn(Size, Size) -> List<u8> fails E,
 ) -> List<Stretch> fails E | Damaged {
-  proved require file.original_position == 0 and file.until is none
+  proved require file.start.original_position == 0 and file.until is none
 
   // The first takes in all of the range, and any other lies after it.
   claim if succeeds {
     match result {
-      [only] => only.original_position <= range.from and only.until is none
-      [wanted, rest] => wanted.original_position <= range.from
+      [only] => only.start.original_position <= range.from and only.until is none
+      [wanted, rest] => wanted.start.original_position <= range.from
         and wanted.until is some(until)
         and (every offset: Int {
           if range.has(offset) { offset < until }
         })
-        and until <= rest.original_position
+        and until <= rest.start.original_position
         and rest.until is none
       else => false
     }
@@ -51,18 +48,18 @@ pub fn needed<E>(
   // Nothing is left out unless the whole file has been read through, and no damage was found.
   claim if succeeds { result == [file] or each_later_segment returned _ }
 
-  if range == ranges.whole or not file.reader.has_segments() { return [file] }
+  if range == ranges.whole or not file.start.version.has_segments { return [file] }
 
   var first = copy file, last = copy file
   each_later_segment(file, read_at, segment => {
-    if segment.original_position <= range.from { first = segment }
+    if segment.start.original_position <= range.from { first = segment }
     last = segment
   }) catch Damaged(found) {
     _ = last.restore(read_at, (_, _) => {})  // There may be earlier damage, inside a block.
     fail found
   }
 
-  if range.length is some(length) and length < last.original_position - range.from {
+  if range.length is some(length) and length < last.start.original_position - range.from {
     return [Stretch { ..first, until: range.from + length }, last]
   }
 
@@ -76,19 +73,10 @@ fn each_later_segment<E>(
   read_at: fn(Size, Size) -> List<u8> fails E,
   visit: fn(Stretch),
 ) fails E | Damaged {
-  var reader = copy file.reader, bookmark = copy file.bookmark, original_position = 0
-  loop {
-    (position, reader_before) = (bookmark.position, reader)
-    (block, is_cut) = reader.next(size => bookmark.read(size, read_at))
-    if is_cut {
-      visit(Stretch { reader: reader_before, bookmark: Bookmark.new(position), original_position })
-    }
-
-    if block.size < reader.place.settings.window { break }
-    original_position += block.size
+  var reader = Reader.new(file.start), bookmark = Bookmark.new(file.start.position)
+  while reader.next(size => bookmark.read(size, read_at)) is some(step) {
+    if step.begins_segment { visit(Stretch { start: step.start }) }
   }
-
-  if not bookmark.read(1, read_at).is_empty() { fail Damaged.trailing_bytes }
 }
 
 // Passes on each window and its offset, in order, and returns where the last one ends.
@@ -97,19 +85,8 @@ fn Stretch.restore<E>(
   read_at: fn(Size, Size) -> List<u8> fails E,
   visit: fn(Size, [u8]) fails E,
 ) -> Size fails E | Damaged {
-  var reader = copy @reader, bookmark = copy @bookmark, end = @original_position
-  var decompressor = Decompressor.new(reader.place.settings, none)
-  loop {
-    (block, is_cut) = reader.next(size => bookmark.read(size, read_at))
-    if is_cut { decompressor.start_segment() }
-    visit(end, decompressor.restore(block))
-    end += block.size
-    if block.size < reader.place.settings.window { break }
-    if @until is some(until) and end >= until { return end }
-  }
-
-  if not bookmark.read(1, read_at).is_empty() { fail Damaged.trailing_bytes }
-  end
+  var bookmark = Bookmark.new(@start.position)
+  codec.each_window(@start, @until, size => bookmark.read(size, read_at), visit)
 }
 
 // Writes a range of the original in order, on one core.
