@@ -198,6 +198,8 @@ pub fn Decompressor.start_segment(edit self) {
 
 // Restores the block of a walk's next step, with a new machine if it begins a segment.
 pub fn Decompressor.restore_step(edit self, step: Step) -> List<u8> fails Damaged {
+  claim if succeeds { result.size == step.block.size }
+
   if step.begins_segment { @start_segment() }
   @restore(step.block)
 }

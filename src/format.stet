@@ -156,6 +156,8 @@ pub fn read_header<E>(start: [u8], read: fn(Size) -> List<u8> fails E) -> Place 
 
 // Reads the header with which a file begins, and returns the place that follows it.
 pub fn open<E>(read: fn(Size) -> List<u8> fails E) -> Place fails E | Damaged {
+  claim if succeeds { result.original_position == 0 }
+
   place = read_header(read(min_header_size), read)
   if place != Place { version: place.version, settings: place.settings } {
     fail Damaged.misplaced_segment

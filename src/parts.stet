@@ -103,7 +103,7 @@ fn restore_stretch<E: Copy>(
   var done = stretch.start.original_position
   var next: Part? = Part { start: stretch.start, joins_after: none }
   while next.take() is some(first) {
-    invariant if next is some(part) { part.offset() == done }
+    invariant if next is some(part) { part.offset() == done and part.size == 0 }
 
     var batch: List<Part> = [first], damage: Damaged? = none
     next = find_batch(sizes, stretch.until, edit batch, read_at) catch Damaged(found) {
@@ -147,16 +147,22 @@ fn find_batch<E>(
   edit batch: List<Part>,
   read_at: fn(Size, Size) -> List<u8> fails E,
 ) -> Part? fails E | Damaged {
-  proved require batch.size == 1
+  proved require batch.size == 1 and batch[0].size == 0
 
   spec start = (old batch)[0].offset()
   claim are_joined(batch, start)
-  claim if succeeds and result is some(next) { next.follows(batch[batch.size - 1]) }
+  claim if succeeds and result is some(next) {
+    next.follows(batch[batch.size - 1]) and next.size == 0
+  }
 
   first = batch[0].start
   min_parts = if first.version.has_segments { min_parts_of_segments } else { 1 }
   var reader = Reader.new(first, until), bookmark = Bookmark.new(first.position)
   while reader.next(size => bookmark.read(size, read_at)) is some(step) {
+    invariant are_joined(batch, start)
+    invariant batch[batch.size - 1].end() == reader.place.original_position
+    invariant reader.place.version == first.version
+
     edit last = batch[batch.size - 1]
     if last.ends_before(step, sizes) {
       next = last.end_at(step)

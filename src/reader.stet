@@ -19,7 +19,9 @@ pub data Step {
 pub fn Reader.new(start: Place, until: Size? = none) -> Reader { Reader { place: start, until } }
 
 // Returns none once the walk is over. If that's at the last block, the file has to end there too.
-pub fn Reader.next<E>(edit self, read: fn(Size) -> List<u8> fails E) -> Step? fails E | Damaged {
+// It's inline so that the prover sees each step use up input, and so that a walk ends.
+pub inline fn Reader.next<E>(edit self, read: fn(Size) -> List<u8> fails E) -> Step?
+    fails E | Damaged {
   match @progress {
     :going => @step(read)
     :reached_until => none
@@ -29,6 +31,11 @@ pub fn Reader.next<E>(edit self, read: fn(Size) -> List<u8> fails E) -> Step? fa
 
 // Reads one more block, for a caller that has its own rule for when to stop.
 pub fn Reader.step<E>(edit self, read: fn(Size) -> List<u8> fails E) -> Step fails E | Damaged {
+  claim if succeeds {
+    result.start == old @place
+      and @place.original_position == result.start.original_position + result.block.size
+  }
+
   start = @place
   var header = read(format.block_header_size)
   begins_segment = @place.version.has_segments and format.begins_segment(header)

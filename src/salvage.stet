@@ -67,6 +67,7 @@ fn follow<E>(
 
   var reader = Reader.new(start), decompressor = Decompressor.new(start.settings, none)
   while not reader.has_read_last_block() {
+    invariant reader.place.original_position >= rescued.size
     invariant if start.original_position == old rescued.size {
       reader.place.original_position == rescued.size and list_loss never called
     }
