@@ -5,4 +5,4 @@ limits src/main.stet
   may read $1, /dev/stdin, /dev/stdout
   may edit $2
   only src/main, src/saving, src/drafts, src/permissions may use files except files.read
-  only src/main, src/saving, src/permissions, src/leftovers may use files.read
+  only src/main, src/saving, src/permissions, src/leftovers, src/input may use files.read

@@ -3,14 +3,16 @@ import cli
 import cores
 import io
 import sockets
-import system { Stat }
+import system
 import tasks
 import ./board { Course }
 import ./codec
 import ./drafts { Draft, SharedDraft }
-import ./format { Block, Damaged, Settings, Window }
+import ./format { Block, Damaged, Settings }
+import ./input { ChangedSize, Input, RandomInput, file_behind, read_up_to }
 import ./leftovers
-import ./machine { Capacity, Threshold, Thresholds }
+import ./machine { Capacity }
+import ./options { Command, Rows, Tuning }
 import ./parts
 import ./race { Race }
 import ./ranges { BeyondTheEnd, Range }
@@ -21,106 +23,9 @@ import ./saving { IfExists }
 import ./segments { Length }
 import ./stretches
 
-// Compresses any kind of file with a state machine that grows by cloning its busy states.
-// An INPUT or OUTPUT of - is standard input or output.
-type Command =
-  | compress(input: cli.FileOrDash, output: cli.FileOrDash, Tuning)  // compress a file
-  | decompress(input: cli.FileOrDash, output: cli.FileOrDash, Range)  // restore the original
-  | salvage(input: cli.FileOrDash, output: cli.FileOrDash)  // restore what's left of a damaged file
-  // show how compressing a file goes, and save nothing
-  | report(input: cli.FileOrDash, Tuning, Rows)
-
-Command is cli.Cli
-
-data Tuning {
-  states: Capacity = 4_194_304,  // room in the machine, at 12 bytes a state
-  route: Threshold = 2,          // clone only after a route has been used N times
-  others: Threshold = 4,         // and its target has had N visits by other routes
-  window: Window = 32_768,       // measure recent compression over N bytes
-  segment: ByteCount?,           // start afresh every N bytes, rounded up to whole windows
-}
-
-Tuning is cli.Cli
-
-data Rows {
-  every: ByteCount?,  // print a row for every N bytes, rounded up to whole windows
-}
-
-type ByteCount = Int where it >= 1
-
-Rows is cli.Cli
-
-fn Tuning.settings(self) -> Settings {
-  thresholds = Thresholds { route: @route, others: @others }
-  Settings { capacity: @states, thresholds, window: @window }
-}
-
-fn Tuning.segment_length(self) -> Length? { @segment.map(size => size.ceil_div(@window)) }
-
 type OutputIsInput {}
 
 type InputIsLeftover {}
-
-type ChangedSize {}
-
-// Returns the next bytes, and fewer than `size` only if the input ends first.
-fn read_up_to(edit reader: io.Reader, size: Size) -> List<u8> {
-  _ = tasks.yield_now()  // This lets a signal cancel the work, which makes the next read fail.
-  _ = reader.fill(size)
-  bytes = copy reader.buffered().first_items(size)
-  reader.skip(bytes.size)
-  bytes
-}
-
-// What's being read. It's opened only once, since its name may come to mean another file.
-type Input {
-  file: io.File?,  // none for a standard input that can only be read in order
-  is_named: Bool,
-  size: Size?,  // at the start, if it's a regular file
-}
-
-fn Input.open(path: Path?) -> (Input, io.Reader) {
-  file = if path is some(name) { io.open(name) } else { io.open_stdin() }
-  reader = if file is some(opened) { opened.reader() } else { io.stdin() }
-  size = if file is none { size_of_stdin() } else { reader.size() }
-  (Input { file, is_named: path is not none, size }, reader)
-}
-
-// A new output gets the permissions of this, and several cores may read it.
-fn Input.named_regular_file(self) -> read io.File? {
-  if @is_named and @size is not none { try @file } else { none }
-}
-
-// Standard input may be a regular file, and yet have to be read in order, as after `<> file`.
-fn size_of_stdin() -> Size? {
-  stat = try file_behind(none, "/dev/stdin")
-  if stat.kind is :file { stat.size } else { none }
-}
-
-fn Input.check_size(self) {
-  at_start = @size else return
-  now = if @file is some(file) { file.size() } else { size_of_stdin() }
-  if now != at_start { fail ChangedSize {} }
-}
-
-// A read fails with :busy if the file has shrunk, but it may have other reasons to.
-fn Input.explain_shrinking(self, read: fn() -> List<u8> fails io.Error) -> List<u8> {
-  read() catch error {
-    if error.reason is :busy { @check_size() }
-    fail error
-  }
-}
-
-// Like `read_up_to`, but the input only ends if its size is as it was.
-fn Input.read_window(self, edit reader: io.Reader, size: Size) -> List<u8> {
-  claim if succeeds and result.size < size {
-    after read_up_to returned _ { Input.check_size returned _ }
-  }
-
-  bytes = @explain_shrinking(() => read_up_to(edit reader, size))
-  if bytes.size < size { @check_size() }
-  bytes
-}
 
 fn open_input(input: Path?, output: Path?) -> (Input, io.Reader) {
   if is_same_file(input, output) { fail OutputIsInput {} }
@@ -141,48 +46,24 @@ fn check_is_not_leftover(input: Path?, output: Path?) {
   if leftovers.may_clear_away(path, file) { fail InputIsLeftover {} }
 }
 
-// Describes the file that's named, or else the one that a standard stream is redirected to. A
-// terminal or a socket doesn't count as that, since one often serves for both streams.
-fn file_behind(name: Path?, stream: Path) -> Stat? {
-  if name is some(path) { return io.stat(path) }
-  stat = io.stat(stream) catch _ { return none }  // The stream still works.
-  if stat?.kind is some(:char_device | :socket) { none } else { stat }
-}
-
-// A file that several cores can read, at any position. Like a Reader, it ignores later growth.
-type RandomInput { file: read io.File, size: Size }
-
-// Returns none if the input is only to be read in order.
-fn Input.at_random(self) -> RandomInput? {
-  size = try @size
-  if size > 0 { RandomInput { file: try @named_regular_file(), size } } else { none }
-}
-
-fn RandomInput.read(self, at: Size, size: Size) -> List<u8> {
-  _ = tasks.yield_now()  // This lets a signal cancel the work.
-  if tasks.is_canceled() { fail @file.error(:canceled) }
-  if at >= @size { return [] }
-  @file.read_exact(at, min(size, @size - at)) else fail @file.error(:busy)
-}
-
 // A race needs the whole file to be one segment.
-fn RandomInput.race_course(self, settings: Settings, segment: Length?) -> Course? {
-  if segment is some(length) and length < @size.ceil_div(settings.window) { return none }
-  race.course_for(settings, @size, cores.count())
+fn race_course(file: RandomInput, settings: Settings, segment: Length?) -> Course? {
+  if segment is some(length) and length < file.size.ceil_div(settings.window) { return none }
+  race.course_for(settings, file.size, cores.count())
 }
 
-fn RandomInput.relay_course(self, settings: Settings, segment: Length?) -> relay.Course? {
-  relay.course_for(settings, try segment, @size, cores.count())
+fn relay_course(file: RandomInput, settings: Settings, segment: Length?) -> relay.Course? {
+  relay.course_for(settings, try segment, file.size, cores.count())
 }
 
 // Returns false, with nothing done, if the output can't be saved out of order, as a pipe can't.
-fn decompress_in_parts(input: RandomInput, output: Path, range: Range) -> Bool {
-  saving.save(output, input.file, :replace, (edit draft) => {
+fn decompress_in_parts(input: Input, file: RandomInput, output: Path, range: Range) -> Bool {
+  saving.save(output, input.named_regular_file(), :replace, (edit draft) => {
     with SharedDraft = copy draft {
       parts.decompress(
         parts.Sizes {},
         range,
-        (at, size) => input.read(at, size),
+        (at, size) => file.read(at, size),
         SharedDraft.write_at,
       )
       draft = SharedDraft.give_back()
@@ -259,7 +140,7 @@ type Product = file(output: Path?) | trace(row_size: Int)
 // Compresses the input, on as many cores as will help.
 fn make_blocks(input: Input, edit reader: io.Reader, tuning: Tuning, product: Product) {
   (settings, segment) = (tuning.settings(), tuning.segment_length())
-  if input.at_random() is some(file) and file.race_course(settings, segment) is some(course) {
+  if input.at_random() is some(file) and race_course(file, settings, segment) is some(course) {
     with Race = race.new(course) {
       race.run(
         settings,
@@ -273,7 +154,7 @@ fn make_blocks(input: Input, edit reader: io.Reader, tuning: Tuning, product: Pr
       )
     }
   } else if input.at_random() is some(file)
-      and file.relay_course(settings, segment) is some(course) {
+      and relay_course(file, settings, segment) is some(course) {
     with Relay = relay.new(course) {
       relay.run(
         settings,
@@ -319,7 +200,7 @@ fn decompress(from: Path?, output: Path?, range: Range) {
   check_is_not_leftover(from, output)
   var (input, reader) = open_input(from, output)
   if input.at_random() is some(file) and output is some(path) {
-    if decompress_in_parts(file, path, range) { return }
+    if decompress_in_parts(input, file, path, range) { return }
   }
 
   write_output(input, output, :replace, write => {

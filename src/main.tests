@@ -5,7 +5,6 @@ import server/scenarios {
   run_command, write_file,
 }
 import sim
-import system { FakeDisk }
 import ./helpers { segments_of }
 
 const verse = "the cat sat on the mat, and the rat sat on the cat\n".repeat(4)
@@ -209,17 +208,4 @@ test "a report has rows by the file's size, by --every, or for each window of a 
     expect run_command("report in --every 0").exit_code == 2
     expect run_command("report x") == refusal(2, "\"x\": no such file or folder")
   })
-}
-
-test "an input that shrinks isn't taken to have ended, and one that grows ends where it did"
-    with Fs, Disk, FileInfo, FileControl = FakeDisk.new() {
-  io.save("in", "abcdef")
-  (opened, _) = Input.open("in")
-  input = opened.at_random() else panic("it's a regular file")
-  file = io.open_to_write("in")
-  file.write_at(6, "gh")
-  expect input.read(4, 4) == "ef".bytes and input.read(6, 4) == []
-
-  file.resize(each(0..6))
-  expect input.read(4, 4) fails io.Error { reason: :busy, .. }
 }
