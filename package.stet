@@ -4,5 +4,5 @@ stet 55 sha384:26ddffcae810c9e652173bd82c143449b901fbec22662ef3d37be99e9c436ea6b
 limits src/main.stet
   may read $1, /dev/stdin, /dev/stdout
   may edit $2
-  only src/main, src/saving, src/drafts, src/permissions may use files except files.read
-  only src/main, src/saving, src/permissions, src/leftovers, src/input may use files.read
+  only src/output, src/saving, src/drafts, src/permissions may use files except files.read
+  only src/input, src/protection, src/leftovers, src/output, src/saving, src/permissions may use files.read

@@ -9,42 +9,20 @@ import ./board { Course }
 import ./codec
 import ./drafts { Draft, SharedDraft }
 import ./format { Block, Damaged, Settings }
-import ./input { ChangedSize, Input, RandomInput, file_behind, read_up_to }
-import ./leftovers
+import ./input { ChangedSize, Input, RandomInput, read_up_to }
 import ./machine { Capacity }
 import ./options { Command, Rows, Tuning }
+import ./output { Output, standard_output }
 import ./parts
+import ./protection { InputIsLeftover, OutputIsInput, open_input }
 import ./race { Race }
 import ./ranges { BeyondTheEnd, Range }
 import ./relay { Relay }
 import ./report
 import ./salvage { NothingSalvaged, Outcome }
-import ./saving { IfExists }
+import ./saving
 import ./segments { Length }
 import ./stretches
-
-type OutputIsInput {}
-
-type InputIsLeftover {}
-
-fn open_input(input: Path?, output: Path?) -> (Input, io.Reader) {
-  if is_same_file(input, output) { fail OutputIsInput {} }
-  Input.open(input)
-}
-
-fn is_same_file(input: Path?, output: Path?) -> Bool {
-  from = file_behind(input, "/dev/stdin") else return false
-  to = file_behind(output, "/dev/stdout") else return false
-  from.is_same_file(to)
-}
-
-// Saving an output clears away what a killed run left of it, which may be the only copy of its
-// data.
-fn check_is_not_leftover(input: Path?, output: Path?) {
-  path = output else return
-  file = file_behind(input, "/dev/stdin") else return
-  if leftovers.may_clear_away(path, file) { fail InputIsLeftover {} }
-}
 
 // A race needs the whole file to be one segment.
 fn race_course(file: RandomInput, settings: Settings, segment: Length?) -> Course? {
@@ -56,77 +34,43 @@ fn relay_course(file: RandomInput, settings: Settings, segment: Length?) -> rela
   relay.course_for(settings, try segment, file.size, cores.count())
 }
 
-// Returns false, with nothing done, if the output can't be saved out of order, as a pipe can't.
-fn decompress_in_parts(input: Input, file: RandomInput, output: Path, range: Range) -> Bool {
-  saving.save(output, input.named_regular_file(), :replace, (edit draft) => {
-    with SharedDraft = copy draft {
-      parts.decompress(
-        parts.Sizes {},
-        range,
-        (at, size) => file.read(at, size),
-        SharedDraft.write_at,
-      )
-      draft = SharedDraft.give_back()
-    }
-  })
-}
-
-fn write_output<E>(
-  input: Input,
-  output: Path?,
-  if_exists: IfExists,
-  fill: fn(fn([u8]) fails io.Error) fails E | io.Error,
-) {
-  if output is some(path) {
-    is_saved = saving.save(
-      path,
-      input.named_regular_file(),
-      if_exists,
-      (edit draft) => fill(bytes => draft.add(bytes)),
-    )
-    if is_saved { return }
-  }
-
-  io.save_or_print(output, fill)
-}
-
 // Returns how a salvage went. To the other commands, damage is a failure.
 fn run(command: Command) -> Outcome {
   // An output file only ever changes by a save that's all or nothing.
   claim never uses files except [files.read, io.save_or_print, saving.save, Draft.write_at]
 
   // And it's never the input.
-  claim before io.save_or_print(to, _) { is_same_file(output: to) returned false }
-  claim before saving.save(to, _, _, _) { is_same_file(output: to) returned false }
+  claim before io.save_or_print(to, _) { protection.is_same_file(output: to) returned false }
+  claim before saving.save(to, _, _, _) { protection.is_same_file(output: to) returned false }
 
   // Nor does saving it clear the input away.
   claim before io.save_or_print(to, _) {
-    to is none or check_is_not_leftover(output: to) returned _
+    if to is some(path) { protection.check_is_not_leftover(output: path) returned _ }
   }
 
-  claim before saving.save(to, _, _, _) { check_is_not_leftover(output: to) returned _ }
+  claim before saving.save(to, _, _, _) { protection.check_is_not_leftover(output: to) returned _ }
 
   // Nothing is printed by a call that would hide a failure to write it.
   claim never uses Console except [io.save_or_print]
 
   match command {
-    :compress(input, output, tuning) => compress(input.path(), output.path(), tuning)
-    :decompress(input, output, range) => decompress(input.path(), output.path(), range)
-    :salvage(input, output) => return rescue(input.path(), output.path())
-    :report(input, tuning, rows) => print_report(input.path(), tuning, rows)
+    :compress(input, output, tuning) => run_compress(input.path(), output.path(), tuning)
+    :decompress(input, output, range) => run_decompress(input.path(), output.path(), range)
+    :salvage(input, output) => return run_salvage(input.path(), output.path())
+    :report(input, tuning, rows) => run_report(input.path(), tuning, rows)
   }
 
   :intact
 }
 
-fn compress(from: Path?, output: Path?, tuning: Tuning) {
-  check_is_not_leftover(from, output)
+fn run_compress(from: Path?, to: Path?, tuning: Tuning) {
+  output = Output { path: to, if_exists: :replace }
   var (input, reader) = open_input(from, output)
   make_blocks(input, edit reader, tuning, :file(output))
 }
 
-fn print_report(from: Path?, tuning: Tuning, rows: Rows) {
-  var (input, reader) = open_input(from, none)
+fn run_report(from: Path?, tuning: Tuning, rows: Rows) {
+  var (input, reader) = open_input(from, standard_output)
 
   // A pipe's size isn't known, so it gets a row for each window.
   row_size =
@@ -135,7 +79,7 @@ fn print_report(from: Path?, tuning: Tuning, rows: Rows) {
 }
 
 // What the blocks are made for.
-type Product = file(output: Path?) | trace(row_size: Int)
+type Product = file(Output) | trace(row_size: Int)
 
 // Compresses the input, on as many cores as will help.
 fn make_blocks(input: Input, edit reader: io.Reader, tuning: Tuning, product: Product) {
@@ -187,23 +131,34 @@ fn Product.write<E>(
 ) {
   (settings, segment) = (tuning.settings(), tuning.segment_length())
   match self {
-    :file(output) => write_output(input, output, :replace, write => {
-      format.write_file(settings, segment, each_block, write)
-    })
-    :trace(row_size) => io.save_or_print(none, write => {
+    :file(output) =>
+      output.write(input, write => { format.write_file(settings, segment, each_block, write) })
+    :trace(row_size) => standard_output.write(input, write => {
       report.trace(settings, segment, row_size, each_block, line => write("{line}\n"))
     })
   }
 }
 
-fn decompress(from: Path?, output: Path?, range: Range) {
-  check_is_not_leftover(from, output)
+fn run_decompress(from: Path?, to: Path?, range: Range) {
+  output = Output { path: to, if_exists: :replace }
   var (input, reader) = open_input(from, output)
-  if input.at_random() is some(file) and output is some(path) {
-    if decompress_in_parts(input, file, path, range) { return }
+  if input.at_random() is some(file) {
+    is_saved = output.save(input, (edit draft) => {
+      with SharedDraft = copy draft {
+        parts.decompress(
+          parts.Sizes {},
+          range,
+          (at, size) => file.read(at, size),
+          SharedDraft.write_at,
+        )
+        draft = SharedDraft.give_back()
+      }
+    })
+
+    if is_saved { return }
   }
 
-  write_output(input, output, :replace, write => {
+  output.write(input, write => {
     if range != ranges.whole and input.at_random() is some(file) {
       stretches.decompress(range, (at, size) => file.read(at, size), write)
     } else {
@@ -212,20 +167,19 @@ fn decompress(from: Path?, output: Path?, range: Range) {
   })
 }
 
-fn rescue(from: Path?, output: Path?) -> Outcome {
+fn run_salvage(from: Path?, to: Path?) -> Outcome {
   // A copy with holes never replaces a file.
   claim before saving.save(_, _, if_exists, _) { if_exists is :refuse }
-  claim before io.save_or_print(to, _) {
-    if to is some(path) { saving.check_is_not_a_file(path) returned _ }
+  claim before io.save_or_print(written, _) {
+    if written is some(path) { saving.check_is_not_a_file(path) returned _ }
   }
 
   claim if succeeds and result is :holes { salvage.list_loss called }
 
-  check_is_not_leftover(from, output)
-  if output is some(path) { saving.check_is_not_a_file(path) }
+  output = Output { path: to, if_exists: :refuse }
   var (input, reader) = open_input(from, output)
   var outcome = Outcome.intact
-  write_output(input, output, :refuse, write => {
+  output.write(input, write => {
     outcome = salvage.restore(
       size => read_up_to(edit reader, size),
       bytes => {
