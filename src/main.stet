@@ -1,38 +1,21 @@
 // The command line, and the program's input and output.
 import cli
-import cores
 import io
 import sockets
 import system
-import tasks
-import ./board { Course }
-import ./codec
+import ./canceling { Canceled }
 import ./drafts { Draft, SharedDraft }
-import ./format { Block, Damaged, Settings }
-import ./input { ChangedSize, Input, RandomInput, read_up_to }
-import ./machine { Capacity }
+import ./format { Damaged }
+import ./input { ChangedSize, read_up_to }
 import ./options { Command, Rows, Tuning }
 import ./output { Output, standard_output }
 import ./parts
 import ./protection { InputIsLeftover, OutputIsInput, open_input }
-import ./race { Race }
 import ./ranges { BeyondTheEnd, Range }
-import ./relay { Relay }
 import ./report
 import ./salvage { NothingSalvaged, Outcome }
 import ./saving
-import ./segments { Length }
 import ./stretches
-
-// A race needs the whole file to be one segment.
-fn race_course(file: RandomInput, settings: Settings, segment: Length?) -> Course? {
-  if segment is some(length) and length < file.size.ceil_div(settings.window) { return none }
-  race.course_for(settings, file.size, cores.count())
-}
-
-fn relay_course(file: RandomInput, settings: Settings, segment: Length?) -> relay.Course? {
-  relay.course_for(settings, try segment, file.size, cores.count())
-}
 
 // Returns how a salvage went. To the other commands, damage is a failure.
 fn run(command: Command) -> Outcome {
@@ -66,7 +49,7 @@ fn run(command: Command) -> Outcome {
 fn run_compress(from: Path?, to: Path?, tuning: Tuning) {
   output = Output { path: to, if_exists: :replace }
   var (input, reader) = open_input(from, output)
-  make_blocks(input, edit reader, tuning, :file(output))
+  tuning.job(:file, output).run(input, edit reader)
 }
 
 fn run_report(from: Path?, tuning: Tuning, rows: Rows) {
@@ -75,68 +58,7 @@ fn run_report(from: Path?, tuning: Tuning, rows: Rows) {
   // A pipe's size isn't known, so it gets a row for each window.
   row_size =
     rows.every else reader.size().map(size => report.usual_row_size(size)) else tuning.window
-  make_blocks(input, edit reader, tuning, :trace(row_size))
-}
-
-// What the blocks are made for.
-type Product = file(Output) | trace(row_size: Int)
-
-// Compresses the input, on as many cores as will help.
-fn make_blocks(input: Input, edit reader: io.Reader, tuning: Tuning, product: Product) {
-  (settings, segment) = (tuning.settings(), tuning.segment_length())
-  if input.at_random() is some(file) and race_course(file, settings, segment) is some(course) {
-    with Race = race.new(course) {
-      race.run(
-        settings,
-        course,
-        (at, size) => input.explain_shrinking(() => file.read(at, size)),
-        () => product.write(
-          input,
-          tuning,
-          visit => race.each_block(settings, () => input.check_size(), visit),
-        ),
-      )
-    }
-  } else if input.at_random() is some(file)
-      and relay_course(file, settings, segment) is some(course) {
-    with Relay = relay.new(course) {
-      relay.run(
-        settings,
-        course,
-        (at, size) => input.explain_shrinking(() => file.read(at, size)),
-        () => product.write(
-          input,
-          tuning,
-          visit => relay.each_block(settings, () => input.check_size(), visit),
-        ),
-      )
-    }
-  } else {
-    product.write(input, tuning, visit => {
-      codec.each_block_of_segments(
-        settings,
-        segment,
-        size => input.read_window(edit reader, size),
-        visit,
-      )
-    })
-  }
-}
-
-fn Product.write<E>(
-  self,
-  input: Input,
-  tuning: Tuning,
-  each_block: fn(fn(Block, Capacity) fails io.Error) fails E | io.Error,
-) {
-  (settings, segment) = (tuning.settings(), tuning.segment_length())
-  match self {
-    :file(output) =>
-      output.write(input, write => { format.write_file(settings, segment, each_block, write) })
-    :trace(row_size) => standard_output.write(input, write => {
-      report.trace(settings, segment, row_size, each_block, line => write("{line}\n"))
-    })
-  }
+  tuning.job(:report(row_size), standard_output).run(input, edit reader)
 }
 
 fn run_decompress(from: Path?, to: Path?, range: Range) {
@@ -183,8 +105,7 @@ fn run_salvage(from: Path?, to: Path?) -> Outcome {
     outcome = salvage.restore(
       size => read_up_to(edit reader, size),
       bytes => {
-        _ = tasks.yield_now()  // This lets a signal cancel the filling of a long hole.
-        if tasks.is_canceled() { fail race.Canceled {} }
+        canceling.check()  // Nothing is read while a long hole is filled.
         write(bytes)
       },
     )
@@ -216,7 +137,7 @@ fn try_to_run(command: Command) -> Failure? {
         exit_code: 2,
         message: "the input changed size while it was read",
       }
-      race.Canceled(_) => Failure { exit_code: 2, message: "the work was canceled" }
+      Canceled(_) => Failure { exit_code: 2, message: "the work was canceled" }
       io.Error(error) => Failure { exit_code: 2, message: "{error}" }
     }
   }

@@ -1,9 +1,10 @@
 // The command line. The comments on its types are the text of --help.
 import cli
+import ./compressing { Job, Product }
 import ./format { Settings, Window }
 import ./machine { Capacity, Threshold, Thresholds }
+import ./output { Output }
 import ./ranges { Range }
-import ./segments { Length }
 
 // Compresses any kind of file with a state machine that grows by cloning its busy states.
 // An INPUT or OUTPUT of - is standard input or output.
@@ -34,9 +35,12 @@ pub type ByteCount = Int where it >= 1
 
 Rows is cli.Cli
 
-pub fn Tuning.settings(self) -> Settings {
+pub fn Tuning.job(self, product: Product, output: Output) -> Job {
   thresholds = Thresholds { route: @route, others: @others }
-  Settings { capacity: @states, thresholds, window: @window }
+  Job {
+    settings: Settings { capacity: @states, thresholds, window: @window },
+    segment: @segment.map(size => size.ceil_div(@window)),
+    product,
+    output,
+  }
 }
-
-pub fn Tuning.segment_length(self) -> Length? { @segment.map(size => size.ceil_div(@window)) }

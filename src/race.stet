@@ -5,10 +5,11 @@
 // are soon reset at the same one, and from then on they agree. So one racer starts at the
 // beginning, and others at guesses further on. When a racer comes to a reset that another has
 // already had, it leaves the rest to that one, and is sent somewhere else.
-import cores
 import tasks { Notify }
 import ./board { Board, Course, Entry }
+import ./canceling { Canceled }
 import ./codec
+import ./crews { Crew }
 import ./format { Block, Settings }
 import ./machine { Capacity }
 
@@ -72,69 +73,52 @@ internal fn Shared.take_ready(edit self) -> Entry? {
   entry
 }
 
-pub data Canceled {}
-
 type Retired {}
 
-// Runs the racers, and beside them `output`, which has to call `each_block`.
-// `read_at(position, n)` returns n bytes, or fewer for the course's last block. If the file ends
-// before that, it has to fail.
-pub fn run<E: Copy>(
-  settings: Settings,
-  course: Course,
-  read_at: concurrent fn(Size, Size) -> List<u8> fails E,
-  output: concurrent fn() fails E | Canceled,
-) fails E | Canceled {
-  _ = tasks.all(
-    () => cores.each(course.racers, number => run_racer(settings, number, read_at)),
-    output,
-  )
-}
+pub data Racers { settings: Settings, course: Course }
 
-fn run_racer<E>(settings: Settings, number: Int, read_at: fn(Size, Size) -> List<u8> fails E)
-    fails E | Canceled {
-  loop {
-    var start: Size? = none
-    wait_until(() => {
-      start = Race.send(number)
-      start is not none or Race.is_settled()
-    })
+pub Racers is Crew {
+  fn core_count(self) -> Size { @course.racers }
 
-    var position = start else return
-    var checksum_before = u32(0)
-    codec.each_block(
-      settings,
-      size => {
-        wait_until(() => position < Race.limit())
-        position += 1
-        read_at((position - 1) * settings.window, size)
-      },
-      (block, states) => {
-        if not Race.post(number, Entry { block, checksum_before, states }) { fail Retired {} }
-        checksum_before = block.checksum
-      },
-    ) catch Retired(_) {}
+  fn work<E>(self, number: Int, read_at: fn(Size, Size) -> List<u8> fails E) fails E | Canceled {
+    loop {
+      var start: Size? = none
+      wait_until(() => {
+        start = Race.send(number)
+        start is not none or Race.is_settled()
+      })
+
+      var position = start else return
+      var checksum_before = u32(0)
+      codec.each_block(
+        @settings,
+        size => {
+          wait_until(() => position < Race.limit())
+          position += 1
+          read_at((position - 1) * @settings.window, size)
+        },
+        (block, states) => {
+          if not Race.post(number, Entry { block, checksum_before, states }) { fail Retired {} }
+          checksum_before = block.checksum
+        },
+      ) catch Retired(_) {}
+    }
+  }
+
+  fn each_block<E>(self, check_input: fn() fails E, visit: fn(Block, Capacity) fails E)
+      fails E | Canceled {
+    var checksum = u32(0)
+    loop {
+      :ok(entry) = Race.notify().wait_for_item(() => Race.take_ready()) else fail Canceled {}
+      checksum = entry.block.checksum_after(checksum, instead_of: entry.checksum_before)
+      is_last = entry.block.size < @settings.window
+      if is_last { check_input() }
+      visit(Block { ..entry.block, checksum }, entry.states)
+      if is_last { return }
+    }
   }
 }
 
 fn wait_until(is_ready: nonblocking fn() -> Bool) fails Canceled {
   if not Race.notify().wait_until(forever, is_ready) { fail Canceled {} }
-}
-
-// Gives `visit` what `codec.each_block` would. `check_input` is called once all of the file has
-// been read, and before the last block is given, so that its failure leaves the output unfinished.
-pub fn each_block<E>(
-  settings: Settings,
-  check_input: fn() fails E,
-  visit: fn(Block, Capacity) fails E,
-) fails E | Canceled {
-  var checksum = u32(0)
-  loop {
-    :ok(entry) = Race.notify().wait_for_item(() => Race.take_ready()) else fail Canceled {}
-    checksum = entry.block.checksum_after(checksum, instead_of: entry.checksum_before)
-    is_last = entry.block.size < settings.window
-    if is_last { check_input() }
-    visit(Block { ..entry.block, checksum }, entry.states)
-    if is_last { return }
-  }
 }

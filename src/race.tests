@@ -9,17 +9,17 @@ fn expect_same_as_one_core(settings: Settings, original: [u8], racers: Size, rea
   )
 
   course = Course { length: expected.size, racers, min_gap: 4, horizon: reach }
+  crew = Racers { settings, course }
   with Race = new(course) {
-    run(
-      settings,
-      course,
+    crews.run(
+      crew,
       (at, size) => {
         _ = tasks.sleep(1ms)  // This makes the racers take turns.
         read_at(original, at, size)
       },
       () => {
         var seen = List<(Block, Capacity)>()
-        each_block(settings, () => {}, (block, states) => seen.push((block, states)))
+        crew.each_block(() => {}, (block, states) => seen.push((block, states)))
         expect seen == expected
       },
     )
@@ -48,10 +48,10 @@ test "a race ends with the failure of any one read or write" {
   original = shifting(3)
   course = Course { length: 13, racers: 3, min_gap: 2, horizon: 8 }
   (fault, faulty_block) = (each(Fault.all), each(0..13))
+  crew = Racers { settings, course }
   with Race = new(course) {
-    expect run(
-      settings,
-      course,
+    expect crews.run(
+      crew,
       (at, size) => {
         _ = tasks.sleep(1ms)
         if fault is :unreadable and at == 64 * faulty_block { fail fault }
@@ -59,8 +59,7 @@ test "a race ends with the failure of any one read or write" {
       },
       () => {
         var written = 0
-        each_block(
-          settings,
+        crew.each_block(
           () => {},
           (_, _) => {
             if fault is :unwritable and written == faulty_block { fail fault }
@@ -86,18 +85,17 @@ test "the input is checked after every window has been read, and before the last
   settings = tiny(0, 64)
   original = shifting(4)[..each(768, 800)]
   course = Course { length: 13, racers: each(1, 3), min_gap: 2, horizon: 100 }
+  crew = Racers { settings, course }
   with Race = new(course), Input = Reads {} {
-    expect run(
-      settings,
-      course,
+    expect crews.run(
+      crew,
       (at, size) => {
         _ = tasks.sleep(1ms)
         Input.note(at + size)
         read_at(original, at, size)
       },
       () => {
-        each_block(
-          settings,
+        crew.each_block(
           () => {
             for window in 1..=course.length { expect Input.has(64 * window) }
             fail Fault.unreadable
@@ -113,18 +111,17 @@ test "however slow the output is, the racers read just as far ahead of it as the
   settings = tiny(0, 64)
   original = shifting(10)
   course = Course { length: 41, racers: each(1, 4), min_gap: 2, horizon: each(1, 12) }
+  crew = Racers { settings, course }
   with Race = new(course), Input = Reads {} {
-    run(
-      settings,
-      course,
+    crews.run(
+      crew,
       (at, size) => {
         Input.note(at + size)
         read_at(original, at, size)
       },
       () => {
         var taken = 0
-        each_block(
-          settings,
+        crew.each_block(
           () => {},
           (_, _) => {
             taken += 1

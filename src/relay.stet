@@ -4,12 +4,12 @@
 //
 // It takes far longer to hand something to another core than to compress a tiny window, so windows
 // are read and handed over in batches.
-import cores
 import tasks { Notify }
+import ./canceling { Canceled }
 import ./codec { Compressor }
+import ./crews { Crew }
 import ./format { Block, Settings }
 import ./machine { Capacity }
-import ./race { Canceled }
 import ./segments { Length }
 
 // A file in /sys says that it has a page of bytes, so it can only be read in order.
@@ -106,57 +106,43 @@ internal fn Shared.take_ready(edit self) -> List<Entry>? {
   batch
 }
 
-// Runs the runners, and beside them `output`, which has to call `each_block`. `read_at` is as for
-// `race.run`.
-pub fn run<E: Copy>(
-  settings: Settings,
-  course: Course,
-  read_at: concurrent fn(Size, Size) -> List<u8> fails E,
-  output: concurrent fn() fails E | Canceled,
-) fails E | Canceled {
-  _ = tasks.all(
-    () => cores.each(course.runners, _ => run_segments(settings, course, read_at)),
-    output,
-  )
-}
+pub data Runners { settings: Settings, course: Course }
 
-fn run_segments<E>(settings: Settings, course: Course, read_at: fn(Size, Size) -> List<u8> fails E)
-    fails E | Canceled {
-  while Relay.begin_segment() is some((start, end)) {
-    var compressor = Compressor.new(settings)
-    for position in start..end by course.batch {
-      length = min(course.batch, end - position)
-      original = read_at(position * settings.window, length * settings.window)
-      var batch = List<Entry>()
-      for index in 0..length {
-        block =
-          compressor.pack(copy original[index * settings.window..].first_items(settings.window))
-        batch.push(Entry { block, states: compressor.machine.size })
+pub Runners is Crew {
+  fn core_count(self) -> Size { @course.runners }
+
+  fn work<E>(self, _number: Int, read_at: fn(Size, Size) -> List<u8> fails E) fails E | Canceled {
+    while Relay.begin_segment() is some((start, end)) {
+      var compressor = Compressor.new(@settings)
+      for position in start..end by @course.batch {
+        length = min(@course.batch, end - position)
+        original = read_at(position * @settings.window, length * @settings.window)
+        var batch = List<Entry>()
+        for index in 0..length {
+          block =
+            compressor.pack(copy original[index * @settings.window..].first_items(@settings.window))
+          batch.push(Entry { block, states: compressor.machine.size })
+        }
+
+        if not Relay.notify().wait_until(forever, () => Relay.has_room_for(position)) {
+          fail Canceled {}
+        }
+
+        Relay.post(position, batch)
       }
-
-      if not Relay.notify().wait_until(forever, () => Relay.has_room_for(position)) {
-        fail Canceled {}
-      }
-
-      Relay.post(position, batch)
     }
   }
-}
 
-// Gives `visit` what `codec.each_block_of_segments` would. `check_input` is called once all of the
-// file has been read, and before the last block is given.
-pub fn each_block<E>(
-  settings: Settings,
-  check_input: fn() fails E,
-  visit: fn(Block, Capacity) fails E,
-) fails E | Canceled {
-  loop {
-    :ok(batch) = Relay.notify().wait_for_item(() => Relay.take_ready()) else fail Canceled {}
-    for entry in batch {
-      is_last = entry.block.size < settings.window
-      if is_last { check_input() }
-      visit(entry.block, entry.states)
-      if is_last { return }
+  fn each_block<E>(self, check_input: fn() fails E, visit: fn(Block, Capacity) fails E)
+      fails E | Canceled {
+    loop {
+      :ok(batch) = Relay.notify().wait_for_item(() => Relay.take_ready()) else fail Canceled {}
+      for entry in batch {
+        is_last = entry.block.size < @settings.window
+        if is_last { check_input() }
+        visit(entry.block, entry.states)
+        if is_last { return }
+      }
     }
   }
 }

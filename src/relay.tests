@@ -30,17 +30,17 @@ fn expect_same_as_one_core(
   )
 
   course = course_of(original, segment, runners, room, batch)
+  crew = Runners { settings, course }
   with Relay = new(course) {
-    run(
-      settings,
-      course,
+    crews.run(
+      crew,
       (at, size) => {
         _ = tasks.sleep(1ms)  // This makes the runners take turns.
         read_at(original, at, size)
       },
       () => {
         var seen = List<(Block, Capacity)>()
-        each_block(settings, () => {}, (block, states) => seen.push((block, states)))
+        crew.each_block(() => {}, (block, states) => seen.push((block, states)))
         expect seen == expected
       },
     )
@@ -69,10 +69,10 @@ test "a relay ends with the failure of any one read or write, or of the check of
   original = shifting(2)
   course = course_of(original, 2, 3, 500, each(1, 2))
   (fault, faulty_block) = (each(Fault.all), each(0..9))
+  crew = Runners { settings, course }
   with Relay = new(course) {
-    expect run(
-      settings,
-      course,
+    expect crews.run(
+      crew,
       (at, size) => {
         _ = tasks.sleep(1ms)
         if fault is :unreadable and at <= 64 * faulty_block < at + size { fail fault }
@@ -80,8 +80,7 @@ test "a relay ends with the failure of any one read or write, or of the check of
       },
       () => {
         var written = 0
-        each_block(
-          settings,
+        crew.each_block(
           () => if fault is :changed { fail fault },
           (block, _) => {
             if fault is :unwritable and written == faulty_block { fail fault }
@@ -105,18 +104,17 @@ fn Tally.total(self) -> Int { @count }
 test "however slow the output is, the runners fill the backlog and then wait" {
   original = noise(64 * 40)
   course = course_of(original, each(1, 10), 4, 6 * (64 + entry_overhead))
+  crew = Runners { settings, course }
   with Relay = new(course), Reads = Tally {} {
-    run(
-      settings,
-      course,
+    crews.run(
+      crew,
       (at, size) => {
         Reads.add()
         read_at(original, at, size)
       },
       () => {
         var taken = 0
-        each_block(
-          settings,
+        crew.each_block(
           () => { expect Reads.total() == course.length },
           (_, _) => {
             taken += 1
