@@ -1,19 +1,19 @@
-// The command line, and the program's input and output.
+// The four commands, and how the program starts and ends.
 import cli
 import io
 import sockets
 import system
-import ./canceling { Canceled }
+import ./canceling
 import ./drafts { Draft, SharedDraft }
-import ./format { Damaged }
-import ./input { ChangedSize, read_up_to }
+import ./exits
+import ./input { read_up_to }
 import ./options { Command, Rows, Tuning }
 import ./output { Output, standard_output }
 import ./parts
-import ./protection { InputIsLeftover, OutputIsInput, open_input }
-import ./ranges { BeyondTheEnd, Range }
+import ./protection { open_input }
+import ./ranges { Range }
 import ./report
-import ./salvage { NothingSalvaged, Outcome }
+import ./salvage { Outcome }
 import ./saving
 import ./stretches
 
@@ -114,42 +114,6 @@ fn run_salvage(from: Path?, to: Path?) -> Outcome {
   outcome
 }
 
-type Failure { exit_code: u8, message: LogLine? }
-
-fn try_to_run(command: Command) -> Failure? {
-  outcome = run(command) catch e {
-    return match e {
-      Damaged(damage) => Failure { exit_code: 1, message: damage.message }
-      NothingSalvaged(_) => Failure { exit_code: 1, message: "nothing could be salvaged" }
-      BeyondTheEnd(end) => Failure {
-        exit_code: 2,
-        message: "--from is beyond the end of the original, whose size is {end.size}",
-      }
-      OutputIsInput(_) => Failure {
-        exit_code: 2,
-        message: "the output is the same file as the input",
-      }
-      InputIsLeftover(_) => Failure {
-        exit_code: 2,
-        message: "saving this output would remove the input, so give the output another name",
-      }
-      ChangedSize(_) => Failure {
-        exit_code: 2,
-        message: "the input changed size while it was read",
-      }
-      Canceled(_) => Failure { exit_code: 2, message: "the work was canceled" }
-      io.Error(error) => Failure { exit_code: 2, message: "{error}" }
-    }
-  }
-
-  match outcome {
-    :intact => none
-    :nothing_lost => Failure { exit_code: 3, message: "damaged, but nothing was lost" }
-    :holes => Failure { exit_code: 3, message: none }  // They've been listed.
-    :lost_from(end) => Failure { exit_code: 3, message: "lost everything from {end}" }
-  }
-}
-
 fn main() -> u8 {
   // A run that fails says why, unless a signal ends it.
   claim result == 0
@@ -162,7 +126,8 @@ fn main() -> u8 {
   command = cli.read<Command>("dmc") catch e { return cli.report(e) }
 
   // Signals are caught so that an unfinished output's temporary file is removed.
-  (outcome, received) = sockets.until_signal([:int, :term, :hup], 5s, () => try_to_run(command))
+  (outcome, received) =
+    sockets.until_signal([:int, :term, :hup], 5s, () => exits.failure_of(() => run(command)))
   if received is some(signal) { Signals.exit_with_signal(signal) }
   failure = outcome else return 0
   if received is not none { return failure.exit_code }  // The signal is the reason.
