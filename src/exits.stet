@@ -1,19 +1,19 @@
 // The exit code and the message for each way that a command can fail.
 import io
 import ./canceling { Canceled }
+import ./commands
 import ./format { Damaged }
 import ./input { ChangedSize }
+import ./options { Command }
 import ./protection { InputIsLeftover, OutputIsInput }
 import ./ranges { BeyondTheEnd }
-import ./salvage { NothingSalvaged, Outcome }
+import ./salvage { NothingSalvaged }
 
 pub data Failure { exit_code: u8, message: LogLine? }
 
 // Runs a command, and returns none if all went well.
-pub fn failure_of(
-  run: fn() -> Outcome fails Damaged | NothingSalvaged | BeyondTheEnd | OutputIsInput | InputIsLeftover | ChangedSize | Canceled | io.Error,
-) -> Failure? {
-  outcome = run() catch e {
+pub fn failure_of(command: Command) -> Failure? {
+  outcome = commands.run(command) catch e {
     return match e {
       Damaged(damage) => bad_file(damage.message)
       NothingSalvaged(_) => bad_file("nothing could be salvaged")
