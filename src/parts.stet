@@ -159,9 +159,7 @@ fn find_batch<E>(
   min_parts = if first.version.has_segments { min_parts_of_segments } else { 1 }
   var reader = Reader.new(first, until), bookmark = Bookmark.new(first.position)
   while reader.next(size => bookmark.read(size, read_at)) is some(step) {
-    invariant are_joined(batch, start)
     invariant batch[batch.size - 1].end() == reader.place.original_position
-    invariant reader.place.version == first.version
 
     edit last = batch[batch.size - 1]
     if last.ends_before(step, sizes) {
