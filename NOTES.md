@@ -31,21 +31,18 @@ None.
     the INPUT's own permissions shut out, even for a moment.
 
 ## Other rules that a user would notice
-- The "usage thresholds" are Cormack and Horspool's: how often the route being followed has been
-  used, and how often its target has been reached by other routes. Both are read from the counts as
-  they stand before the bit is counted.
-- "Recent compression worsens" when the last window took over a quarter more room than the best one
-  since the machine filled. So a machine that filled up on noise, and then does badly but steadily
-  on what follows, isn't reset, though a new one would do better. That has a cost: 60 copies of a
-  100 KB block take 0.8 MB alone, and 2.0 MB after 4 MB of noise.
+- The "usage thresholds" are Cormack and Horspool's, and are `--route` and `--others`. Both are
+  compared with the counts as they stand before the bit is counted.
+- A machine that filled up on noise, and then does badly but steadily on what follows, isn't reset,
+  though a new one would do better. That has a cost: 60 copies of a 100 KB block take 0.8 MB alone,
+  and 2.0 MB after 4 MB of noise.
 - The starting machine knows only that bytes have eight bits, and remembers the previous byte.
 - A state's counts are halved when one passes 64 visits, so old evidence fades. That's separate from
   cloning, and is why a threshold can't be over 32.
 - A window that coding wouldn't shrink is stored, and counts as 8 bits per byte. So a file grows by
   at most 25 bytes, plus 9 for each whole window. With `--segment`, 40 for each segment take the
   place of 16 of those 25.
-- `compress` and `decompress` replace an existing OUTPUT without asking. The INPUT's owner and times
-  aren't copied.
+- The INPUT's owner and times aren't copied.
 - A new OUTPUT gets the permissions that the INPUT has at the end of the run. That includes its
   POSIX access list, or its lack of one, whatever the folder's default list says.
 - A new OUTPUT stays private if the INPUT is someone else's and gives its owner fewer rights than
@@ -70,7 +67,8 @@ None.
 - A report's rows leave out the headers, and its last line includes them. Without `--every`, a file
   gets about 32 rows, and a pipe gets one for each window. A row is never finer than a window, and
   ends early where the machine fills or is reset, or a segment ends.
-- A report's count of segments, and a segment's number, have commas like its other numbers.
+- In a report, each segment after the first begins with a line such as `segment 2`, and the totals
+  count the segments, with commas like its other numbers. A segment's new machine isn't a reset.
 - Damage to a segment's header comes before all of its windows, so `salvage` loses that segment.
 - `salvage` stops at the file's end mark, and never looks for segments in what follows. It doesn't
   look for them in a file whose header says that it has none, either.
