@@ -1,5 +1,5 @@
-// The walk through a file's blocks, for a file of any version. Only this module knows where a
-// segment begins, which block is the last, and that nothing may follow it.
+// The walk through a file's blocks, for a file of any version. It finds where each segment begins
+// and which block is the last, and refuses whatever follows that.
 //
 // `read(n)` returns the next n bytes, or fewer if the input ends first.
 import ./format { Block, Damaged, Place }
@@ -11,8 +11,8 @@ type Progress = going | reached_until | read_last_block
 // A block, and where it was found.
 pub data Step {
   block: Block,
-  begins_segment: Bool,  // one other than that in which the walk began
-  start: Place,          // before the block, and before its segment's header if it begins one
+  begins_segment: Bool,  // whether this step read a segment's header
+  start: Place,          // before the block, and before any such header
 }
 
 // With `until`, the walk stops at the first window that reaches that offset of the original.
