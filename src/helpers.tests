@@ -20,6 +20,16 @@ pub fn read_at(bytes: [u8], at: Size, size: Size) -> List<u8> {
   copy bytes[min(at, bytes.size)..].first_items(size)
 }
 
+pub data Shrunk {}
+
+// Reads as a crew requires, and as the real input does: if the file has fewer bytes than its course
+// was planned for, that's a failure and not its end. `stet test --thorough` tries such bytes.
+pub fn read_planned(bytes: [u8], planned_size: Int, at: Size, size: Size) -> List<u8> {
+  piece = read_at(bytes, at, size)
+  if piece.size < min(size, planned_size - at) { fail Shrunk {} }
+  piece
+}
+
 // Returns settings under which a few hundred bytes can fill the machine.
 pub fn tiny(spare_states: Int, window: Window) -> Settings {
   Settings {

@@ -1,4 +1,4 @@
-import ./helpers { Source, noise, read_at, shifting, tiny }
+import ./helpers { Source, noise, read_planned, shifting, tiny }
 
 fn expect_same_as_one_core(settings: Settings, original: [u8], racers: Size, reach: Size) {
   var source = Source { bytes: original }, expected = List<(Block, Capacity)>()
@@ -15,7 +15,7 @@ fn expect_same_as_one_core(settings: Settings, original: [u8], racers: Size, rea
       crew,
       (at, size) => {
         _ = tasks.sleep(1ms)  // This makes the racers take turns.
-        read_at(original, at, size)
+        read_planned(original, 64 * (course.length - 1), at, size)
       },
       () => {
         var seen = List<(Block, Capacity)>()
@@ -55,7 +55,7 @@ test "a race ends with the failure of any one read or write" {
       (at, size) => {
         _ = tasks.sleep(1ms)
         if fault is :unreadable and at == 64 * faulty_block { fail fault }
-        read_at(original, at, size)
+        read_planned(original, 64 * (course.length - 1), at, size)
       },
       () => {
         var written = 0
@@ -92,7 +92,7 @@ test "the input is checked after every window has been read, and before the last
       (at, size) => {
         _ = tasks.sleep(1ms)
         Input.note(at + size)
-        read_at(original, at, size)
+        read_planned(original, 64 * (course.length - 1), at, size)
       },
       () => {
         crew.each_block(
@@ -117,7 +117,7 @@ test "however slow the output is, the racers read just as far ahead of it as the
       crew,
       (at, size) => {
         Input.note(at + size)
-        read_at(original, at, size)
+        read_planned(original, 64 * (course.length - 1), at, size)
       },
       () => {
         var taken = 0

@@ -1,5 +1,5 @@
 import ./codec
-import ./helpers { Source, noise, read_at, shifting, tiny }
+import ./helpers { Source, noise, read_planned, shifting, tiny }
 
 const settings = tiny(5, 64)
 
@@ -36,7 +36,7 @@ fn expect_same_as_one_core(
       crew,
       (at, size) => {
         _ = tasks.sleep(1ms)  // This makes the runners take turns.
-        read_at(original, at, size)
+        read_planned(original, 64 * (course.length - 1), at, size)
       },
       () => {
         var seen = List<(Block, Capacity)>()
@@ -76,7 +76,7 @@ test "a relay ends with the failure of any one read or write, or of the check of
       (at, size) => {
         _ = tasks.sleep(1ms)
         if fault is :unreadable and at <= 64 * faulty_block < at + size { fail fault }
-        read_at(original, at, size)
+        read_planned(original, 64 * (course.length - 1), at, size)
       },
       () => {
         var written = 0
@@ -110,7 +110,7 @@ test "however slow the output is, the runners fill the backlog and then wait" {
       crew,
       (at, size) => {
         Reads.add()
-        read_at(original, at, size)
+        read_planned(original, 64 * (course.length - 1), at, size)
       },
       () => {
         var taken = 0
